@@ -1,0 +1,19 @@
+# Notes
+
+## Open questions
+- **What do the journal and the snapshot look like?** SPEC.md gives no layout, so FORMATS.md invents
+  one. Beyond the four facts that the spec lists, an entry has just a sequence number, without which
+  no gap could be seen, and a checksum. It has no clock time, so "when" is always an entry's number.
+- **May a history cross a gap?** A gap can hide a deletion and the reuse of its number. Stopping at
+  every gap would cut every folder's history short, so a history crosses one if the same number has
+  the same full path on both sides, and the command says that it assumed so. An item that was deleted
+  and made again inside one gap, with the same number and path, can't be told from one that stayed.
+
+## Rules that must always hold
+1. A part of a path that isn't marked is what it really was at the time of that entry.
+2. A reused number never links a new file to an old file's history.
+3. Moving a folder changes the paths of everything beneath it from that entry on, and none before.
+4. With no gap, and a snapshot that agrees with the journal, every path is whole and unmarked.
+5. A folder's standalone journal shows all of its events, with the paths and marks that they had in
+   the server's journal.
+6. No existing file is ever changed, since it may be evidence.
