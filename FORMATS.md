@@ -1,0 +1,25 @@
+# File formats
+
+An *item* is a file or a folder. Its number is an unsigned 64-bit integer, which may be given to
+another item once it's deleted. Number 0 is the root folder, which never changes. A name is UTF-8,
+isn't empty, `.` or `..`, and has no `/` or NUL.
+
+## The server's journal
+The file begins with the 8 bytes `CHGJRNL1`, and entries follow. Numbers are little-endian.
+
+| Bytes | Field |
+|-|-|
+| 1 | The marker 0xFE. UTF-8 never has this byte, so a name can't pass for an entry |
+| 8 | The sequence number: below 2^62, and one more than the entry before |
+| 8 | The item's number |
+| 8 | Its parent's number |
+| 1 | What happened: 1 created, 2 changed, 3 moved from, 4 moved to, 5 deleted |
+| 2 | The size of the name in bytes |
+| that size | The name |
+| 4 | The CRC-32, as in zip, of all the above |
+
+A move or a rename is two entries in a row: "moved from" has the old parent and name, and "moved to"
+the new. What's beneath a moved folder gets no entry. A folder is emptied before it's deleted, with
+an entry for each item.
+
+A journal may start at any sequence number. Numbers that are skipped after that are a *gap*.
