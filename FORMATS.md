@@ -23,3 +23,13 @@ the new. What's beneath a moved folder gets no entry. A folder is emptied before
 an entry for each item.
 
 A journal may start at any sequence number. Numbers that are skipped after that are a *gap*.
+
+## The snapshot
+A JSON file that lists every item but the root, in any order. `last_entry` is the sequence number of
+the last entry that the server wrote before the snapshot. If the journal stops short of that, the
+rest is a gap.
+
+    {"last_entry": 20, "items": [
+      {"number": 1, "parent": 0, "name": "Projects"},
+      {"number": 7, "parent": 1, "name": "plan.txt"}
+    ]}
