@@ -11,6 +11,11 @@ pub const sequence_limit = 1 << 62
 // The journal has no clock, so a time is the sequence number of an entry.
 pub type Time = Int where 0 <= it <= sequence_limit
 
+// The times from `first` to `last`, including both.
+pub data Span { first: Time, last: Time } where first <= last
+
+pub fn Span.has(self, at: Int) -> Bool { @first <= at <= @last }
+
 // Where an item is: the folder that holds it, and its name there.
 pub data Place { parent: Number, name: Text }
 

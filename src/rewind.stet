@@ -1,0 +1,129 @@
+// Works backward through the sightings of one number, to find where it was at every time.
+//
+// A sighting tells where an item is for as long as no gap and no other sighting comes between. Past
+// a gap it's only a guess, because the missing entries may have moved the item or reused its
+// number.
+import ./items { Place, Span, Time }
+import ./journal { Action }
+
+// An entry for the number, or its row in the snapshot, which counts as `changed`. `stretch` is all
+// the time around it that has no gap.
+pub data Sighting { at: Time, action: Action, place: Place, stretch: Span }
+  where stretch.first <= at <= stretch.last
+
+// A time that an item spent in one place.
+pub data Stay {
+  span: Span,
+  place: Place,
+  is_guess: Bool,
+  seen_at: Time,  // The sighting that this rests on.
+  life: Time,     // When the item was last seen, which tells apart the items that had one number.
+}
+
+pub data Track {
+  stays: List<Stay>,      // Oldest first.
+  conflicts: List<Time>,  // The sightings that the next one contradicts, with no gap to blame.
+}
+
+// What a sighting says of the number just before it.
+type Before = unused | somewhere | at(Place)
+
+fn Sighting.before(self) -> Before {
+  match @action {
+    :created => :unused
+    :moved_to => :somewhere
+    :changed | :moved_from | :deleted => :at(@place)
+  }
+}
+
+// The next thing that's known of the number after a sighting.
+data Next { at: Int, stretch_start: Time, before: Before, life: Time } where stretch_start <= at
+
+fn has_gap_between(sighting: Sighting, next: Next) -> Bool { sighting.at < next.stretch_start }
+
+fn is_same_item(sighting: Sighting, next: Next) -> Bool {
+  if sighting.action == :deleted { return false }
+  match next.before {
+    :unused => false
+    :somewhere => not has_gap_between(sighting, next)
+    :at(place) => place == sighting.place
+  }
+}
+
+fn is_conflict(sighting: Sighting, next: Next) -> Bool {
+  stays_deleted = sighting.action == :deleted and next.before == :unused
+  not (has_gap_between(sighting, next) or is_same_item(sighting, next) or stays_deleted)
+}
+
+// The stay that a sighting makes certain. Only the first sighting in a stretch speaks for the time
+// before it.
+fn sure_stay(sighting: Sighting, is_first_in_stretch: Bool, next: Next) -> Stay {
+  require sighting.at < next.at
+
+  reaches_back = is_first_in_stretch and sighting.before() is :at(_)
+  ends_here = sighting.action == :deleted or is_conflict(sighting, next)
+  Stay {
+    span: Span {
+      first: if reaches_back { sighting.stretch.first } else { sighting.at },
+      last: if ends_here { sighting.at } else { min(sighting.stretch.last, next.at - 1) },
+    },
+    place: sighting.place,
+    is_guess: false,
+    seen_at: sighting.at,
+    life: if is_same_item(sighting, next) { next.life } else { sighting.at },
+  }
+}
+
+// Guesses that the item was also where `known` has it from `first` to `last`, if that's any time.
+fn add_guess(edit stays: List<Stay>, known: Stay, first: Int, last: Int) {
+  if first <= last {
+    stays.push(Stay { ..known, span: Span { first, last }, is_guess: true })
+  }
+}
+
+// What follows the last sighting. If that's the snapshot's, anything may. Otherwise the snapshot
+// says that the number is unused.
+fn ending(sightings: [Sighting], final_stretch: Span) -> Next {
+  end = final_stretch.last
+  if sightings.last()?.at == end {
+    Next { at: end + 1, stretch_start: final_stretch.first, before: :somewhere, life: end }
+  } else {
+    Next { at: end, stretch_start: final_stretch.first, before: :unused, life: end }
+  }
+}
+
+// `sightings` are oldest first. The journal begins at `start`, and `final_stretch` ends with the
+// snapshot.
+pub fn track(sightings: [Sighting], start: Time, final_stretch: Span) -> Track {
+  var stays = List<Stay>(), conflicts = List<Time>()
+  var next = ending(sightings, final_stretch)
+  for index, sighting in reverse sightings {
+    is_first_in_stretch = index == 0 or sightings[index - 1].at < sighting.stretch.first
+    sure = sure_stay(sighting, is_first_in_stretch, next)
+    if is_conflict(sighting, next) { conflicts.push(sighting.at) }
+
+    // For the time between two sure stays, the later one is the better guess, if it says anything.
+    if next.before is :at(_) and stays.last() is some(later) {
+      add_guess(edit stays, later, sure.span.last + 1, later.span.first - 1)
+    } else if sighting.action != :deleted {
+      gone_by = if has_gap_between(sighting, next) { next.stretch_start } else { next.at }
+      add_guess(edit stays, sure, sure.span.last + 1, gone_by - 1)
+    }
+
+    next = Next {
+      at: sighting.at,
+      stretch_start: sighting.stretch.first,
+      before: sighting.before(),
+      life: sure.life,
+    }
+
+    stays.push(sure)
+  }
+
+  if next.before is :at(_) and stays.last() is some(earliest) {
+    add_guess(edit stays, earliest, start, earliest.span.first - 1)
+  }
+
+  stays.reverse()
+  Track { stays, conflicts }
+}
