@@ -1,0 +1,98 @@
+// A model of the server, which runs forward and so knows the true path at every entry. It reuses
+// numbers as soon as it can, and has few names, so that a new item often looks like an old one.
+import ./items { Number }
+import ./journal { Action, Entry }
+import ./samples
+import ./snapshot { Listed, Snapshot }
+
+pub type Name = a | b | c
+
+// A number here picks one of the items that exist.
+pub type Change =
+  | create(parent: u8, name: Name)
+  | create_deep(name: Name)
+  | change(item: u8)
+  | move(item: u8, parent: u8, name: Name)
+  | delete(item: u8)
+
+// Unlike a number, an identity is never reused.
+pub data Item { identity: Int, number: Number, parent: Number, name: Text }
+
+// An entry, and all the items that existed at its time.
+pub data Record { entry: Entry, tree: List<Item> }
+
+pub data Server { tree: List<Item> = [], records: List<Record> = [] }
+
+// Returns an item and the folders above it, from the item upward.
+pub fn path_in(tree: [Item], number: Number) -> List<Item> {
+  var path = List<Item>(), next = number
+  while tree.first_where(item => item.number == next) is some(item) {
+    path.push(item)
+    next = item.parent
+  }
+
+  path
+}
+
+fn Server.write(edit self, action: Action, item: Item) {
+  entry = samples.entry(@records.size + 1, action, item.number, item.parent, item.name)
+  @records.push(Record { entry, tree: @tree })
+}
+
+fn Server.pick_folder(self, pick: u8) -> Number {
+  @tree.get(Int(pick) % (@tree.size + 1))?.number else 0
+}
+
+fn Server.pick_index(self, pick: u8) -> Int? {
+  if @tree.is_empty() { none } else { Int(pick) % @tree.size }
+}
+
+fn Server.create(edit self, parent: Number, name: Name) {
+  var number: Number = 1
+  while @tree.any(item => item.number == number) { number += 1 }
+  item = Item { identity: @records.size, number, parent, name: name.name }
+  @tree.push(item)
+  @write(:created, item)
+}
+
+fn Server.move(edit self, index: Int, parent: Number, name: Name) {
+  if path_in(@tree, parent).has(@tree[index]) { return }
+  @write(:moved_from, @tree[index])
+  @tree[index] = Item { ..@tree[index], parent, name: name.name }
+  @write(:moved_to, @tree[index])
+}
+
+fn Server.delete(edit self, item: Item) {
+  for child in @tree.filter(each => each.parent == item.number) { @delete(child) }
+  @write(:deleted, item)
+  @tree.retain(each => each != item)
+}
+
+pub fn run(changes: [Change]) -> Server {
+  var server = Server {}
+  for change in changes {
+    match change {
+      :create(parent, name) => server.create(server.pick_folder(parent), name)
+      :create_deep(name) => server.create(server.tree.last()?.number else 0, name)
+      :change(item) => server.write(:changed, server.tree[server.pick_index(item) else continue])
+      :move(item, parent, name) => {
+        server.move(server.pick_index(item) else continue, server.pick_folder(parent), name)
+      }
+      :delete(item) => server.delete(server.tree[server.pick_index(item) else continue])
+    }
+  }
+
+  server
+}
+
+// The records that are left once the entries that `lost` picks have gone missing.
+pub fn Server.kept(self, lost: [u8]) -> List<Record> {
+  @records.filter(record => not lost.any(pick => Int(pick) % @records.size + 1 == record.entry.at))
+}
+
+pub fn Server.journal(self, lost: [u8]) -> List<Entry> { @kept(lost).map(record => record.entry) }
+
+pub fn Server.snapshot(self) -> Snapshot {
+  listing = @tree.map(item => Listed { number: item.number, parent: item.parent, name: item.name })
+  Snapshot { last_entry: @records.size, items: listing }
+}

@@ -1,0 +1,131 @@
+// Where every item was at every time, and the paths that follow from that.
+//
+// No path is stored. Each is read off its item's folders as they were at that time, which is how a
+// folder's move reaches everything beneath it.
+import ./items { Number, Place, Span, Time }
+import ./journal { Action, Entry }
+import ./rewind { Sighting, Stay }
+import ./snapshot { Snapshot }
+
+pub data Event { at: Time, action: Action, item: Number }
+
+// Each list is oldest first.
+pub data Timeline {
+  events: List<Event>,
+  gaps: List<Span>,
+  stays: Map<Number, List<Stay>>,
+  snapshot_at: Time,
+}
+
+// What's next known of the item after this entry disagrees with it, and no gap explains that.
+pub data Conflict { at: Time, item: Number }
+
+pub data StaleSnapshot { snapshot_entry: Time, journal_entry: Time }
+
+StaleSnapshot is Shown {
+  fn text(self) -> LogLine {
+    "the snapshot was taken at entry {@snapshot_entry}, but the journal goes on to {@journal_entry}"
+  }
+}
+
+// Splits the time from the first entry to the snapshot into runs with no entry missing.
+fn stretches_of(entries: [Entry], snapshot_at: Time) -> List<Span> {
+  var stretches = List<Span>(), current = Span { first: snapshot_at, last: snapshot_at }
+  for entry in reverse entries {
+    if entry.at + 1 == current.first {
+      current.first = entry.at
+    } else {
+      stretches.push(current)
+      current = Span { first: entry.at, last: entry.at }
+    }
+  }
+
+  stretches.push(current)
+  stretches.reverse()
+  stretches
+}
+
+fn sightings_of(
+  take entries: List<Entry>,
+  take latest: Snapshot,
+  stretches: [Span],
+) -> Map<Number, List<Sighting>> {
+  var sightings = Map<Number, List<Sighting>>()
+  for entry in take entries {
+    Entry { at, action, item, place } = take entry
+    stretch = stretches[stretches.partition_point(each => each.last < at)]
+    sightings.get_or_insert(item, []).push(Sighting { at, action, place, stretch })
+  }
+
+  stretch = stretches[stretches.size - 1]
+  for listed in latest.items {
+    place = Place { parent: listed.parent, name: listed.name }
+    sighting = Sighting { at: stretch.last, action: :changed, place, stretch }
+    sightings.get_or_insert(listed.number, []).push(sighting)
+  }
+
+  sightings
+}
+
+// `entries` are in order of time.
+pub fn build(take entries: List<Entry>, take latest: Snapshot) -> (Timeline, List<Conflict>) {
+  if entries.last() is some(last) and last.at > latest.last_entry {
+    fail StaleSnapshot { snapshot_entry: latest.last_entry, journal_entry: last.at }
+  }
+
+  snapshot_at = latest.time()
+  events = entries.map(entry => Event { at: entry.at, action: entry.action, item: entry.item })
+  stretches = stretches_of(entries, snapshot_at)
+  gaps = List.filled_by(stretches.size - 1, index => {
+    Span { first: stretches[index].last + 1, last: stretches[index + 1].first - 1 }
+  })
+
+  var stays = Map<Number, List<Stay>>(), conflicts = List<Conflict>()
+  for item, sightings in sightings_of(entries, latest, stretches) {
+    track = rewind.track(sightings, stretches[0].first, stretches[stretches.size - 1])
+    for at in track.conflicts { conflicts.push(Conflict { at, item }) }
+    stays[item] = track.stays
+  }
+
+  conflicts.sort_by_int(conflict => conflict.at)
+  (Timeline { events, gaps, stays, snapshot_at }, conflicts)
+}
+
+pub fn Timeline.stay_at(self, item: Number, at: Int) -> read Stay? {
+  stays = try @stays.get(item)
+  stay = try stays.get(stays.partition_point(each => each.span.last < at))
+  if stay.span.has(at) { stay } else { none }
+}
+
+// One name in a path.
+pub data Part { item: Number, stay: read Stay, is_doubtful: Bool }
+
+// An item's path, from the item itself upward. `top` is the folder above the last part: the root,
+// or else the number at which the trail was lost.
+pub data Route { parts: List<Part>, top: Number }
+
+pub fn Route.is_whole(self) -> Bool { @top == items.root }
+
+// A guess names its parent as of another time, and the number may have had another owner then.
+fn Timeline.is_parent(self, folder: Stay, child: Stay) -> Bool {
+  not child.is_guess or @stay_at(child.place.parent, child.seen_at)?.life == folder.life
+}
+
+pub fn Timeline.route(self, item: Number, at: Int) -> Route {
+  var parts = List<Part>(), top = item, is_doubtful = false
+
+  // Guesses from different times can put a folder inside itself.
+  var visited = Set<Number>()
+  while top != items.root and not visited.has(top) {
+    stay = @stay_at(top, at) else break
+    if parts.last() is some(child) and not @is_parent(stay, child.stay) { break }
+
+    // If a folder may have been elsewhere, then all that's above it is in doubt too.
+    is_doubtful = is_doubtful or stay.is_guess
+    parts.push(Part { item: top, stay, is_doubtful })
+    visited.add(top)
+    top = stay.place.parent
+  }
+
+  Route { parts, top }
+}
