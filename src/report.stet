@@ -1,0 +1,58 @@
+// The text that the commands print.
+import ./items { Span }
+import ./timeline { Event, Route, Timeline }
+
+const plain = ascii_set_where(c => c is ' '..='~' and c != '?' and c != '\\')
+
+// Anyone can name a file, so a name mustn't be able to fake a mark or a line, or drive a terminal.
+fn add_name(edit text: Text, name: Str) {
+  if name.skip(0, plain) == name.size { return text.add(name) }
+  for char in name.chars {
+    if char.is_unsafe_to_print() or char is '?' | '\\' {
+      text.add("\\u\{{Int(char).hex(1)}}")
+    } else {
+      text.push_char(char)
+    }
+  }
+}
+
+// A doubtful part ends in "?". If the trail is lost at folder 7, the path begins with "#7?".
+pub fn path_text(route: Route) -> Text {
+  if route.parts.is_empty() and route.is_whole() { return "/" }
+
+  var text = if route.is_whole() { "" } else { "#{route.top}?" }
+  for part in reverse route.parts {
+    text.push('/')
+    add_name(edit text, part.stay.place.name)
+    if part.is_doubtful { text.push('?') }
+  }
+
+  text
+}
+
+fn event_line(known: Timeline, event: Event) -> Text {
+  at = "{event.at}".pad_end(7)
+  item = "#{event.item}".pad_end(8)
+  path = path_text(known.route(event.item, event.at))
+  "{at} {event.action.label.pad_end(11)} {item} {path}\n"
+}
+
+fn gap_line(gap: Span) -> Text {
+  if gap.first == gap.last { return "gap     entry {gap.first} is missing\n" }
+  "gap     entries {gap.first} to {gap.last} are missing\n"
+}
+
+// Prints a line for each event and each gap, oldest first.
+pub fn print_events<E>(known: Timeline, print: fn(Str) fails E) {
+  var next_gap = 0
+  for event in known.events {
+    while known.gaps.get(next_gap) is some(gap) and gap.last < event.at {
+      print(gap_line(gap))
+      next_gap += 1
+    }
+
+    print(event_line(known, event))
+  }
+
+  for gap in known.gaps[next_gap..] { print(gap_line(gap)) }
+}
