@@ -55,7 +55,7 @@ test "a snapshot that contradicts the journal is reported, and marked" with scen
     ]))
     expect run_command("events j -s s") == CommandResult {
       exit_code: 1,
-      stdout: "11      changed     #2       /Attic\n12      deleted     #8       /Archive?/a\n",
+      stdout: "11      changed     #2       /Attic\n12      deleted     #8       #2?/a\n",
       stderr: "pathfinder: no entry or gap explains what became of #2 after entry 11\n",
     }
   })

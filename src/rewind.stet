@@ -102,9 +102,12 @@ pub fn track(sightings: [Sighting], start: Time, final_stretch: Span) -> Track {
     sure = sure_stay(sighting, is_first_in_stretch, next)
     if is_conflict(sighting, next) { conflicts.push(sighting.at) }
 
-    // For the time between two sure stays, the later one is the better guess, if it says anything.
     if next.before is :at(_) and stays.last() is some(later) {
-      add_guess(edit stays, later, sure.span.last + 1, later.span.first - 1)
+      // If the two disagree, the number may have changed hands at any time between them, and a
+      // guess could put one item's entries in the other's history.
+      if sighting.action == :deleted or is_same_item(sighting, next) {
+        add_guess(edit stays, later, sure.span.last + 1, later.span.first - 1)
+      }
     } else if sighting.action != :deleted {
       gone_by = if has_gap_between(sighting, next) { next.stretch_start } else { next.at }
       add_guess(edit stays, sure, sure.span.last + 1, gone_by - 1)

@@ -35,8 +35,7 @@ test "a reused number starts a new life, even under the same name" {
 test "a life crosses a gap only if its place is the same on both sides" {
   expect stays_of([(5, :created, "a"), (30, :changed, "a")])
     == "5-9 a (30), 10-19 a? (30), 20-30 a (30)"
-  expect stays_of([(5, :created, "a"), (30, :changed, "b")])
-    == "5-9 a (5), 10-19 b? (30), 20-30 b (30)"
+  expect stays_of([(5, :created, "a"), (30, :changed, "b")]) == "5-9 a (5), 20-30 b (30)"
 }
 
 test "two halves of a move aren't paired across a gap" {
