@@ -1,27 +1,36 @@
 // The command line. Only this module reads or writes anything.
 import cli
 import io
+import ./history { Match }
 import ./journal
 import ./report
 import ./snapshot
+import ./target { Target }
 import ./timeline { Timeline }
 
 // Recovers the full path that each file had at every entry of a change journal.
 // A part of a path that ends in ? is a guess, which a gap in the journal has made doubtful.
 type Command =
-  | events(journal: cli.File, Events)  // print each event, with its path at the time
+  | events(journal: cli.File, Events)          // print each event, with its path at the time
+  | find(journal: cli.File, path: Text, Find)  // say what became of each item that had a path
 
 data Events {
   snapshot: cli.File,  // the snapshot that was taken after the journal
 }
 
+data Find {
+  snapshot: cli.File,  // the snapshot that was taken after the journal
+}
+
 Command is cli.Cli
+Find is cli.Cli { snapshot as "-s --snapshot FILE" }
 Events is cli.Cli { snapshot as "-s --snapshot FILE" }
 
 table Exit     | code: u8 {
   ok           | 0
   flawed_input | 1
   failed       | 2
+  not_found    | 3
 }
 
 data Failure { exit: Exit, message: Text }
@@ -61,9 +70,33 @@ fn print_events(journal_file: cli.File, options: Events) -> Exit {
   exit
 }
 
+fn parse_target(text: Str) -> Target {
+  target.parse(text) else fail Failure {
+    exit: :failed,
+    message: "expected a path such as /Projects/Apollo or an id such as 3@7, but got {text}",
+  }
+}
+
+fn matches(known: Timeline, wanted: Str) -> List<Match> {
+  found = parse_target(wanted).matches(known)
+  if found.is_empty() {
+    fail Failure { exit: :not_found, message: "nothing is known as {wanted}" }
+  }
+
+  found
+}
+
+fn find(journal_file: cli.File, wanted: Str, options: Find) -> Exit {
+  (known, exit) = load(journal_file, options.snapshot)
+  found = matches(known, wanted)
+  io.with_stdout(add => for each_match in found { add(report.match_text(known, each_match)) })
+  exit
+}
+
 fn run(command: Command) -> Exit {
   match command {
     :events(journal_file, options) => print_events(journal_file, options)
+    :find(journal_file, path, options) => find(journal_file, path, options)
   }
 }
 

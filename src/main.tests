@@ -72,3 +72,31 @@ test "input that can't be used is refused" with scenarios {
     expect run_command("events j -s s") == refuses(2, "s: item 1 has an invalid name")
   })
 }
+
+test "find says where an item went" with scenarios {
+  with_example(() => {
+    expect run_command("find j /Projects/Apollo -s s")
+      == prints("3@6 /Projects/Apollo\n  now at /Archive/Apollo 2026")
+    expect run_command("find j /Projects/Apollo/budget.xls -s s") == prints(
+      "5@6 /Projects/Apollo/budget.xls\n  deleted at entry 10 from /Archive/Apollo 2026/budget.xls"
+    )
+    expect run_command("find j 5@11 -s s")
+      == prints("5@11 /Projects/Gemini\n  now at /Projects/Gemini")
+    expect run_command("find j / -s s") == prints("0@13 /\n  now at /")
+    expect run_command("find j /Apollo -s s") == refuses(3, "nothing is known as /Apollo")
+    expect run_command("find j 3@4 -s s") == refuses(3, "nothing is known as 3@4")
+    expect run_command("find j Apollo -s s").exit_code == 2
+  })
+}
+
+test "find gives a lead when a gap hides what happened" with scenarios {
+  expected = """
+    2@1 /Payroll
+      trail lost after entry 1 at /Payroll
+      same number, but perhaps another item: 2@13 /Archive
+    """
+  with_example(() => {
+    write_file("j", journal_file([entry(1, :created, 2, 0, "Payroll")]))
+    expect run_command("find j /Payroll -s s") == prints(expected)
+  })
+}

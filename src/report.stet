@@ -1,4 +1,5 @@
 // The text that the commands print.
+import ./history { Match }
 import ./items { Span }
 import ./timeline { Event, Route, Timeline }
 
@@ -55,4 +56,26 @@ pub fn print_events<E>(known: Timeline, print: fn(Str) fails E) {
   }
 
   for gap in known.gaps[next_gap..] { print(gap_line(gap)) }
+}
+
+// An item's id, which is NUMBER@ENTRY, its path at that entry, and then what became of it.
+pub fn match_text(known: Timeline, found: Match) -> Text {
+  item = found.history.item
+  end = found.history.span.last
+  last_path = path_text(known.route(item, end))
+  fate = found.history.fate(known)
+  ending = match fate {
+    :present => "now at {last_path}"
+    :deleted => "deleted at entry {end} from {last_path}"
+    :lost(_) => "trail lost after entry {end} at {last_path}"
+  }
+
+  var text = "{item}@{found.at} {path_text(known.route(item, found.at))}\n  {ending}\n"
+  if fate is :lost(some(next)) {
+    text.add(
+      "  same number, but perhaps another item: {item}@{next} {path_text(known.route(item, next))}\n"
+    )
+  }
+
+  text
 }

@@ -97,6 +97,26 @@ pub fn Timeline.stay_at(self, item: Number, at: Int) -> read Stay? {
   if stay.span.has(at) { stay } else { none }
 }
 
+pub fn Timeline.gap_at(self, at: Int) -> Span? {
+  gap = try @gaps.get(@gaps.partition_point(each => each.last < at))
+  if gap.has(at) { gap } else { none }
+}
+
+pub fn Timeline.has_event(self, at: Int, action: Action, item: Number) -> Bool {
+  @events.get(@events.partition_point(each => each.at < at)) is some(event)
+    and (event.at, event.action, event.item) == (at, action, item)
+}
+
+// From the first to the last stay of the item that had this number at this time.
+pub fn Timeline.life_span(self, item: Number, at: Int) -> Span? {
+  life = (try @stay_at(item, at)).life
+  stays = try @stays.get(item)
+  Span {
+    first: stays[stays.partition_point(stay => stay.life < life)].span.first,
+    last: stays[stays.partition_point(stay => stay.life <= life) - 1].span.last,
+  }
+}
+
 // One name in a path.
 pub data Part { item: Number, stay: read Stay, is_doubtful: Bool }
 
@@ -128,4 +148,29 @@ pub fn Timeline.route(self, item: Number, at: Int) -> Route {
   }
 
   Route { parts, top }
+}
+
+// The next time after `at` when one of this number's stays begins or ends.
+fn Timeline.next_change(self, item: Number, at: Int) -> Int? {
+  stays = try @stays.get(item)
+  stay = try stays.get(stays.partition_point(each => each.span.last < at))
+  if stay.span.has(at) { stay.span.last + 1 } else { stay.span.first }
+}
+
+// Enough times in `span` to see every route that the item had then, outside the gaps.
+pub fn Timeline.path_times(self, item: Number, span: Span) -> List<Time> {
+  var times = List<Time>(), at: Int = span.first
+  while at <= span.last {
+    if @gap_at(at) is some(gap) {
+      at = gap.last + 1
+      continue
+    }
+
+    times.push(at)
+    route = @route(item, at)
+    numbers = route.parts.map(part => part.item) + [route.top]
+    at = numbers.filter_map(number => @next_change(number, at)).min() else break
+  }
+
+  times
 }

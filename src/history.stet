@@ -1,0 +1,104 @@
+// Finds the items that have had a path, and what became of each.
+import ./items { Number, Span, Time }
+import ./timeline { Route, Timeline }
+
+// One item, which had the number `item` throughout `span`.
+pub data History { item: Number, span: Span }
+
+// A gap can hide a deletion and the reuse of its number, or of a whole tree's numbers. So a history
+// only crosses one if the full path is the same on both sides.
+fn crosses(known: Timeline, item: Number, gap: Span) -> Bool {
+  before = known.route(item, gap.first - 1)
+  after = known.route(item, gap.last + 1)
+  before.is_whole()
+    and before.parts.map(part => part.stay.place) == after.parts.map(part => part.stay.place)
+}
+
+// The history of the item that had this number at this time.
+pub fn at(known: Timeline, item: Number, time: Int) -> History? {
+  if known.gap_at(time) is not none or not 0 <= time <= known.snapshot_at { return none }
+  if item == items.root {
+    return History { item, span: Span { first: 0, last: known.snapshot_at } }
+  }
+
+  var span = try known.life_span(item, time)
+  split = known.gaps.partition_point(gap => gap.last < time)
+  for gap in reverse known.gaps[..split] {
+    if gap.last < span.first { break }
+    if gap.first <= span.first or not crosses(known, item, gap) { span.first = gap.last + 1 }
+  }
+
+  for gap in known.gaps[split..] {
+    if gap.first > span.last { break }
+    if gap.last >= span.last or not crosses(known, item, gap) { span.last = gap.first - 1 }
+  }
+
+  History { item, span }
+}
+
+// An item, and a time at which it had the path that was asked for.
+pub data Match { history: History, at: Time }
+
+// The stays that may have had this path, going by their names and numbers but not their times.
+fn candidates(known: Timeline, names: [Str]) -> List<(Number, Span)> {
+  var by_name = Map<Text, List<(Number, Number, Span)>>()
+  for name in names { by_name[name] = [] }
+  for item, stays in known.stays {
+    for stay in stays {
+      edit named = by_name.get(stay.place.name) else continue
+      named.push((item, stay.place.parent, stay.span))
+    }
+  }
+
+  var level: List<(Number, Span)> = [
+    (items.root, Span { first: known.snapshot_at, last: known.snapshot_at }),
+  ]
+  for name in names {
+    folders = Set.of(level.map(((folder, _)) => folder))
+    level = []
+    for (item, parent, span) in by_name.get(name) else panic("every name was added") {
+      if folders.has(parent) { level.push((item, span)) }
+    }
+  }
+
+  level
+}
+
+// Every item that ever had the path with these names, in the order that they last had it.
+pub fn with_path(known: Timeline, names: [Str]) -> List<Match> {
+  upward = names.reversed()
+  var found = List<Match>()
+  for (item, span) in candidates(known, names) {
+    for time in known.path_times(item, span) {
+      route = known.route(item, time)
+      if not route.is_whole() or route.parts.map(part => part.stay.place.name[..]) != upward {
+        continue
+      }
+
+      if edit found.last() is some(last)
+          and last.history.item == item
+          and last.history.span.has(time) {
+        last.at = time
+      } else {
+        history = at(known, item, time) else panic("an item that has a path has a history")
+        found.push(Match { history, at: time })
+      }
+    }
+  }
+
+  found.sort_by_int(each => each.at)
+  found
+}
+
+// How a history ends. After `lost`, the number's next owner may be the same item or another.
+pub type Fate = present | deleted | lost(next_owner_at: Time?)
+
+pub fn History.fate(self, known: Timeline) -> Fate {
+  if @span.last == known.snapshot_at { return :present }
+  if known.has_event(@span.last, :deleted, @item) { return :deleted }
+
+  next = (known.gap_at(@span.last + 1)?.last else @span.last) + 1
+  may_be_same =
+    known.stay_at(@item, next) is not none and not known.has_event(next, :created, @item)
+  :lost(if may_be_same { next } else { none })
+}
