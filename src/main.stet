@@ -1,7 +1,9 @@
 // The command line. Only this module reads or writes anything.
 import cli
 import io
+import ./excerpt
 import ./history { Match }
+import ./items
 import ./journal
 import ./report
 import ./snapshot
@@ -16,6 +18,7 @@ type Command =
 
 data Events {
   snapshot: cli.File,  // the snapshot that was taken after the journal
+  folder: Text?,       // print only what concerns this folder, given by a path or an id
 }
 
 data Find {
@@ -24,13 +27,16 @@ data Find {
 
 Command is cli.Cli
 Find is cli.Cli { snapshot as "-s --snapshot FILE" }
-Events is cli.Cli { snapshot as "-s --snapshot FILE" }
 
-table Exit     | code: u8 {
-  ok           | 0
-  flawed_input | 1
-  failed       | 2
-  not_found    | 3
+Events is cli.Cli {
+  snapshot as "-s --snapshot FILE", folder as "-f --folder FOLDER"
+}
+
+table Exit        | code: u8 {
+  ok              | 0
+  flawed_input    | 1
+  failed          | 2
+  no_single_match | 3
 }
 
 data Failure { exit: Exit, message: Text }
@@ -64,12 +70,6 @@ fn load(journal_file: cli.File, snapshot_file: cli.File) -> (Timeline, Exit) {
   (known, if damage.is_empty() and conflicts.is_empty() { :ok } else { :flawed_input })
 }
 
-fn print_events(journal_file: cli.File, options: Events) -> Exit {
-  (known, exit) = load(journal_file, options.snapshot)
-  io.with_stdout(add => report.print_events(known, line => add(line)))
-  exit
-}
-
 fn parse_target(text: Str) -> Target {
   target.parse(text) else fail Failure {
     exit: :failed,
@@ -80,10 +80,35 @@ fn parse_target(text: Str) -> Target {
 fn matches(known: Timeline, wanted: Str) -> List<Match> {
   found = parse_target(wanted).matches(known)
   if found.is_empty() {
-    fail Failure { exit: :not_found, message: "nothing is known as {wanted}" }
+    fail Failure { exit: :no_single_match, message: "nothing is known as {wanted}" }
   }
 
   found
+}
+
+// Items that had the same path are never merged, so the user has to choose one.
+fn excerpt_of(known: Timeline, folder: Str) -> Timeline {
+  found = matches(known, folder)
+  if found.size > 1 {
+    choices = found.map(choice => report.match_text(known, choice)).join("")
+    message =
+      "{found.size} items have had that path, so choose one by its id:\n{choices.trim_suffix("\n")}"
+    fail Failure { exit: :no_single_match, message }
+  }
+
+  chosen = found[0].history
+  if chosen.item != items.root and known.gaps.any(gap => chosen.span.has(gap.first)) {
+    tell("#{chosen.item} is followed across a gap, in which it may have been replaced")
+  }
+
+  excerpt.of_folder(known, chosen)
+}
+
+fn print_events(journal_file: cli.File, options: Events) -> Exit {
+  (known, exit) = load(journal_file, options.snapshot)
+  shown = if options.folder is some(folder) { excerpt_of(known, folder) } else { known }
+  io.with_stdout(add => report.print_events(shown, line => add(line)))
+  exit
 }
 
 fn find(journal_file: cli.File, wanted: Str, options: Find) -> Exit {

@@ -100,3 +100,55 @@ test "find gives a lead when a gap hides what happened" with scenarios {
     expect run_command("find j /Payroll -s s") == prints(expected)
   })
 }
+
+const apollo_events = """
+  1       created     #3       /Projects?/Apollo
+  2       created     #4       /Projects?/Apollo/plan.txt
+  gap     entries 3 to 5 are missing
+  6       created     #5       /Projects/Apollo/budget.xls
+  7       moved-from  #3       /Projects/Apollo
+  8       moved-to    #3       /Archive/Apollo 2026
+  9       changed     #4       /Archive/Apollo 2026/plan.txt
+  10      deleted     #5       /Archive/Apollo 2026/budget.xls
+  """
+
+const apollo_warning =
+  "pathfinder: #3 is followed across a gap, in which it may have been replaced\n"
+
+test "a folder's events follow it through a move, by either path or its id" with scenarios {
+  folder = each("/Projects/Apollo", "'/Archive/Apollo 2026'", "3@1")
+  with_example(() => {
+    expect run_command("events j -s s --folder {folder}")
+      == CommandResult { stdout: "{apollo_events}\n", stderr: apollo_warning }
+  })
+}
+
+test "a folder's events leave out the last owner of its number" with scenarios {
+  expected = """
+    gap     entries 3 to 5 are missing
+    11      created     #5       /Projects/Gemini
+    12      created     #6       /Projects/Gemini/notes.txt
+    """
+  with_example(() => {
+    expect run_command("events j -s s -f /Projects/Gemini") == prints(expected)
+  })
+}
+
+test "a path that two items had has to be narrowed to one" with scenarios {
+  expected = """
+    2 items have had that path, so choose one by its id:
+    2@11 /Archive
+      deleted at entry 11 from /Archive
+    2@13 /Archive
+      now at /Archive
+    """
+  with_example(() => {
+    write_file("j", journal_file([
+      entry(11, :deleted, 2, 0, "Archive"),
+      entry(12, :created, 2, 0, "Archive"),
+    ]))
+    write_file("s", `{"last_entry":12,"items":[{"number":2,"parent":0,"name":"Archive"}]}`)
+    expect run_command("events j -s s -f /Archive") == refuses(3, expected)
+    expect run_command("events j -s s -f 2@11") == prints("11      deleted     #2       /Archive")
+  })
+}
