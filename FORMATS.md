@@ -33,3 +33,8 @@ rest is a gap.
       {"number": 1, "parent": 0, "name": "Projects"},
       {"number": 7, "parent": 1, "name": "plan.txt"}
     ]}
+
+## A standalone journal
+The 8 bytes `FOLDJRN1`, the CRC-32 of the rest, and then a `Timeline` of src/timeline.stet in Stet's
+binary encoding. It holds the folder's events, the gaps, and where each item on their paths was over
+time. Only this program is meant to read it.

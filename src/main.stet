@@ -7,26 +7,34 @@ import ./items
 import ./journal
 import ./report
 import ./snapshot
+import ./standalone
 import ./target { Target }
 import ./timeline { Timeline }
 
 // Recovers the full path that each file had at every entry of a change journal.
 // A part of a path that ends in ? is a guess, which a gap in the journal has made doubtful.
 type Command =
-  | events(journal: cli.File, Events)          // print each event, with its path at the time
+  | events(journal: cli.File, Events)  // print each event, with its path at the time
   | find(journal: cli.File, path: Text, Find)  // say what became of each item that had a path
+  | extract(journal: cli.File, folder: Text, Extract)  // write a folder's standalone journal
 
 data Events {
-  snapshot: cli.File,  // the snapshot that was taken after the journal
-  folder: Text?,       // print only what concerns this folder, given by a path or an id
+  snapshot: cli.File?,  // the later snapshot, unless the journal is a standalone one
+  folder: Text?,        // print only what concerns this folder, given by a path or an id
 }
 
 data Find {
-  snapshot: cli.File,  // the snapshot that was taken after the journal
+  snapshot: cli.File?,  // the later snapshot, unless the journal is a standalone one
+}
+
+data Extract {
+  snapshot: cli.File?,  // the later snapshot, unless the journal is a standalone one
+  out: cli.File,        // the file to write, which mustn't exist yet
 }
 
 Command is cli.Cli
 Find is cli.Cli { snapshot as "-s --snapshot FILE" }
+Extract is cli.Cli { snapshot as "-s --snapshot FILE", out as "-o --out FILE" }
 
 Events is cli.Cli {
   snapshot as "-s --snapshot FILE", folder as "-f --folder FOLDER"
@@ -49,10 +57,8 @@ fn tell(message: Str) { io.print_error("pathfinder: {message}") }
 
 // Reports each flaw in the input that can be worked around, and returns the exit that they call
 // for.
-fn load(journal_file: cli.File, snapshot_file: cli.File) -> (Timeline, Exit) {
-  contents = io.read(journal_file.path())
+fn rewind_from(snapshot_file: cli.File, take found: journal.Journal) -> (Timeline, Exit) {
   listing = io.read(snapshot_file.path())
-  found = journal.decode(contents) catch e { fail bad_file(journal_file, "{e}") }
   latest = snapshot.decode(listing) catch e { fail bad_file(snapshot_file, "{e}") }
   journal.Journal { entries, damage } = take found
   (known, conflicts) = timeline.build(entries, latest) catch e {
@@ -68,6 +74,22 @@ fn load(journal_file: cli.File, snapshot_file: cli.File) -> (Timeline, Exit) {
   }
 
   (known, if damage.is_empty() and conflicts.is_empty() { :ok } else { :flawed_input })
+}
+
+fn load(journal_file: cli.File, snapshot_file: cli.File?) -> (Timeline, Exit) {
+  contents = io.read(journal_file.path())
+  if standalone.has_magic(contents) {
+    if snapshot_file is not none {
+      fail bad_file(journal_file, "a standalone journal takes no --snapshot")
+    }
+
+    known = standalone.decode(contents) catch e { fail bad_file(journal_file, "{e}") }
+    return (known, :ok)
+  }
+
+  found = journal.decode(contents) catch e { fail bad_file(journal_file, "{e}") }
+  later = snapshot_file else fail bad_file(journal_file, "a server's journal needs --snapshot")
+  rewind_from(later, found)
 }
 
 fn parse_target(text: Str) -> Target {
@@ -118,14 +140,26 @@ fn find(journal_file: cli.File, wanted: Str, options: Find) -> Exit {
   exit
 }
 
+fn extract(journal_file: cli.File, folder: Str, options: Extract) -> Exit {
+  (known, exit) = load(journal_file, options.snapshot)
+  saved = excerpt_of(known, folder)
+  io.save_new(options.out.path(), standalone.encode(saved))
+  Console.print("wrote {saved.events.size.with_noun("event", "events")} to {options.out}")
+  exit
+}
+
 fn run(command: Command) -> Exit {
   match command {
     :events(journal_file, options) => print_events(journal_file, options)
     :find(journal_file, path, options) => find(journal_file, path, options)
+    :extract(journal_file, folder, options) => extract(journal_file, folder, options)
   }
 }
 
 fn main() -> u8 {
+  // No existing file is changed: `save_new` only writes under a name that's free.
+  claim never uses files except [files.read, io.save_new]
+
   command = cli.read<Command>("pathfinder") catch e { return cli.report(e) }
   exit = run(command) catch e {
     failure = match e {

@@ -1,5 +1,7 @@
 // These tests run the real main on a simulated machine, which starts with README.md's example.
-import server/scenarios { CommandResult, run_command, write_file }
+import server/scenarios {
+  CommandResult, check_all_or_nothing, check_concurrent, read_file_bytes, run_command, write_file,
+}
 import ./samples { entry, journal_file }
 
 const example_journal: [u8] = embed "../examples/server.journal"
@@ -151,4 +153,45 @@ test "a path that two items had has to be narrowed to one" with scenarios {
     expect run_command("events j -s s -f /Archive") == refuses(3, expected)
     expect run_command("events j -s s -f 2@11") == prints("11      deleted     #2       /Archive")
   })
+}
+
+test "a standalone journal works with every command, and needs no snapshot" with scenarios {
+  with_example(() => {
+    expect run_command("extract j /Projects/Apollo -s s -o apollo")
+      == CommandResult { stdout: "wrote 7 events to apollo\n", stderr: apollo_warning }
+    expect run_command("events apollo") == prints(apollo_events)
+    expect read_file_bytes("apollo") is some(saved) and not saved.contains("Gemini")
+
+    plan = "/Projects/Apollo/plan.txt"
+    expect run_command("find apollo {plan}") == run_command("find j {plan} -s s")
+    expect run_command("extract apollo {plan} -o plan").exit_code == 0
+    expect run_command("events plan").stdout == run_command("events j -s s -f {plan}").stdout
+
+    expect run_command("events apollo -s s")
+      == refuses(2, "apollo: a standalone journal takes no --snapshot")
+    expect run_command("events j") == refuses(2, "j: a server's journal needs --snapshot")
+  })
+}
+
+test "the root's standalone journal has everything" with scenarios {
+  with_example(() => {
+    expect run_command("extract j / -s s -o all") == prints("wrote 9 events to all")
+    expect run_command("events all") == run_command("events j -s s")
+  })
+}
+
+test "extract never replaces a file" with scenarios {
+  with_example(() => {
+    expect run_command("extract j / -s s -o j") == refuses(2, "j: it already exists")
+    expect read_file_bytes("j") == example_journal
+  })
+}
+
+test "whatever fails, a standalone journal is whole or absent" with scenarios {
+  with_example(() => check_all_or_nothing("extract j / -s s -o out", reads: ["events out"]))
+}
+
+test "two commands at once act as if one ran after the other" with scenarios {
+  other = each("extract j /Projects/Gemini -s s -o out", "events out")
+  with_example(() => check_concurrent("extract j / -s s -o out", other))
 }

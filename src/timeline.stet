@@ -2,6 +2,7 @@
 //
 // No path is stored. Each is read off its item's folders as they were at that time, which is how a
 // folder's move reaches everything beneath it.
+import bytes { Bytes }
 import ./items { Number, Place, Span, Time }
 import ./journal { Action, Entry }
 import ./rewind { Sighting, Stay }
@@ -9,12 +10,25 @@ import ./snapshot { Snapshot }
 
 pub data Event { at: Time, action: Action, item: Number }
 
-// Each list is oldest first.
+// Each list is oldest first, which the binary searches below rely on.
 pub data Timeline {
   events: List<Event>,
   gaps: List<Span>,
   stays: Map<Number, List<Stay>>,
   snapshot_at: Time,
+}
+  where every index in 1..events.size { events[index - 1].at < events[index].at },
+    every index in 1..gaps.size { gaps[index - 1].last + 1 < gaps[index].first },
+    gaps.all(gap => gap.last < snapshot_at),
+    stays.all((_, track) => is_in_order(track, snapshot_at))
+
+pub Timeline is Bytes { is_saved = true }
+
+fn is_in_order(stays: [Stay], snapshot_at: Time) -> Bool {
+  stays.all(stay => stay.span.last <= snapshot_at) and every index in 1..stays.size {
+    stays[index - 1].span.last < stays[index].span.first
+      and stays[index - 1].life <= stays[index].life
+  }
 }
 
 // What's next known of the item after this entry disagrees with it, and no gap explains that.

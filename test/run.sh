@@ -26,6 +26,11 @@ expect_exit 0 "$PROGRAM" events server.journal -s snapshot.json
 expect_text out '/Projects?/Apollo/plan.txt'
 expect_text out '/Archive/Apollo 2026/plan.txt'
 
+head -n 8 out > expected
+expect_exit 0 "$PROGRAM" extract server.journal /Projects/Apollo -s snapshot.json -o apollo.journal
+expect_exit 0 "$PROGRAM" events apollo.journal
+diff expected out
+
 expect_exit 2 "$PROGRAM" events missing -s snapshot.json
 expect_text err 'no such file or folder'
 
