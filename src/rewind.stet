@@ -95,9 +95,24 @@ fn ending(sightings: [Sighting], final_stretch: Span) -> Next {
 // `sightings` are oldest first. The journal begins at `start`, and `final_stretch` ends with the
 // snapshot.
 pub fn track(sightings: [Sighting], start: Time, final_stretch: Span) -> Track {
+  require every index in 1..sightings.size { sightings[index - 1].at < sightings[index].at }
+
+  claim every stay in result.stays { stay.is_guess or is_backed(stay, sightings) }
+
+  // Not everything is a guess: each sighting is certain for its own time.
+  claim every sighting in sightings {
+    any stay in result.stays { not stay.is_guess and stay.span.has(sighting.at) }
+  }
+
   var stays = List<Stay>(), conflicts = List<Time>()
   var next = ending(sightings, final_stretch)
   for index, sighting in reverse sightings {
+    invariant if index < sightings.size { next.at == sightings[index].at }
+    invariant every stay in stays { stay.is_guess or is_backed(stay, sightings) }
+    invariant every done in sightings[index..] {
+      any stay in stays { not stay.is_guess and stay.span.has(done.at) }
+    }
+
     is_first_in_stretch = index == 0 or sightings[index - 1].at < sighting.stretch.first
     sure = sure_stay(sighting, is_first_in_stretch, next)
     if is_conflict(sighting, next) { conflicts.push(sighting.at) }
@@ -129,4 +144,57 @@ pub fn track(sightings: [Sighting], start: Time, final_stretch: Span) -> Track {
 
   stays.reverse()
   Track { stays, conflicts }
+}
+
+// ## A stay that isn't a guess is true
+
+// Whether this sighting changes the number's place between `at` and `at + 1`.
+spec fn changes_after(sighting: Sighting, at: Int) -> Bool {
+  match sighting.action {
+    :deleted => sighting.at == at
+    :created | :moved_to => sighting.at == at + 1
+    :changed | :moved_from => false
+  }
+}
+
+// The stay was seen, and neither a gap nor a change falls inside it.
+spec fn is_backed(stay: Stay, sightings: [Sighting]) -> Bool {
+  was_seen = any sighting in sightings {
+    stay.span.has(sighting.at)
+      and sighting.place == stay.place
+      and sighting.stretch.has(stay.span.first)
+      and sighting.stretch.has(stay.span.last)
+  }
+
+  was_seen and every sighting in sightings {
+    every at in stay.span.first..stay.span.last { not changes_after(sighting, at) }
+  }
+}
+
+// Whether the server could have written these sightings, if `truth[at]` is where the number really
+// was at each time. Inside a gap, anything may have happened.
+spec fn could_explain(truth: [Place?], sightings: [Sighting]) -> Bool {
+  every sighting in sightings {
+    sighting.stretch.last < truth.size
+      and truth[sighting.at] == sighting.place
+      and every at in sighting.stretch.first..sighting.stretch.last {
+        truth[at] == truth[at + 1] or any other in sightings { changes_after(other, at) }
+      }
+  }
+}
+
+pub proof fn sure_stays_are_true(truth: [Place?], sightings: [Sighting], stay: Stay) {
+  require could_explain(truth, sightings), is_backed(stay, sightings)
+  claim every at in stay.span.first..=stay.span.last { truth[at] == stay.place }
+
+  prove every at in stay.span.first..=stay.span.last { truth[at] == truth[stay.span.first] } by {
+    never_changes(truth, stay.span.first, at)
+  }
+}
+
+proof fn never_changes(truth: [Place?], first: Int, last: Int) {
+  require 0 <= first <= last < truth.size, every at in first..last { truth[at] == truth[at + 1] }
+  claim truth[first] == truth[last]
+
+  if first < last { never_changes(truth, first, last - 1) }
 }
