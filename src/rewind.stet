@@ -96,6 +96,7 @@ fn ending(sightings: [Sighting], final_stretch: Span) -> Next {
 // snapshot.
 pub fn track(sightings: [Sighting], start: Time, final_stretch: Span) -> Track {
   require every index in 1..sightings.size { sightings[index - 1].at < sightings[index].at }
+  require every sighting in sightings { sighting.at <= final_stretch.last }
 
   claim every stay in result.stays { stay.is_guess or is_backed(stay, sightings) }
 
@@ -104,11 +105,26 @@ pub fn track(sightings: [Sighting], start: Time, final_stretch: Span) -> Track {
     any stay in result.stays { not stay.is_guess and stay.span.has(sighting.at) }
   }
 
+  // No stay and no life reaches across a deletion or a creation, so two owners of the number never
+  // share one.
+  claim every stay in result.stays { keeps_apart(stay, sightings) }
+
   var stays = List<Stay>(), conflicts = List<Time>()
   var next = ending(sightings, final_stretch)
   for index, sighting in reverse sightings {
-    invariant if index < sightings.size { next.at == sightings[index].at }
+    invariant if sightings.get(index) is some(done) {
+      next.at == done.at
+        and next.before == done.before()
+        and stays.last() is some(earliest)
+        and earliest.life == next.life
+        and earliest.span.has(done.at)
+    } else {
+      next == ending(sightings, final_stretch)
+    }
+
+    invariant next.life >= min(next.at, final_stretch.last)
     invariant every stay in stays { stay.is_guess or is_backed(stay, sightings) }
+    invariant every stay in stays { keeps_apart(stay, sightings) }
     invariant every done in sightings[index..] {
       any stay in stays { not stay.is_guess and stay.span.has(done.at) }
     }
@@ -139,8 +155,15 @@ pub fn track(sightings: [Sighting], start: Time, final_stretch: Span) -> Track {
   }
 
   if next.before is :at(_) and stays.last() is some(earliest) {
+    prove every sighting in sightings {
+      sighting.at >= earliest.span.first
+        and (sighting.action != :created or sighting.at > earliest.span.first)
+    }
+
     add_guess(edit stays, earliest, start, earliest.span.first - 1)
   }
+
+  prove every stay in stays { keeps_apart(stay, sightings) }
 
   stays.reverse()
   Track { stays, conflicts }
@@ -197,4 +220,20 @@ proof fn never_changes(truth: [Place?], first: Int, last: Int) {
   claim truth[first] == truth[last]
 
   if first < last { never_changes(truth, first, last - 1) }
+}
+
+// ## A reused number is a new life
+
+spec fn is_on_one_side(stay: Stay, boundary: Int) -> Bool {
+  if stay.life < boundary { stay.span.last < boundary } else { stay.span.first >= boundary }
+}
+
+spec fn keeps_apart(stay: Stay, sightings: [Sighting]) -> Bool {
+  every sighting in sightings {
+    match sighting.action {
+      :created => is_on_one_side(stay, sighting.at)
+      :deleted => is_on_one_side(stay, sighting.at + 1)
+      :changed | :moved_from | :moved_to => true
+    }
+  }
 }
