@@ -30,3 +30,5 @@ pub fn decode(file: [u8]) -> Timeline {
   if file.le32(magic.size) != crc.crc32(0, body) { fail Damaged {} }
   bytes.try_decode<Timeline>(body) else fail Damaged {}
 }
+
+pub proof fn reads_back(known: Timeline) { claim decode(encode(known)) == known }

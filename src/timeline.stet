@@ -106,6 +106,10 @@ pub fn build(take entries: List<Entry>, take latest: Snapshot) -> (Timeline, Lis
 }
 
 pub fn Timeline.stay_at(self, item: Number, at: Int) -> read Stay? {
+  claim if result is some(found) {
+    found.span.has(at) and @stays.get(item) is some(track) and track.has(found)
+  }
+
   stays = try @stays.get(item)
   stay = try stays.get(stays.partition_point(each => each.span.last < at))
   if stay.span.has(at) { stay } else { none }
@@ -145,12 +149,36 @@ fn Timeline.is_parent(self, folder: Stay, child: Stay) -> Bool {
   not child.is_guess or @stay_at(child.place.parent, child.seen_at)?.life == folder.life
 }
 
+// Each part is the parent of the one before, and is named as it was at that very time.
+spec fn Timeline.climbs(self, item: Number, at: Int, parts: [Part], top: Number) -> Bool {
+  top == (parts.last()?.stay.place.parent else item) and every index, part in parts {
+    part.item == (if index == 0 { item } else { parts[index - 1].stay.place.parent })
+      and part.stay.span.has(at)
+      and @stays.get(part.item) is some(track)
+      and track.has(part.stay)
+  }
+}
+
+// A part is marked just if it, or a part below it, is a guess.
+spec fn marks_guesses(parts: [Part]) -> Bool {
+  every index, part in parts {
+    part.is_doubtful == any below in 0..=index { parts[below].stay.is_guess }
+  }
+}
+
 pub fn Timeline.route(self, item: Number, at: Int) -> Route {
+  claim @climbs(item, at, result.parts, result.top)
+  claim marks_guesses(result.parts)
+
   var parts = List<Part>(), top = item, is_doubtful = false
 
   // Guesses from different times can put a folder inside itself.
   var visited = Set<Number>()
   while top != items.root and not visited.has(top) {
+    invariant @climbs(item, at, parts, top)
+    invariant marks_guesses(parts)
+    invariant is_doubtful == parts.any(part => part.stay.is_guess)
+
     stay = @stay_at(top, at) else break
     if parts.last() is some(child) and not @is_parent(stay, child.stay) { break }
 
