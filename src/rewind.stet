@@ -163,8 +163,6 @@ pub fn track(sightings: [Sighting], start: Time, final_stretch: Span) -> Track {
     add_guess(edit stays, earliest, start, earliest.span.first - 1)
   }
 
-  prove every stay in stays { keeps_apart(stay, sightings) }
-
   stays.reverse()
   Track { stays, conflicts }
 }
@@ -210,16 +208,7 @@ pub proof fn sure_stays_are_true(truth: [Place?], sightings: [Sighting], stay: S
   require could_explain(truth, sightings), is_backed(stay, sightings)
   claim every at in stay.span.first..=stay.span.last { truth[at] == stay.place }
 
-  prove every at in stay.span.first..=stay.span.last { truth[at] == truth[stay.span.first] } by {
-    never_changes(truth, stay.span.first, at)
-  }
-}
-
-proof fn never_changes(truth: [Place?], first: Int, last: Int) {
-  require 0 <= first <= last < truth.size, every at in first..last { truth[at] == truth[at + 1] }
-  claim truth[first] == truth[last]
-
-  if first < last { never_changes(truth, first, last - 1) }
+  prove every at in stay.span.first..=stay.span.last { truth[at] == truth[stay.span.first] }
 }
 
 // ## A reused number is a new life

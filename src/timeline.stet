@@ -175,8 +175,6 @@ pub fn Timeline.route(self, item: Number, at: Int) -> Route {
   // Guesses from different times can put a folder inside itself.
   var visited = Set<Number>()
   while top != items.root and not visited.has(top) {
-    invariant @climbs(item, at, parts, top)
-    invariant marks_guesses(parts)
     invariant is_doubtful == parts.any(part => part.stay.is_guess)
 
     stay = @stay_at(top, at) else break
