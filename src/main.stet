@@ -3,7 +3,6 @@ import cli
 import io
 import ./excerpt
 import ./history { Match }
-import ./items
 import ./journal
 import ./report
 import ./snapshot
@@ -13,6 +12,7 @@ import ./timeline { Timeline }
 
 // Recovers the full path that each file had at every entry of a change journal.
 // A part of a path that ends in ? is a guess, which a gap in the journal has made doubtful.
+// PATH and FOLDER are a path that the item had at any time, or an id that `find` prints.
 type Command =
   | events(journal: cli.File, Events)  // print each event, with its path at the time
   | find(journal: cli.File, path: Text, Find)  // say what became of each item that had a path
@@ -55,8 +55,7 @@ fn bad_file(file: cli.File, reason: Str) -> Failure {
 
 fn tell(message: Str) { io.print_error("pathfinder: {message}") }
 
-// Reports each flaw in the input that can be worked around, and returns the exit that they call
-// for.
+// Damage and conflicts don't stop the command, but each is reported, and they set its exit.
 fn rewind_from(snapshot_file: cli.File, take found: journal.Journal) -> (Timeline, Exit) {
   listing = io.read(snapshot_file.path())
   latest = snapshot.decode(listing) catch e { fail bad_file(snapshot_file, "{e}") }
@@ -119,10 +118,7 @@ fn excerpt_of(known: Timeline, folder: Str) -> Timeline {
   }
 
   chosen = found[0].history
-  if chosen.item != items.root and known.gaps.any(gap => chosen.span.has(gap.first)) {
-    tell("#{chosen.item} is followed across a gap, in which it may have been replaced")
-  }
-
+  for warning in report.history_warnings(known, chosen) { tell(warning) }
   excerpt.of_folder(known, chosen)
 }
 

@@ -195,3 +195,22 @@ test "two commands at once act as if one ran after the other" with scenarios {
   other = each("extract j /Projects/Gemini -s s -o out", "events out")
   with_example(() => check_concurrent("extract j / -s s -o out", other))
 }
+
+test "a history that a gap cuts short says so, and has nothing from the other side" with scenarios {
+  gap = "gap     entries 2 to 11 are missing\n"
+  with_example(() => {
+    write_file("j", journal_file([
+      entry(1, :created, 2, 0, "Payroll"),
+      entry(12, :changed, 2, 0, "Archive"),
+    ]))
+    expect run_command("events j -s s -f /Payroll") == CommandResult {
+      stdout: "1       created     #2       /Payroll\n{gap}",
+      stderr: "pathfinder: #2 can't be followed past entry 1\n",
+    }
+
+    expect run_command("events j -s s -f /Archive") == CommandResult {
+      stdout: "{gap}12      changed     #2       /Archive\n",
+      stderr: "pathfinder: #2 can't be followed back across the gap that ends at entry 11\n",
+    }
+  })
+}

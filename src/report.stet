@@ -1,5 +1,5 @@
 // The text that the commands print.
-import ./history { Match }
+import ./history { History, Match }
 import ./items { Span }
 import ./timeline { Event, Route, Timeline }
 
@@ -78,4 +78,23 @@ pub fn match_text(known: Timeline, found: Match) -> Text {
   }
 
   text
+}
+
+// How gaps may have made a history too long or too short.
+pub fn history_warnings(known: Timeline, followed: History) -> List<Text> {
+  History { item, span } = followed
+  var warnings = List<Text>()
+  if known.gap_at(span.first - 1) is some(gap) and not known.has_event(span.first, :created, item) {
+    warnings.push("#{item} can't be followed back across the gap that ends at entry {gap.last}")
+  }
+
+  if item != items.root and known.gaps.any(gap => span.has(gap.first)) {
+    warnings.push("#{item} is followed across a gap, in which it may have been replaced")
+  }
+
+  if followed.fate(known) is :lost(_) {
+    warnings.push("#{item} can't be followed past entry {span.last}")
+  }
+
+  warnings
 }
