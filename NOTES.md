@@ -17,3 +17,19 @@
 5. A folder's standalone journal shows all of its events, with the paths and marks that they had in
    the server's journal.
 6. No existing file is ever changed, since it may be evidence.
+
+## Other rules
+- Everything above a doubtful folder is marked too, since the folder may have been somewhere else.
+- A folder that has no entry before a gap is guessed to have been where it's next seen. Events inside
+  it then count as its history, with their paths marked.
+- There's no guess between two sightings of a number in different places, and a guess is never put
+  inside another owner of its parent's number. The path begins `#NUMBER?` there, as it does where it
+  would run in a circle.
+- Damaged bytes in the server's journal are skipped, and the entries that they held become a gap.
+- These are refused: entries out of order, a snapshot that's older than the journal or isn't a tree,
+  and a standalone journal with any damage.
+- A folder's events are its own, those of whatever was beneath it at the time, both halves of a move
+  in or out, and the moves of the folders above it. Every gap is kept. A file or `/` may be chosen too.
+- A standalone journal also names what the snapshot has in the folder, so that it can be found.
+- In a printed name, `?`, `\` and control characters are escaped, as in `\u{3f}`. A path on the
+  command line is written without escapes or marks, and has to match exactly, including case.
