@@ -27,6 +27,7 @@ begins `#7?/` is in folder number 7, whose place can't even be guessed.
 that path, with an id: `3@6` is whatever had number 3 at entry 6. An id can stand in for a path.
 
     $ tmp/pathfinder find examples/server.journal /Projects/Apollo -s examples/snapshot.json
+    pathfinder: #3 is followed across a gap, in which it may have been replaced
     3@6 /Projects/Apollo
       now at /Archive/Apollo 2026
 

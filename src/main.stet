@@ -107,10 +107,17 @@ fn matches(known: Timeline, wanted: Str) -> List<Match> {
   found
 }
 
+fn warn_of_crossings(known: Timeline, found: [Match]) {
+  for each_match in found {
+    if report.crossing_warning(known, each_match.history) is some(warning) { tell(warning) }
+  }
+}
+
 // Items that had the same path are never merged, so the user has to choose one.
 fn excerpt_of(known: Timeline, folder: Str) -> Timeline {
   found = matches(known, folder)
   if found.size > 1 {
+    warn_of_crossings(known, found)
     choices = found.map(choice => report.match_text(known, choice)).join("")
     message =
       "{found.size} items have had that path, so choose one by its id:\n{choices.trim_suffix("\n")}"
@@ -132,6 +139,7 @@ fn print_events(journal_file: cli.File, options: Events) -> Exit {
 fn find(journal_file: cli.File, wanted: Str, options: Find) -> Exit {
   (known, exit) = load(journal_file, options.snapshot)
   found = matches(known, wanted)
+  warn_of_crossings(known, found)
   io.with_stdout(add => for each_match in found { add(report.match_text(known, each_match)) })
   exit
 }

@@ -77,8 +77,11 @@ test "input that can't be used is refused" with scenarios {
 
 test "find says where an item went" with scenarios {
   with_example(() => {
-    expect run_command("find j /Projects/Apollo -s s")
-      == prints("3@6 /Projects/Apollo\n  now at /Archive/Apollo 2026")
+    expect run_command("find j /Projects/Apollo -s s") == CommandResult {
+      stdout: "3@6 /Projects/Apollo\n  now at /Archive/Apollo 2026\n",
+      stderr: apollo_warning,
+    }
+
     expect run_command("find j /Projects/Apollo/budget.xls -s s") == prints(
       "5@6 /Projects/Apollo/budget.xls\n  deleted at entry 10 from /Archive/Apollo 2026/budget.xls"
     )
@@ -212,5 +215,36 @@ test "a history that a gap cuts short says so, and has nothing from the other si
       stdout: "{gap}12      changed     #2       /Archive\n",
       stderr: "pathfinder: #2 can't be followed back across the gap that ends at entry 11\n",
     }
+  })
+}
+
+test "every command says when it takes a history across a gap" with scenarios {
+  wanted = each("4@1", "4@9", "/r")
+  command = each("find j {wanted}", "events j -f {wanted}", "extract j {wanted} -o out")
+  warning = "pathfinder: #4 is followed across a gap, in which it may have been replaced\n"
+  with_example(() => {
+    write_file("j", journal_file([entry(1, :created, 4, 0, "r"), entry(9, :changed, 4, 0, "r")]))
+    write_file("s", `{"last_entry":9,"items":[{"number":4,"parent":0,"name":"r"}]}`)
+    done = run_command("{command} -s s")
+    expect done.exit_code == 0 and done.stderr == warning
+
+    expect run_command("extract j / -s s -o all") == prints("wrote 2 events to all")
+    expect run_command("find all {wanted}").stderr == warning
+  })
+}
+
+test "a list of items to choose from says which were followed across a gap" with scenarios {
+  expected = """
+    #4 is followed across a gap, in which it may have been replaced
+    pathfinder: 2 items have had that path, so choose one by its id:
+    3@1 /r
+      deleted at entry 1 from /r
+    4@10 /r
+      now at /r
+    """
+  with_example(() => {
+    write_file("j", journal_file([entry(1, :deleted, 3, 0, "r"), entry(2, :created, 4, 0, "r")]))
+    write_file("s", `{"last_entry":9,"items":[{"number":4,"parent":0,"name":"r"}]}`)
+    expect run_command("events j -s s -f /r") == refuses(3, expected)
   })
 }

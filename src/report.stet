@@ -80,6 +80,13 @@ pub fn match_text(known: Timeline, found: Match) -> Text {
   text
 }
 
+// A history that crosses a gap rests on an assumption, which the user has to be told of.
+pub fn crossing_warning(known: Timeline, followed: History) -> Text? {
+  History { item, span } = followed
+  if item == items.root or not known.gaps.any(gap => span.has(gap.first)) { return none }
+  "#{item} is followed across a gap, in which it may have been replaced"
+}
+
 // How gaps may have made a history too long or too short.
 pub fn history_warnings(known: Timeline, followed: History) -> List<Text> {
   History { item, span } = followed
@@ -88,10 +95,7 @@ pub fn history_warnings(known: Timeline, followed: History) -> List<Text> {
     warnings.push("#{item} can't be followed back across the gap that ends at entry {gap.last}")
   }
 
-  if item != items.root and known.gaps.any(gap => span.has(gap.first)) {
-    warnings.push("#{item} is followed across a gap, in which it may have been replaced")
-  }
-
+  if crossing_warning(known, followed) is some(warning) { warnings.push(warning) }
   if followed.fate(known) is :lost(_) {
     warnings.push("#{item} can't be followed past entry {span.last}")
   }
