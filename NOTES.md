@@ -25,6 +25,8 @@
 - There's no guess between two sightings of a number in different places, and a guess is never put
   inside another owner of its parent's number. The path begins `#NUMBER?` there, as it does where it
   would run in a circle.
+- A history doesn't cross a gap if the entries beside it show that a folder above was deleted, created
+  or moved into place, even though its path is the same.
 - Damaged bytes in the server's journal are skipped, and the entries that they held become a gap.
 - These are refused: entries out of order, a snapshot that's older than the journal or isn't a tree,
   and a standalone journal with any damage.

@@ -6,12 +6,16 @@ import ./timeline { Route, Timeline }
 pub data History { item: Number, span: Span }
 
 // A gap can hide a deletion and the reuse of its number, or of a whole tree's numbers. So a history
-// only crosses one if the full path is the same on both sides.
+// only crosses one if the full path is the same on both sides, and nothing on it begins a new life.
 fn crosses(known: Timeline, item: Number, gap: Span) -> Bool {
   before = known.route(item, gap.first - 1)
   after = known.route(item, gap.last + 1)
   before.is_whole()
-    and before.parts.map(part => part.stay.place) == after.parts.map(part => part.stay.place)
+    and before.parts.size == after.parts.size
+    and every index, part in before.parts {
+      part.stay.place == after.parts[index].stay.place
+        and part.stay.life == after.parts[index].stay.life
+    }
 }
 
 // The history of the item that had this number at this time.

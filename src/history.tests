@@ -1,11 +1,11 @@
 import ./journal { Entry }
-import ./model { Change, Item, Name }
+import ./model { Change, Item, Name, Trial }
+import ./report
 import ./samples { entry }
 import ./snapshot { Listed, Snapshot }
 
 fn owner(server: model.Server, number: Number, time: Int) -> Item? {
-  tree = server.records.get(time - 1)?.tree else server.tree
-  tree.first_where(item => item.number == number)
+  server.tree_at(time).first_where(item => item.number == number)
 }
 
 test "with no gap, a path finds each item that had it, with all its life and no more" (
@@ -66,6 +66,71 @@ test "whatever is lost, two items share a history only if a gap hides all that d
   }
 }
 
+fn true_path(server: model.Server, number: Number, time: Int) -> List<(Number, Text)> {
+  model.path_in(server.tree_at(time), number).map(item => (item.number, item.name))
+}
+
+test "a history crosses a gap just if the full path is the same on both sides" (seed: u64) {
+  for Trial { server, lost } in model.trials(seed) {
+    entries = server.journal(lost)
+    (known, _) = timeline.build(entries, server.snapshot())
+    for gap in known.gaps {
+      (earlier, later) = (gap.first - 1, gap.last + 1)
+
+      // The entries beside the gap may show that something didn't stay through it.
+      unsettled = entries.filter(each => {
+        (each.at == earlier and each.action == :deleted)
+          or (each.at == later and each.action is :created | :moved_to)
+      })
+
+      for number, _ in known.stays {
+        is_crossed = (at(known, number, earlier) else continue).span.has(later)
+        route = known.route(number, earlier)
+        is_settled = not route.parts.any(part => unsettled.any(each => each.item == part.item))
+        before = report.path_text(route)
+        after = report.path_text(known.route(number, later))
+        if is_crossed {
+          expect before.starts_with("/") and before.replace("?", "") == after.replace("?", "")
+          expect is_settled
+        }
+
+        if not before.has('?') and not after.has('?') {
+          is_same_path = true_path(server, number, earlier) == true_path(server, number, later)
+          expect is_crossed == (is_same_path and is_settled)
+        }
+      }
+    }
+  }
+}
+
+test "whatever is lost, a history has two items only with a warning" (seed: u64) {
+  for Trial { server, lost } in model.trials(seed) {
+    (known, _) = timeline.build(server.journal(lost), server.snapshot())
+    times = server.times(lost)
+    for Entry { at: asked, item, .. } in server.journal(lost) {
+      found = at(known, item, asked) else panic("an entry's item has no history")
+      for time in times.filter(each => found.span.has(each)) {
+        expect at(known, item, time) == found
+        if owner(server, item, time)?.identity != owner(server, item, asked)?.identity {
+          expect report.crossing_warning(known, found) is not none
+        }
+      }
+    }
+  }
+}
+
+test "whatever is lost, each unmarked path finds the item that had it" (seed: u64) {
+  for Trial { server, lost } in model.trials(seed) {
+    (known, _) = timeline.build(server.journal(lost), server.snapshot())
+    for Entry { at: time, item, .. } in server.journal(lost) {
+      path = report.path_text(known.route(item, time))
+      if path.has('?') { continue }
+      found = with_path(known, path[1..].split('/').list())
+      expect found.count(each => each.history == at(known, item, time)) == 1
+    }
+  }
+}
+
 fn timeline_of(entries: [Entry], rows: [(Number, Number, Str)]) -> Timeline {
   listing = rows.map(((number, parent, name)) => Listed { number, parent, name })
   timeline.build(entries, Snapshot { last_entry: 9, items: listing }).0
@@ -90,4 +155,16 @@ test "a folder with no entry of its own is found by a path that its parent's mov
   )
   expect with_path(known, ["old", "src"])
     == [Match { history: History { item: 2, span: Span { first: 8, last: 10 } }, at: 8 }]
+}
+
+test "a history stops at a gap if a folder above is known to be new, though its path is the same" {
+  known = timeline_of(
+    [
+      entry(1, :created, 1, 0, "a"),
+      entry(2, :created, 2, 1, "file"),
+      entry(5, :created, 1, 0, "a"),
+    ],
+    [(1, 0, "a"), (2, 1, "file")],
+  )
+  expect at(known, 2, 2)?.span == Span { first: 2, last: 2 }
 }

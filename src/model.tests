@@ -1,5 +1,6 @@
 // A model of the server, which runs forward and so knows the true path at every entry. It reuses
 // numbers as soon as it can, and has few names, so that a new item often looks like an old one.
+import random
 import ./items { Number }
 import ./journal { Action, Entry }
 import ./samples
@@ -95,4 +96,45 @@ pub fn Server.journal(self, lost: [u8]) -> List<Entry> { @kept(lost).map(record 
 pub fn Server.snapshot(self) -> Snapshot {
   listing = @tree.map(item => Listed { number: item.number, parent: item.parent, name: item.name })
   Snapshot { last_entry: @records.size, items: listing }
+}
+
+// All the items that existed at an entry, or else in the snapshot.
+pub fn Server.tree_at(self, time: Int) -> [Item] {
+  if @records.get(time - 1) is some(record) { record.tree } else { @tree }
+}
+
+pub data Trial { server: Server, lost: List<u8> }
+
+fn draw_change(edit rng: random.Rng) -> Change {
+  (item, parent) = (u8(rng.below(256)), u8(rng.below(256)))
+  name = Name.all[rng.below(2)]
+  match rng.below(9) {
+    0 => :create(parent, name)
+    1..=3 => :create_deep(name)
+    4 => :change(item)
+    5 | 6 => :move(item, parent, name)
+    else => :delete(item)
+  }
+}
+
+// Long runs with a few wide gaps, which leave room for a whole tree to be replaced inside one.
+pub fn trials(seed: u64) -> List<Trial> {
+  var rng = random.new(seed), drawn = List<Trial>()
+  for _ in 0..10 {
+    server = run(List.filled_by(rng.between(5, 25), _ => draw_change(edit rng)))
+    var lost = List<u8>()
+    for _ in 0..rng.below(4) {
+      first = rng.below(server.records.size + 1)
+      for pick in first..first + rng.between(1, 6) { lost.push(u8(pick)) }
+    }
+
+    drawn.push(Trial { server, lost })
+  }
+
+  drawn
+}
+
+// The times of the entries that are left, and the snapshot's.
+pub fn Server.times(self, lost: [u8]) -> List<Int> {
+  @kept(lost).map(record => Int(record.entry.at)) + [@records.size + 1]
 }
