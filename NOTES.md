@@ -33,5 +33,8 @@
 - A folder's events are its own, those of whatever was beneath it at the time, both halves of a move
   in or out, and the moves of the folders above it. Every gap is kept. A file or `/` may be chosen too.
 - A standalone journal also names what the snapshot has in the folder, so that it can be found.
+- It has every path that its items ever had, even outside the folder, and so names the folders that
+  held them. `find` answers for these as from the server's journal, but may lack the lead to a number's
+  next owner. What they did outside the folder isn't among its events.
 - In a printed name, `?`, `\` and control characters are escaped, as in `\u{3f}`. A path on the
   command line is written without escapes or marks, and has to match exactly, including case.

@@ -1,7 +1,7 @@
 // Cuts a timeline down to what concerns one folder.
 //
-// The excerpt keeps whole stays and never rewrites one, so it has the same paths and the same
-// doubts as the timeline that it came from.
+// The excerpt keeps whole lives and never rewrites one, so each item that it knows has the same
+// paths, doubts and fate as in the timeline that it came from.
 import ./history { History }
 import ./items { Number, Time }
 import ./rewind { Stay }
@@ -46,46 +46,62 @@ fn events_of(known: Timeline, folder: History) -> List<Event> {
   kept
 }
 
-// A stay is known by its number and its start.
-type StayKey = (Number, Time)
+// An item is known by its number and its life.
+type LifeKey = (Number, Time)
 
-// Adds every stay that `Timeline.route` needs to give this route again.
-fn keep_route(edit kept: Set<StayKey>, known: Timeline, item: Number, at: Time) {
-  parts = known.route(item, at).parts
-  for index, part in parts {
-    kept.add((part.item, part.stay.span.first))
-    if part.stay.is_guess and parts.get(index + 1) is some(parent) {
-      witness = known.stay_at(parent.item, part.stay.seen_at) else panic("the route checked this")
-      kept.add((parent.item, witness.span.first))
+// The folder, the items that have these events, and those that the snapshot has in the folder.
+fn lives_seen(known: Timeline, folder: History, events: [Event]) -> List<LifeKey> {
+  var seen = events.map(event => (event.item, event.at))
+  seen.push((folder.item, folder.span.first))
+  for item, _ in known.stays {
+    if is_inside(known, folder, item, known.snapshot_at) { seen.push((item, known.snapshot_at)) }
+  }
+
+  seen.filter_map(((item, at)) => known.stay_at(item, at).map(stay => (item, stay.life)))
+}
+
+// These items, the folders that have ever held them, and so on upward.
+fn with_folders_above(known: Timeline, take lives: List<LifeKey>) -> Set<LifeKey> {
+  var kept = Set<LifeKey>(), pending = lives
+  while pending.pop() is some((item, life)) {
+    if kept.has((item, life)) { continue }
+    kept.add((item, life))
+    for stay in known.life_stays(item, life) {
+      for parent_life in known.parent_lives(stay) { pending.push((stay.place.parent, parent_life)) }
     }
   }
+
+  kept
 }
 
 pub fn of_folder(known: Timeline, folder: History) -> Timeline {
   events = events_of(known, folder)
-  var kept = Set<StayKey>()
-  for event in events { keep_route(edit kept, known, event.item, event.at) }
+  kept = with_folders_above(known, lives_seen(known, folder, events))
 
-  // So that they can still be found, keep each path that the folder had and all that was seen in
-  // it.
-  for at in known.path_times(folder.item, folder.span) {
-    keep_route(edit kept, known, folder.item, at)
-  }
-
-  for item, stays in known.stays {
-    for stay in stays {
-      if not is_inside(known, folder, item, stay.seen_at) { continue }
-      kept.add((item, stay.span.first))
-      keep_route(edit kept, known, item, stay.seen_at)
-    }
-  }
-
-  var kept_stays = Map<Number, List<Stay>>()
-  for item, stays in known.stays {
-    wanted = stays.filter(stay => kept.has((item, stay.span.first)))
-    if not wanted.is_empty() { kept_stays[item] = wanted }
+  var stays = Map<Number, List<Stay>>()
+  for item, track in known.stays {
+    wanted = track.filter(stay => kept.has((item, stay.life)))
+    if not wanted.is_empty() { stays[item] = wanted }
   }
 
   // Any gap may have hidden an event in the folder, or put a path in doubt.
-  Timeline { events, gaps: known.gaps, stays: kept_stays, snapshot_at: known.snapshot_at }
+  var small = Timeline {
+    events,
+    gaps: known.gaps,
+    stays,
+    snapshot_at: known.snapshot_at,
+    unlisted: Set(),
+  }
+
+  small.unlisted = unlisted_ends(known, small)
+  small
+}
+
+// The creations and deletions of the excerpt's items that happened outside the folder.
+fn unlisted_ends(known: Timeline, small: Timeline) -> Set<Event> {
+  Set.of((known.events + known.unlisted.keys()).filter(event => {
+    event.action is :created | :deleted
+      and small.stay_at(event.item, event.at) is not none
+      and not small.has_event(event.at, event.action, event.item)
+  }))
 }

@@ -1,4 +1,4 @@
-import ./model { Change, Record }
+import ./model { Change, Record, Trial }
 import ./report
 
 fn history_of(known: Timeline, record: Record) -> History {
@@ -55,7 +55,12 @@ test "whatever is lost, an excerpt has the same paths, marks and gaps" (
 
   small = of_folder(known, folder)
   expect small.gaps == known.gaps
-  expect small.has_event(chosen.entry.at, chosen.entry.action, chosen.entry.item)
+  expect small.events.has(Event {
+    at: chosen.entry.at,
+    action: chosen.entry.action,
+    item: chosen.entry.item,
+  })
+
   for event in small.events {
     expect report.path_text(small.route(event.item, event.at))
       == report.path_text(known.route(event.item, event.at))
@@ -64,4 +69,32 @@ test "whatever is lost, an excerpt has the same paths, marks and gaps" (
   // The folder can be followed in its excerpt just as it could before.
   expect history_of(small, chosen) == folder
   expect of_folder(small, folder) == small
+}
+
+// What `find` says of an id, short of its lead to another item that had the number.
+fn answer(known: Timeline, item: Number, at: Time) -> List<Text>? {
+  found = try history.at(known, item, at)
+  text = report.match_text(known, history.Match { history: found, at })
+  [text.lines()[..2].join("\n")] + report.history_warnings(known, found)
+}
+
+test "whatever is lost, an excerpt says of each of its items what the server's journal does" (
+  seed: u64,
+) {
+  for Trial { server, lost } in model.trials(seed) {
+    records = server.kept(lost)
+    chosen = records.get(Int(seed % 8)) else continue
+    (known, _) = timeline.build(server.journal(lost), server.snapshot())
+    small = of_folder(known, history_of(known, chosen))
+    for event in small.events { expect answer(small, event.item, event.at) is not none }
+    for item, _ in small.stays {
+      for at in server.times(lost) {
+        lines = answer(small, item, at) else continue
+        expect lines == answer(known, item, at)
+        if known.gaps.is_empty() {
+          expect not lines.any(line => line.has('?') or line.contains("lost"))
+        }
+      }
+    }
+  }
 }

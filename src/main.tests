@@ -248,3 +248,35 @@ test "a list of items to choose from says which were followed across a gap" with
     expect run_command("events j -s s -f /r") == refuses(3, expected)
   })
 }
+
+test "a standalone journal follows an item that has left the folder" with scenarios {
+  (action, plan_row, fate) = each(
+    (journal.Action.changed, `,{"number":3,"parent":2,"name":"plan"}`, "now at"),
+    (journal.Action.deleted, "", "deleted at entry 5 from"),
+  )
+  folders = `{"number":1,"parent":0,"name":"Apollo"},{"number":2,"parent":0,"name":"Users"}`
+  with_example(() => {
+    write_file("j", journal_file([
+      entry(1, :moved_from, 3, 1, "plan"),
+      entry(2, :moved_to, 3, 2, "plan"),
+      entry(3, :moved_from, 2, 0, "Home"),
+      entry(4, :moved_to, 2, 0, "Users"),
+      entry(5, action, 3, 2, "plan"),
+    ]))
+    write_file("s", "\{\"last_entry\":5,\"items\":[{folders}{plan_row}]}")
+    expect run_command("extract j /Apollo -s s -o apollo") == prints("wrote 2 events to apollo")
+    expect run_command("find apollo /Apollo/plan")
+      == prints("3@1 /Apollo/plan\n  {fate} /Users/plan")
+    expect run_command("find apollo /Home") == prints("2@1 /Home\n  now at /Users")
+  })
+}
+
+// The first version of the program extracted this for /Projects/Apollo.
+const first_version: [u8] = embed "../examples/first-version.journal"
+
+test "a standalone journal from the first version can still be read" with scenarios {
+  with_example(() => {
+    write_file("old", first_version)
+    expect run_command("events old") == prints(apollo_events)
+  })
+}

@@ -16,6 +16,7 @@ pub data Timeline {
   gaps: List<Span>,
   stays: Map<Number, List<Stay>>,
   snapshot_at: Time,
+  unlisted: Set<Event> = Set(),  // In an excerpt, how its items began or ended outside the folder.
 }
   where every index in 1..events.size { events[index - 1].at < events[index].at },
     every index in 1..gaps.size { gaps[index - 1].last + 1 < gaps[index].first },
@@ -121,18 +122,39 @@ pub fn Timeline.gap_at(self, at: Int) -> Span? {
 }
 
 pub fn Timeline.has_event(self, at: Int, action: Action, item: Number) -> Bool {
-  @events.get(@events.partition_point(each => each.at < at)) is some(event)
-    and (event.at, event.action, event.item) == (at, action, item)
+  event = Event { at, action, item }
+  @events.get(@events.partition_point(each => each.at < at)) == event or @unlisted.has(event)
+}
+
+// All the stays of one item, oldest first.
+pub fn Timeline.life_stays(self, item: Number, life: Time) -> [Stay] {
+  stays = @stays.get(item) else return []
+  first = stays.partition_point(stay => stay.life < life)
+  stays[first..stays.partition_point(stay => stay.life <= life)]
 }
 
 // From the first to the last stay of the item that had this number at this time.
 pub fn Timeline.life_span(self, item: Number, at: Int) -> Span? {
-  life = (try @stay_at(item, at)).life
-  stays = try @stays.get(item)
-  Span {
-    first: stays[stays.partition_point(stay => stay.life < life)].span.first,
-    last: stays[stays.partition_point(stay => stay.life <= life) - 1].span.last,
+  stays = @life_stays(item, (try @stay_at(item, at)).life)
+  Span { first: stays[0].span.first, last: stays[stays.size - 1].span.last }
+}
+
+// The lives of the folders that a route may climb to from this stay.
+pub fn Timeline.parent_lives(self, child: Stay) -> List<Time> {
+  span = if child.is_guess {
+    Span { first: child.seen_at, last: child.seen_at }
+  } else {
+    child.span
   }
+
+  stays = @stays.get(child.place.parent) else return []
+  var lives = List<Time>(), index = stays.partition_point(each => each.span.last < span.first)
+  while stays.get(index) is some(stay) and stay.span.first <= span.last {
+    lives.push(stay.life)
+    index = stays.partition_point(each => each.life <= stay.life)
+  }
+
+  lives
 }
 
 // One name in a path.
