@@ -1,3 +1,4 @@
+import ./journal { Entry }
 import ./model { Change, Record, Trial }
 import ./report
 
@@ -39,6 +40,78 @@ test "with no gap, an excerpt has just the folder's events" (changes: List<Chang
 
   (known, _) = timeline.build(server.journal([]), server.snapshot())
   expect of_folder(known, history_of(known, chosen)).events.map(event => Int(event.at)) == expected
+}
+
+// The numbers on an item's path. They're the true ones if its route is whole and unmarked.
+fn numbers_on_path(known: Timeline, record: Record, item: Number) -> List<Number> {
+  route = known.route(item, record.entry.at)
+  if report.path_text(route).has('?') { return route.parts.map(part => part.item) }
+  model.path_in(record.tree, item).map(each => each.number)
+}
+
+test "whatever is lost, an excerpt has all of the folder's events and no others" (seed: u64) {
+  for Trial { server, lost } in model.trials(seed) {
+    records = server.kept(lost)
+    (known, _) = timeline.build(server.journal(lost), server.snapshot())
+    var folders = Set<History>()
+    for item, _ in known.stays {
+      folders.extend(server.times(lost).filter_map(at => history.at(known, item, at)))
+    }
+
+    for folder in folders {
+      var times = Set<Int>()
+      for record in records.filter(each => folder.span.has(each.entry.at)) {
+        Entry { at, action, item, .. } = record.entry
+        is_beneath = numbers_on_path(known, record, item).has(folder.item)
+        is_above = numbers_on_path(known, record, folder.item).has(item)
+        match action {
+          :moved_from => if is_beneath or is_above { times.extend([at, at + 1]) }
+          :moved_to => if is_beneath or is_above { times.extend([at - 1, at]) }
+          :created | :changed | :deleted => if is_beneath { times.add(at) }
+        }
+      }
+
+      expected = server.journal(lost).filter(entry => times.has(entry.at))
+      expect of_folder(known, folder).events
+        == expected.map(entry => Event { at: entry.at, action: entry.action, item: entry.item })
+    }
+  }
+}
+
+test "an excerpt names only its own items, and the folders that have held them" (seed: u64) {
+  for Trial { server, .. } in model.trials(seed) {
+    records = server.records
+    chosen = records.get(Int(seed % 8)) else continue
+    folder = identities_on_path(chosen, chosen.entry.item)[0]
+    (known, _) = timeline.build(server.journal([]), server.snapshot())
+    small = of_folder(known, history_of(known, chosen))
+
+    var expected = Set<Int>()
+    for event in small.events {
+      expected.add(identities_on_path(records[event.at - 1], event.item)[0])
+    }
+
+    for item in server.tree {
+      if model.path_in(server.tree, item.number).any(each => each.identity == folder) {
+        expected.add(item.identity)
+      }
+    }
+
+    paths = records.map(record => identities_on_path(record, record.entry.item))
+    while paths.first_where(each => expected.has(each[0]) and not each.all(id => expected.has(id)))
+        is some(path) {
+      expected.extend(path)
+    }
+
+    var named = Set<Int>()
+    for index, record in records {
+      if small.stay_at(record.entry.item, record.entry.at) is not none {
+        named.add(paths[index][0])
+      }
+    }
+
+    expect named == expected
+  }
 }
 
 test "whatever is lost, an excerpt has the same paths, marks and gaps" (

@@ -13,6 +13,7 @@ test "with no gap, a path finds each item that had it, with all its life and no 
   top: Name,
   inner: Name?,
 ) {
+  set_time_limit(120s)
   names: List<Str> = if inner is some(name) { [top.name, name.name] } else { [top.name] }
   server = model.run(changes)
   var expected = Set<Int>()

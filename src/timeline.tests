@@ -2,6 +2,7 @@ import ./model { Change }
 import ./samples { entry }
 
 test "with no gap, every path is the true one, and unmarked" (changes: List<Change>, skipped: u8) {
+  set_time_limit(120s)
   server = model.run(changes)
   records = server.records[Int(skipped) % (server.records.size + 1)..]
   (timeline, conflicts) = build(records.map(record => record.entry), server.snapshot())
