@@ -5,7 +5,7 @@
 import ./history { History }
 import ./items { Number, Time }
 import ./rewind { Stay }
-import ./timeline { Event, Timeline }
+import ./timeline { Event, Timeline, is_one_move }
 
 fn passes_through(known: Timeline, item: Number, at: Time, folder: Number) -> Bool {
   folder == items.root or known.route(item, at).parts.any(part => part.item == folder)
@@ -22,13 +22,6 @@ fn concerns(known: Timeline, folder: History, event: Event) -> Bool {
     and folder.span.has(event.at)
     and passes_through(known, folder.item, event.at, event.item)
   is_move_above or is_inside(known, folder, event.item, event.at)
-}
-
-fn is_one_move(from: Event, to: Event) -> Bool {
-  from.action == :moved_from
-    and to.action == :moved_to
-    and to.item == from.item
-    and to.at == from.at + 1
 }
 
 // A move into or out of the folder keeps both its entries, to show where from or where to.

@@ -68,9 +68,7 @@ fn rewind_from(snapshot_file: cli.File, take found: journal.Journal) -> (Timelin
     tell("skipped {run.size.with_noun("damaged byte", "damaged bytes")} at offset {run.offset}")
   }
 
-  for conflict in conflicts {
-    tell("no entry or gap explains what became of #{conflict.item} after entry {conflict.at}")
-  }
+  for conflict in conflicts { tell(report.conflict_text(conflict)) }
 
   (known, if damage.is_empty() and conflicts.is_empty() { :ok } else { :flawed_input })
 }

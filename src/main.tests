@@ -280,3 +280,31 @@ test "a standalone journal from the first version can still be read" with scenar
     expect run_command("events old") == prints(apollo_events)
   })
 }
+
+test "a folder that's moved from inside its own child is reported, and marked" with scenarios {
+  with_example(() => {
+    write_file("j", journal_file([
+      entry(11, :moved_from, 1, 5, "Projects"),
+      entry(12, :moved_to, 1, 0, "Projects"),
+    ]))
+    expect run_command("events j -s s") == CommandResult {
+      exit_code: 1,
+      stdout: "11      moved-from  #1       #1?/Gemini/Projects\n12      moved-to    #1       /Projects\n",
+      stderr: "pathfinder: #5 would have been inside itself at entry 11\n",
+    }
+  })
+}
+
+test "half of a move is reported, unless a gap may hide the rest" with scenarios {
+  with_example(() => {
+    other = entry(12, :changed, 2, 0, "Archive")
+    write_file("j", journal_file([entry(11, :moved_from, 1, 0, "Projects"), other]))
+    done = run_command("events j -s s")
+    expect done.exit_code == 1
+    expect done.stderr
+      == "pathfinder: entry 11 is only half of a move of #1, and no gap explains that\n"
+
+    write_file("j", journal_file([entry(10, :moved_from, 1, 0, "Projects"), other]))
+    expect run_command("events j -s s").exit_code == 0
+  })
+}

@@ -1,4 +1,5 @@
 // The text that the commands print.
+import ./conflicts { Conflict }
 import ./history { History, Match }
 import ./items { Span }
 import ./timeline { Event, Route, Timeline }
@@ -101,4 +102,13 @@ pub fn history_warnings(known: Timeline, followed: History) -> List<Text> {
   }
 
   warnings
+}
+
+pub fn conflict_text(conflict: Conflict) -> Text {
+  Conflict { at, item, kind } = conflict
+  match kind {
+    :unexplained => "no entry or gap explains what became of #{item} after entry {at}"
+    :half_move => "entry {at} is only half of a move of #{item}, and no gap explains that"
+    :inside_itself => "#{item} would have been inside itself at entry {at}"
+  }
 }

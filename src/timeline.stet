@@ -3,12 +3,20 @@
 // No path is stored. Each is read off its item's folders as they were at that time, which is how a
 // folder's move reaches everything beneath it.
 import bytes { Bytes }
+import ./conflicts { Conflict }
 import ./items { Number, Place, Span, Time }
 import ./journal { Action, Entry }
 import ./rewind { Sighting, Stay }
 import ./snapshot { Snapshot }
 
 pub data Event { at: Time, action: Action, item: Number }
+
+pub fn is_one_move(from: Event, to: Event) -> Bool {
+  from.action == :moved_from
+    and to.action == :moved_to
+    and to.item == from.item
+    and to.at == from.at + 1
+}
 
 // Each list is oldest first, which the binary searches below rely on.
 pub data Timeline {
@@ -31,9 +39,6 @@ fn is_in_order(stays: [Stay], snapshot_at: Time) -> Bool {
       and stays[index - 1].life <= stays[index].life
   }
 }
-
-// What's next known of the item after this entry disagrees with it, and no gap explains that.
-pub data Conflict { at: Time, item: Number }
 
 pub data StaleSnapshot { snapshot_entry: Time, journal_entry: Time }
 
@@ -95,15 +100,17 @@ pub fn build(take entries: List<Entry>, take latest: Snapshot) -> (Timeline, Lis
     Span { first: stretches[index].last + 1, last: stretches[index + 1].first - 1 }
   })
 
-  var stays = Map<Number, List<Stay>>(), conflicts = List<Conflict>()
+  var stays = Map<Number, List<Stay>>(), found = List<Conflict>()
   for item, sightings in sightings_of(entries, latest, stretches) {
     track = rewind.track(sightings, stretches[0].first, stretches[stretches.size - 1])
-    for at in track.conflicts { conflicts.push(Conflict { at, item }) }
+    for at in track.conflicts { found.push(Conflict { at, item, kind: :unexplained }) }
     stays[item] = track.stays
   }
 
-  conflicts.sort_by_int(conflict => conflict.at)
-  (Timeline { events, gaps, stays, snapshot_at }, conflicts)
+  known = Timeline { events, gaps, stays, snapshot_at }
+  found += conflicts.half_moves(known.events) + conflicts.circles(known)
+  found.sort_by_int(conflict => conflict.at)
+  (known, found)
 }
 
 pub fn Timeline.stay_at(self, item: Number, at: Int) -> read Stay? {
