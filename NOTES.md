@@ -28,6 +28,11 @@
 - A history doesn't cross a gap if the entries beside it show that a folder above was deleted, created
   or moved into place, even though its path is the same.
 - Damaged bytes in the server's journal are skipped, and the entries that they held become a gap.
+- These contradictions are reported, with exit code 1: a change of place or owner that no entry or gap
+  explains, half of a move, a folder inside itself, and an item in a folder that doesn't exist or is
+  being created or deleted. That item's path begins `#NUMBER?` until it leaves or a gap comes, even if
+  the number is reused. A standalone journal keeps those marks, but doesn't report anything again.
+- Two items may have the same name in one folder. That isn't a contradiction.
 - These are refused: entries out of order, a snapshot that's older than the journal or isn't a tree,
   and a standalone journal with any damage.
 - A folder's events are its own, those of whatever was beneath it at the time, both halves of a move

@@ -1,11 +1,13 @@
 // Finds where a journal contradicts itself or the snapshot, with no gap to blame.
-import ./items { Number, Time }
-import ./timeline { Event, Timeline }
+import ./items { Number, Span, Time }
+import ./rewind { Sighting, Stay }
+import ./timeline { Event, StayKey, Timeline }
 
 pub type Kind =
   | unexplained  // What's next known of the item disagrees with this entry.
   | half_move    // The entry beside this one should be the other half of its move.
   | inside_itself
+  | orphaned(parent: Number)
 
 pub data Conflict { at: Time, item: Number, kind: Kind }
 
@@ -26,7 +28,53 @@ pub fn half_moves(events: [Event]) -> List<Conflict> {
   found
 }
 
-// A circle can only form when a folder begins a stay. These are those folders, oldest first.
+// Whether the item was certainly in the same folder just before this stay.
+fn is_continued(stays: [Stay], index: Int) -> Bool {
+  before = stays.get(index - 1) else return false
+  not before.is_guess
+    and before.life == stays[index].life
+    and before.place.parent == stays[index].place.parent
+}
+
+fn first_overlap(vacancies: [Span], span: Span) -> Time? {
+  vacancy = try vacancies.get(vacancies.partition_point(each => each.last < span.first))
+  if vacancy.first <= span.last { max(vacancy.first, span.first) } else { none }
+}
+
+// An item is orphaned when it's in a folder that has to be empty or doesn't exist. It remains so
+// until it leaves, even if another folder takes that number. Returns the time from which each such
+// stay is orphaned, and a conflict for each time that it begins.
+pub fn orphans(
+  stays: Map<Number, List<Stay>>,
+  sightings: Map<Number, List<Sighting>>,
+  final_stretch: Span,
+) -> (Map<StayKey, Time>, List<Conflict>) {
+  var vacancies = Map<Number, List<Span>>()
+  var orphaned = Map<StayKey, Time>(), found = List<Conflict>()
+  for item, track in stays {
+    for index, stay in track {
+      parent = stay.place.parent
+      if stay.is_guess or parent == items.root { continue }
+
+      if is_continued(track, index) and orphaned.has((item, track[index - 1].span.first)) {
+        orphaned[(item, stay.span.first)] = stay.span.first
+        continue
+      }
+
+      vacant = vacancies.get_or_insert_by(
+        parent,
+        () => rewind.vacancies(sightings.get(parent) else [], final_stretch),
+      )
+      at = first_overlap(vacant, stay.span) else continue
+      orphaned[(item, stay.span.first)] = at
+      found.push(Conflict { at, item, kind: :orphaned(parent) })
+    }
+  }
+
+  (orphaned, found)
+}
+
+// A circle can only form when a folder arrives somewhere. These are those folders, oldest first.
 fn folder_arrivals(known: Timeline) -> List<(Time, Number)> {
   var folders = Set<Number>(), arrivals = List<(Time, Number)>()
   for _, stays in known.stays {
@@ -35,7 +83,9 @@ fn folder_arrivals(known: Timeline) -> List<(Time, Number)> {
 
   for folder in folders {
     stays = known.stays.get(folder) else continue
-    for stay in stays { arrivals.push((stay.span.first, folder)) }
+    for index, stay in stays {
+      if not is_continued(stays, index) { arrivals.push((stay.span.first, folder)) }
+    }
   }
 
   arrivals.sort_by_int(((at, _)) => at)

@@ -77,6 +77,11 @@ pub fn of_folder(known: Timeline, folder: History) -> Timeline {
     if not wanted.is_empty() { stays[item] = wanted }
   }
 
+  var orphaned = copy known.orphaned
+  orphaned.retain(
+    ((item, at), _) => known.stay_at(item, at) is some(stay) and kept.has((item, stay.life))
+  )
+
   // Any gap may have hidden an event in the folder, or put a path in doubt.
   var small = Timeline {
     events,
@@ -84,6 +89,7 @@ pub fn of_folder(known: Timeline, folder: History) -> Timeline {
     stays,
     snapshot_at: known.snapshot_at,
     unlisted: Set(),
+    orphaned,
   }
 
   small.unlisted = unlisted_ends(known, small)

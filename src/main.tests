@@ -308,3 +308,47 @@ test "half of a move is reported, unless a gap may hide the rest" with scenarios
     expect run_command("events j -s s").exit_code == 0
   })
 }
+
+test "an entry whose parent never existed is reported, and marked" with scenarios {
+  with_example(() => {
+    write_file("j", journal_file([entry(12, :deleted, 8, 9, "a")]))
+    expect run_command("events j -s s") == CommandResult {
+      exit_code: 1,
+      stdout: "12      deleted     #8       #9?/a\n",
+      stderr: "pathfinder: #8 would have been inside #9 at entry 12, when that was empty or didn't exist\n",
+    }
+  })
+}
+
+test "a file whose folder was deleted isn't put in the next owner of that number" with scenarios {
+  lines = """
+    1       created     #1       /old
+    2       created     #2       /old/file
+    3       deleted     #1       /old
+    4       created     #1       /new
+    5       changed     #2       #1?/file
+    """
+  stderr =
+    "pathfinder: #2 would have been inside #1 at entry 3, when that was empty or didn't exist\n"
+  with_example(() => {
+    write_file("j", journal_file([
+      entry(1, :created, 1, 0, "old"),
+      entry(2, :created, 2, 1, "file"),
+      entry(3, :deleted, 1, 0, "old"),
+      entry(4, :created, 1, 0, "new"),
+      entry(5, :changed, 2, 1, "file"),
+    ]))
+    write_file(
+      "s",
+      `{"last_entry":5,"items":[{"number":1,"parent":0,"name":"new"},{"number":2,"parent":1,"name":"file"}]}`,
+    )
+    expect run_command("events j -s s")
+      == CommandResult { exit_code: 1, stdout: "{lines}\n", stderr }
+    expect run_command("events j -s s -f /new").stdout == "4       created     #1       /new\n"
+    expect run_command("find j /old/file -s s")
+      == CommandResult { exit_code: 1, stdout: "2@2 /old/file\n  now at #1?/file\n", stderr }
+
+    expect run_command("extract j /old/file -s s -o out").exit_code == 1
+    expect run_command("events out") == prints("{lines.lines()[1]}\n{lines.lines()[4]}")
+  })
+}

@@ -110,5 +110,8 @@ pub fn conflict_text(conflict: Conflict) -> Text {
     :unexplained => "no entry or gap explains what became of #{item} after entry {at}"
     :half_move => "entry {at} is only half of a move of #{item}, and no gap explains that"
     :inside_itself => "#{item} would have been inside itself at entry {at}"
+    :orphaned(parent) => {
+      "#{item} would have been inside #{parent} at entry {at}, when that was empty or didn't exist"
+    }
   }
 }

@@ -167,6 +167,28 @@ pub fn track(sightings: [Sighting], start: Time, final_stretch: Span) -> Track {
   Track { stays, conflicts }
 }
 
+// The times at which the number is known to hold nothing, oldest first: while it's unused, and as
+// it's created or deleted.
+pub fn vacancies(sightings: [Sighting], final_stretch: Span) -> List<Span> {
+  var spans = List<Span>()
+  for index, sighting in sightings {
+    Sighting { at, action, stretch, .. } = sighting
+    if action == :created {
+      is_first_in_stretch = index == 0 or sightings[index - 1].at < stretch.first
+      spans.push(Span { first: if is_first_in_stretch { stretch.first } else { at }, last: at })
+    } else if action == :deleted {
+      next_at = sightings.get(index + 1)?.at else stretch.last + 1
+      spans.push(Span { first: at, last: min(stretch.last, next_at - 1) })
+    }
+  }
+
+  if not (sightings.last() is some(last) and final_stretch.has(last.at)) {
+    spans.push(final_stretch)
+  }
+
+  spans
+}
+
 // ## A stay that isn't a guess is true
 
 // Whether this sighting changes the number's place between `at` and `at + 1`.

@@ -18,6 +18,9 @@ pub fn is_one_move(from: Event, to: Event) -> Bool {
     and to.at == from.at + 1
 }
 
+// A stay is known by its number and its start.
+pub type StayKey = (Number, Time)
+
 // Each list is oldest first, which the binary searches below rely on.
 pub data Timeline {
   events: List<Event>,
@@ -25,6 +28,7 @@ pub data Timeline {
   stays: Map<Number, List<Stay>>,
   snapshot_at: Time,
   unlisted: Set<Event> = Set(),  // In an excerpt, how its items began or ended outside the folder.
+  orphaned: Map<StayKey, Time> = Map(),  // From this time on, the journal contradicts its parent.
 }
   where every index in 1..events.size { events[index - 1].at < events[index].at },
     every index in 1..gaps.size { gaps[index - 1].last + 1 < gaps[index].first },
@@ -100,15 +104,18 @@ pub fn build(take entries: List<Entry>, take latest: Snapshot) -> (Timeline, Lis
     Span { first: stretches[index].last + 1, last: stretches[index + 1].first - 1 }
   })
 
+  final_stretch = stretches[stretches.size - 1]
+  sightings = sightings_of(entries, latest, stretches)
   var stays = Map<Number, List<Stay>>(), found = List<Conflict>()
-  for item, sightings in sightings_of(entries, latest, stretches) {
-    track = rewind.track(sightings, stretches[0].first, stretches[stretches.size - 1])
+  for item, own in sightings {
+    track = rewind.track(own, stretches[0].first, final_stretch)
     for at in track.conflicts { found.push(Conflict { at, item, kind: :unexplained }) }
     stays[item] = track.stays
   }
 
-  known = Timeline { events, gaps, stays, snapshot_at }
-  found += conflicts.half_moves(known.events) + conflicts.circles(known)
+  (orphaned, orphan_conflicts) = conflicts.orphans(stays, sightings, final_stretch)
+  known = Timeline { events, gaps, stays, snapshot_at, orphaned }
+  found += orphan_conflicts + conflicts.half_moves(known.events) + conflicts.circles(known)
   found.sort_by_int(conflict => conflict.at)
   (known, found)
 }
@@ -173,9 +180,12 @@ pub data Route { parts: List<Part>, top: Number }
 
 pub fn Route.is_whole(self) -> Bool { @top == items.root }
 
-// A guess names its parent as of another time, and the number may have had another owner then.
-fn Timeline.is_parent(self, folder: Stay, child: Stay) -> Bool {
-  not child.is_guess or @stay_at(child.place.parent, child.seen_at)?.life == folder.life
+// A guess names its parent as of another time, and the number may have had another owner then. An
+// orphan's parent is gone, so whatever has its number now is another folder.
+fn Timeline.is_parent(self, folder: Stay, child: Part, at: Int) -> Bool {
+  stay = child.stay
+  if @orphaned.get((child.item, stay.span.first)) is some(since) and since <= at { return false }
+  not stay.is_guess or @stay_at(stay.place.parent, stay.seen_at)?.life == folder.life
 }
 
 // Each part is the parent of the one before, and is named as it was at that very time.
@@ -207,7 +217,7 @@ pub fn Timeline.route(self, item: Number, at: Int) -> Route {
     invariant is_doubtful == parts.any(part => part.stay.is_guess)
 
     stay = @stay_at(top, at) else break
-    if parts.last() is some(child) and not @is_parent(stay, child.stay) { break }
+    if parts.last() is some(child) and not @is_parent(stay, child, at) { break }
 
     // If a folder may have been elsewhere, then all that's above it is in doubt too.
     is_doubtful = is_doubtful or stay.is_guess
