@@ -8,6 +8,7 @@ import ./items { Number, Place, Span, Time }
 import ./journal { Action, Entry }
 import ./rewind { Sighting, Stay }
 import ./snapshot { Snapshot }
+import ./truth { is_complete, is_missing }
 
 pub data Event { at: Time, action: Action, item: Number }
 
@@ -52,10 +53,42 @@ StaleSnapshot is Shown {
   }
 }
 
+spec fn are_apart(spans: [Span]) -> Bool {
+  every later in 0..spans.size {
+    every earlier in 0..later { spans[earlier].last < spans[later].first }
+  }
+}
+
 // Splits the time from the first entry to the snapshot into runs with no entry missing.
 fn stretches_of(entries: [Entry], snapshot_at: Time) -> List<Span> {
+  require every index in 1..entries.size { entries[index - 1].at < entries[index].at }
+  require entries.is_empty() or entries[entries.size - 1].at < snapshot_at
+
+  claim result.size > 0 and result[result.size - 1].last == snapshot_at
+  claim result[0].first == (entries.first()?.at else snapshot_at)
+  claim are_apart(result)
+  claim every stretch in result { is_complete(stretch, entries, snapshot_at) }
+  claim every entry in entries {
+    any stretch in result { stretch.has(entry.at) }
+  }
+
   var stretches = List<Span>(), current = Span { first: snapshot_at, last: snapshot_at }
-  for entry in reverse entries {
+  for index, entry in reverse entries {
+    invariant current.first == (entries.get(index)?.at else snapshot_at)
+    invariant (stretches.first() else current).last == snapshot_at
+    invariant every stretch in stretches { current.last < stretch.first }
+    invariant every later in 0..stretches.size {
+      every earlier in later + 1..stretches.size {
+        stretches[earlier].last < stretches[later].first
+      }
+    }
+
+    invariant is_complete(current, entries, snapshot_at)
+    invariant every stretch in stretches { is_complete(stretch, entries, snapshot_at) }
+    invariant every done in entries[index..] {
+      current.has(done.at) or any stretch in stretches { stretch.has(done.at) }
+    }
+
     if entry.at + 1 == current.first {
       current.first = entry.at
     } else {
@@ -67,6 +100,30 @@ fn stretches_of(entries: [Entry], snapshot_at: Time) -> List<Span> {
   stretches.push(current)
   stretches.reverse()
   stretches
+}
+
+fn gaps_between(stretches: [Span]) -> List<Span> {
+  require stretches.size > 0
+  proved require are_apart(stretches)
+
+  claim every at: Int {
+    result.any(gap => gap.has(at))
+      == (stretches[0].first <= at <= stretches[stretches.size - 1].last
+        and not stretches.any(stretch => stretch.has(at)))
+  }
+
+  var gaps = List<Span>()
+  for index in 1..stretches.size {
+    invariant every at: Int {
+      gaps.any(gap => gap.has(at))
+        == (stretches[0].first <= at <= stretches[index - 1].last
+          and not stretches.any(stretch => stretch.has(at)))
+    }
+
+    gaps.push(Span { first: stretches[index - 1].last + 1, last: stretches[index].first - 1 })
+  }
+
+  gaps
 }
 
 fn sightings_of(
@@ -93,6 +150,15 @@ fn sightings_of(
 
 // `entries` are in order of time.
 pub fn build(take entries: List<Entry>, take latest: Snapshot) -> (Timeline, List<Conflict>) {
+  claim fails == (entries.last() is some(last) and last.at > latest.last_entry)
+
+  // The gaps are just the missing entries.
+  claim if succeeds {
+    every at: Int {
+      result.0.gaps.any(gap => gap.has(at)) == is_missing(entries, latest.last_entry + 1, at)
+    }
+  }
+
   if entries.last() is some(last) and last.at > latest.last_entry {
     fail StaleSnapshot { snapshot_entry: latest.last_entry, journal_entry: last.at }
   }
@@ -100,10 +166,7 @@ pub fn build(take entries: List<Entry>, take latest: Snapshot) -> (Timeline, Lis
   snapshot_at = latest.time()
   events = entries.map(entry => Event { at: entry.at, action: entry.action, item: entry.item })
   stretches = stretches_of(entries, snapshot_at)
-  gaps = List.filled_by(stretches.size - 1, index => {
-    Span { first: stretches[index].last + 1, last: stretches[index + 1].first - 1 }
-  })
-
+  gaps = gaps_between(stretches)
   final_stretch = stretches[stretches.size - 1]
   sightings = sightings_of(entries, latest, stretches)
   var stays = Map<Number, List<Stay>>(), found = List<Conflict>()
