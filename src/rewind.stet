@@ -189,6 +189,16 @@ pub fn vacancies(sightings: [Sighting], final_stretch: Span) -> List<Span> {
   spans
 }
 
+// All that `track` claims, for callers to pass on.
+pub spec fn follows(stays: [Stay], sightings: [Sighting]) -> Bool {
+  (every stay in stays {
+    (stay.is_guess or is_backed(stay, sightings)) and keeps_apart(stay, sightings)
+  })
+    and every sighting in sightings {
+      any stay in stays { not stay.is_guess and stay.span.has(sighting.at) }
+    }
+}
+
 // ## A stay that isn't a guess is true
 
 // Whether this sighting changes the number's place between `at` and `at + 1`.
@@ -201,7 +211,7 @@ spec fn changes_after(sighting: Sighting, at: Int) -> Bool {
 }
 
 // The stay was seen, and neither a gap nor a change falls inside it.
-spec fn is_backed(stay: Stay, sightings: [Sighting]) -> Bool {
+pub spec fn is_backed(stay: Stay, sightings: [Sighting]) -> Bool {
   was_seen = any sighting in sightings {
     stay.span.has(sighting.at)
       and sighting.place == stay.place

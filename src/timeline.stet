@@ -8,7 +8,7 @@ import ./items { Number, Place, Span, Time }
 import ./journal { Action, Entry }
 import ./rewind { Sighting, Stay }
 import ./snapshot { Snapshot }
-import ./truth { is_complete, is_missing }
+import ./truth { Past, is_certain, is_complete, is_missing }
 
 pub data Event { at: Time, action: Action, item: Number }
 
@@ -126,13 +126,48 @@ fn gaps_between(stretches: [Span]) -> List<Span> {
   gaps
 }
 
+// The sighting is one of the item's entries, or its row in the snapshot.
+spec fn is_genuine(item: Number, sighting: Sighting, entries: [Entry], latest: Snapshot) -> Bool {
+  (sighting.at == latest.last_entry + 1 and truth.is_listed(latest, item, sighting.place))
+    or any entry in entries {
+      entry.item == item and entry.at == sighting.at and entry.place == sighting.place
+    }
+}
+
+spec fn is_sighted(entry: Entry, own: [Sighting]) -> Bool {
+  any sighting in own { sighting.at == entry.at and sighting.action == entry.action }
+}
+
 fn sightings_of(
   take entries: List<Entry>,
   take latest: Snapshot,
   stretches: [Span],
 ) -> Map<Number, List<Sighting>> {
+  require stretches.size > 0 and stretches[stretches.size - 1].last == latest.time()
+
+  // No sighting is made up, and no entry is left out.
+  claim every item, own in result {
+    every sighting in own {
+      stretches.has(sighting.stretch) and is_genuine(item, sighting, entries, latest)
+    }
+  }
+
+  claim every entry in entries {
+    result.get(entry.item) is some(own) and is_sighted(entry, own)
+  }
+
   var sightings = Map<Number, List<Sighting>>()
-  for entry in take entries {
+  for index, entry in take entries {
+    invariant every number, own in sightings {
+      every sighting in own {
+        stretches.has(sighting.stretch) and is_genuine(number, sighting, old entries, latest)
+      }
+    }
+
+    invariant every done in (old entries)[..index] {
+      sightings.get(done.item) is some(own) and is_sighted(done, own)
+    }
+
     Entry { at, action, item, place } = take entry
     stretch = stretches[stretches.partition_point(each => each.last < at)]
     sightings.get_or_insert(item, []).push(Sighting { at, action, place, stretch })
@@ -140,12 +175,72 @@ fn sightings_of(
 
   stretch = stretches[stretches.size - 1]
   for listed in latest.items {
+    invariant every number, own in sightings {
+      every each in own {
+        stretches.has(each.stretch) and is_genuine(number, each, old entries, latest)
+      }
+    }
+
+    invariant every done in old entries {
+      sightings.get(done.item) is some(own) and is_sighted(done, own)
+    }
+
     place = Place { parent: listed.parent, name: listed.name }
     sighting = Sighting { at: stretch.last, action: :changed, place, stretch }
     sightings.get_or_insert(listed.number, []).push(sighting)
   }
 
   sightings
+}
+
+fn stays_of(
+  sightings: Map<Number, List<Sighting>>,
+  start: Time,
+  final_stretch: Span,
+) -> (Map<Number, List<Stay>>, List<Conflict>) {
+  claim every item, track in result.0 {
+    sightings.get(item) is some(own) and rewind.follows(track, own)
+  }
+
+  claim every item, _ in sightings { result.0.has(item) }
+
+  var stays = Map<Number, List<Stay>>(), found = List<Conflict>()
+  for item, own in sightings {
+    track = rewind.track(own, start, final_stretch)
+    for at in track.conflicts { found.push(Conflict { at, item, kind: :unexplained }) }
+    stays[item] = track.stays
+  }
+
+  (stays, found)
+}
+
+// These are all of the item's sightings, and their stretches have no entry missing.
+spec fn are_sightings_of(
+  item: Number,
+  own: [Sighting],
+  entries: [Entry],
+  latest: Snapshot,
+) -> Bool {
+  (every entry in entries { entry.item != item or is_sighted(entry, own) })
+    and every sighting in own {
+      is_genuine(item, sighting, entries, latest)
+        and is_complete(sighting.stretch, entries, latest.last_entry + 1)
+    }
+}
+
+proof fn backed_stays_are_certain(
+  item: Number,
+  stay: Stay,
+  own: [Sighting],
+  entries: [Entry],
+  latest: Snapshot,
+) {
+  require are_sightings_of(item, own, entries, latest), rewind.is_backed(stay, own)
+  claim is_certain(item, stay, entries, latest)
+
+  prove truth.was_seen(item, stay, entries, latest)
+  prove is_complete(stay.span, entries, latest.last_entry + 1)
+  prove truth.is_undisturbed(item, stay.span, entries)
 }
 
 // `entries` are in order of time.
@@ -159,6 +254,20 @@ pub fn build(take entries: List<Entry>, take latest: Snapshot) -> (Timeline, Lis
     }
   }
 
+  claim if succeeds {
+    every item, track in result.0.stays {
+      every stay in track { stay.is_guess or is_certain(item, stay, entries, latest) }
+    }
+  }
+
+  // Not everything is a guess: each entry is certain for its own item.
+  claim if succeeds {
+    every entry in entries {
+      result.0.stays.get(entry.item) is some(track)
+        and any stay in track { not stay.is_guess and stay.span.has(entry.at) }
+    }
+  }
+
   if entries.last() is some(last) and last.at > latest.last_entry {
     fail StaleSnapshot { snapshot_entry: latest.last_entry, journal_entry: last.at }
   }
@@ -169,16 +278,20 @@ pub fn build(take entries: List<Entry>, take latest: Snapshot) -> (Timeline, Lis
   gaps = gaps_between(stretches)
   final_stretch = stretches[stretches.size - 1]
   sightings = sightings_of(entries, latest, stretches)
-  var stays = Map<Number, List<Stay>>(), found = List<Conflict>()
-  for item, own in sightings {
-    track = rewind.track(own, stretches[0].first, final_stretch)
-    for at in track.conflicts { found.push(Conflict { at, item, kind: :unexplained }) }
-    stays[item] = track.stays
+  (stays, unexplained) = stays_of(sightings, stretches[0].first, final_stretch)
+  prove every item, own in sightings { are_sightings_of(item, own, old entries, old latest) }
+  prove every item, track in stays {
+    every stay in track {
+      if not stay.is_guess { is_certain(item, stay, old entries, old latest) }
+    }
+  } by {
+    backed_stays_are_certain(item, stay, sightings[item], old entries, old latest)
   }
 
   (orphaned, orphan_conflicts) = conflicts.orphans(stays, sightings, final_stretch)
   known = Timeline { events, gaps, stays, snapshot_at, orphaned }
-  found += orphan_conflicts + conflicts.half_moves(known.events) + conflicts.circles(known)
+  var found =
+    unexplained + orphan_conflicts + conflicts.half_moves(known.events) + conflicts.circles(known)
   found.sort_by_int(conflict => conflict.at)
   (known, found)
 }
@@ -290,6 +403,31 @@ pub fn Timeline.route(self, item: Number, at: Int) -> Route {
   }
 
   Route { parts, top }
+}
+
+// Rule 1 of NOTES.md, from the entries to the route. Whatever really happened on the server, a part
+// that isn't doubtful has the name and the parent that its item had at that time.
+pub proof fn undoubted_parts_are_true(
+  past: Past,
+  entries: List<Entry>,
+  latest: Snapshot,
+  item: Number,
+  at: Time,
+) {
+  require truth.could_explain(past, entries, latest)
+  claim if build(entries, latest) returns (known, _) {
+    every part in known.route(item, at).parts {
+      part.is_doubtful or past.place_of(part.item, at) == part.stay.place
+    }
+  }
+
+  if build(entries, latest) returns (known, _) {
+    prove every part in known.route(item, at).parts {
+      if not part.is_doubtful { past.place_of(part.item, at) == part.stay.place }
+    } by {
+      truth.certain_stays_are_true(past, entries, latest, part.item, part.stay)
+    }
+  }
 }
 
 // The next time after `at` when one of this number's stays begins or ends.
