@@ -2,34 +2,71 @@
 import ./conflicts { Conflict }
 import ./history { History, Match }
 import ./items { Span }
-import ./timeline { Event, Route, Timeline }
+import ./timeline { Event, Part, Route, Timeline }
 
-const plain = ascii_set_where(c => c is ' '..='~' and c != '?' and c != '\\')
+const plain = ascii_set_where(c => c is ' '..='~' and c is not '?' | '/' | '\\')
+
+// A path's slashes and question marks, which is all that shows which of its parts are marked.
+spec fn outline(text: [u8]) -> [u8] { text.filter(byte => byte is '/' | '?') }
 
 // Anyone can name a file, so a name mustn't be able to fake a mark or a line, or drive a terminal.
 fn add_name(edit text: Text, name: Str) {
-  if name.skip(0, plain) == name.size { return text.add(name) }
-  for char in name.chars {
-    if char.is_unsafe_to_print() or char is '?' | '\\' {
-      text.add("\\u\{{Int(char).hex(1)}}")
-    } else {
-      text.push_char(char)
-    }
+  claim outline(text) == outline(old text)
+
+  if name.skip(0, plain) == name.size {
+    prove every byte in name.bytes { plain.has(byte) }
+    prove outline(name) == []
+    return text.add(name)
   }
+
+  for char in name.chars {
+    invariant outline(text) == outline(old text)
+
+    add_char(edit text, char)
+  }
+}
+
+fn add_char(edit text: Text, char: Char) {
+  claim outline(text) == outline(old text)
+
+  if char.is_unsafe_to_print() or char is '?' | '/' | '\\' {
+    code = Int(char).hex(1)
+    prove every byte in code.bytes { byte is not '/' | '?' }
+    text.add("\\u\{{code}}")
+  } else {
+    text.push_char(char)
+  }
+}
+
+spec fn outline_of(part: Part) -> [u8] {
+  if part.is_doubtful { "/?".bytes } else { "/".bytes }
 }
 
 // A doubtful part ends in "?". If the trail is lost at folder 7, the path begins with "#7?".
 pub fn path_text(route: Route) -> Text {
+  // Just the doubtful parts are marked, and a lost trail, whatever the names are.
+  claim route.parts.is_empty()
+    or outline(result) == (if route.is_whole() { "" } else { "?" }).bytes + outlines(route.parts)
+
   if route.parts.is_empty() and route.is_whole() { return "/" }
 
   var text = if route.is_whole() { "" } else { "#{route.top}?" }
-  for part in reverse route.parts {
+  spec start = outline(text)
+  prove start == (if route.is_whole() { "" } else { "?" }).bytes
+  for index, part in reverse route.parts {
+    invariant outline(text) == start + outlines(route.parts[index..])
+
     text.push('/')
     add_name(edit text, part.stay.place.name)
     if part.is_doubtful { text.push('?') }
   }
 
   text
+}
+
+spec fn outlines(parts: [Part]) -> [u8] {
+  lowest = parts.first() else return []
+  outlines(parts[1..]) + outline_of(lowest)
 }
 
 fn event_line(known: Timeline, event: Event) -> Text {
