@@ -1,6 +1,9 @@
 // Finds the items that have had a path, and what became of each.
 import ./items { Number, Span, Time }
+import ./journal { Entry }
+import ./snapshot { Snapshot }
 import ./timeline { Route, Timeline }
+import ./truth
 
 // One item, which had the number `item` throughout `span`.
 pub data History { item: Number, span: Span }
@@ -8,6 +11,8 @@ pub data History { item: Number, span: Span }
 // A gap can hide a deletion and the reuse of its number, or of a whole tree's numbers. So a history
 // only crosses one if the full path is the same on both sides, and nothing on it begins a new life.
 fn crosses(known: Timeline, item: Number, gap: Span) -> Bool {
+  claim if result { has_same_path(known, item, gap) }
+
   before = known.route(item, gap.first - 1)
   after = known.route(item, gap.last + 1)
   before.is_whole()
@@ -18,8 +23,52 @@ fn crosses(known: Timeline, item: Number, gap: Span) -> Bool {
     }
 }
 
+// Whether both routes reach the root, through the same numbers and names.
+spec fn is_same_path(before: Route, after: Route) -> Bool {
+  before.top == items.root
+    and after.top == items.root
+    and before.parts.size == after.parts.size
+    and every index, part in before.parts {
+      part.item == after.parts[index].item
+        and part.stay.place.name == after.parts[index].stay.place.name
+    }
+}
+
+// A history keeps clear of a gap, unless it has the same full path on both sides.
+spec fn respects(known: Timeline, item: Number, span: Span, gap: Span) -> Bool {
+  gap.last < span.first
+    or span.last < gap.first
+    or (span.first < gap.first and gap.last < span.last and has_same_path(known, item, gap))
+}
+
+spec fn has_same_path(known: Timeline, item: Number, gap: Span) -> Bool {
+  opaque
+  is_same_path(known.route(item, gap.first - 1), known.route(item, gap.last + 1))
+}
+
+pub spec fn is_one_item(known: Timeline, found: History) -> Bool {
+  found.item == items.root
+    or (known.is_in_one_life(found.item, found.span)
+      and every gap in known.gaps { respects(known, found.item, found.span, gap) })
+}
+
 // The history of the item that had this number at this time.
 pub fn at(known: Timeline, item: Number, time: Int) -> History? {
+  claim if result is some(found) {
+    found.item == item and found.span.has(time) and is_one_item(known, found)
+  }
+
+  // Whatever has a place outside the gaps has a history.
+  claim result is not none
+    or known.stay_at(item, time) is none
+    or known.gaps.any(gap => gap.has(time))
+
+  // Only a gap cuts a history short.
+  claim if known.gaps.is_empty() and item != items.root {
+    result?.span == known.life_span(item, time)
+  }
+
+  proof timeline.gaps_are_apart(known)
   if known.gap_at(time) is not none or not 0 <= time <= known.snapshot_at { return none }
   if item == items.root {
     return History { item, span: Span { first: 0, last: known.snapshot_at } }
@@ -27,17 +76,34 @@ pub fn at(known: Timeline, item: Number, time: Int) -> History? {
 
   var span = try known.life_span(item, time)
   split = known.gaps.partition_point(gap => gap.last < time)
-  for gap in reverse known.gaps[..split] {
+  spec life = span
+  for index, gap in reverse known.gaps[..split] {
+    invariant life.first <= span.first <= time and span.last == life.last
+    invariant every done in index..split { respects(known, item, span, known.gaps[done]) }
+
     if gap.last < span.first { break }
     if gap.first <= span.first or not crosses(known, item, gap) { span.first = gap.last + 1 }
   }
 
-  for gap in known.gaps[split..] {
+  for index, gap in known.gaps[split..] {
+    invariant life.first <= span.first <= time <= span.last <= life.last
+    invariant every done in 0..split + index { respects(known, item, span, known.gaps[done]) }
+
     if gap.first > span.last { break }
     if gap.last >= span.last or not crosses(known, item, gap) { span.last = gap.first - 1 }
   }
 
   History { item, span }
+}
+
+// Rule 2 of NOTES.md, from the entries to the history that a command follows.
+pub proof fn histories_have_one_owner(entries: List<Entry>, latest: Snapshot, found: History) {
+  require found.item != items.root
+  claim if timeline.build(entries, latest) returns (known, _) {
+    if is_one_item(known, found) {
+      truth.has_one_owner(found.item, found.span.first, found.span.last, entries)
+    }
+  }
 }
 
 // An item, and a time at which it had the path that was asked for.
@@ -70,6 +136,10 @@ fn candidates(known: Timeline, names: [Str]) -> List<(Number, Span)> {
 
 // Every item that ever had the path with these names, in the order that they last had it.
 pub fn with_path(known: Timeline, names: [Str]) -> List<Match> {
+  claim every each in result {
+    is_one_item(known, each.history) and each.history.span.has(each.at)
+  }
+
   upward = names.reversed()
   var found = List<Match>()
   for (item, span) in candidates(known, names) {

@@ -120,6 +120,12 @@ pub fn match_text(known: Timeline, found: Match) -> Text {
 
 // A history that crosses a gap rests on an assumption, which the user has to be told of.
 pub fn crossing_warning(known: Timeline, followed: History) -> Text? {
+  claim if history.is_one_item(known, followed) and followed.item != items.root {
+    (result is none) == every gap in known.gaps {
+      gap.last < followed.span.first or followed.span.last < gap.first
+    }
+  }
+
   History { item, span } = followed
   if item == items.root or not known.gaps.any(gap => span.has(gap.first)) { return none }
   "#{item} is followed across a gap, in which it may have been replaced"

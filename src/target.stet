@@ -14,6 +14,12 @@ pub fn parse(text: Str) -> Target? {
 }
 
 pub fn Target.matches(self, known: Timeline) -> List<Match> {
+  claim every found in result {
+    history.is_one_item(known, found.history) and found.history.span.has(found.at)
+  }
+
+  claim if self is :id(item, at) { result.first()?.history == history.at(known, item, at) }
+
   match self {
     :path(names) => history.with_path(known, names)
     :id(item, at) => [Match { history: history.at(known, item, at) else return [], at }]

@@ -53,7 +53,7 @@ StaleSnapshot is Shown {
   }
 }
 
-spec fn are_apart(spans: [Span]) -> Bool {
+pub spec fn are_apart(spans: [Span]) -> Bool {
   every later in 0..spans.size {
     every earlier in 0..later { spans[earlier].last < spans[later].first }
   }
@@ -243,6 +243,21 @@ proof fn backed_stays_are_certain(
   prove truth.is_undisturbed(item, stay.span, entries)
 }
 
+spec fn keeps_owners_apart(item: Number, track: [Stay], entries: [Entry]) -> Bool {
+  every earlier in track {
+    every later in track {
+      earlier.life != later.life
+        or truth.has_one_owner(item, earlier.span.first, later.span.last, entries)
+    }
+  }
+}
+
+proof fn lives_have_one_owner(item: Number, track: [Stay], own: [Sighting], entries: [Entry]) {
+  require every entry in entries { entry.item != item or is_sighted(entry, own) }
+  require rewind.follows(track, own)
+  claim keeps_owners_apart(item, track, entries)
+}
+
 // `entries` are in order of time.
 pub fn build(take entries: List<Entry>, take latest: Snapshot) -> (Timeline, List<Conflict>) {
   claim fails == (entries.last() is some(last) and last.at > latest.last_entry)
@@ -268,6 +283,10 @@ pub fn build(take entries: List<Entry>, take latest: Snapshot) -> (Timeline, Lis
     }
   }
 
+  claim if succeeds {
+    every item, track in result.0.stays { keeps_owners_apart(item, track, entries) }
+  }
+
   if entries.last() is some(last) and last.at > latest.last_entry {
     fail StaleSnapshot { snapshot_entry: latest.last_entry, journal_entry: last.at }
   }
@@ -288,6 +307,10 @@ pub fn build(take entries: List<Entry>, take latest: Snapshot) -> (Timeline, Lis
     backed_stays_are_certain(item, stay, sightings[item], old entries, old latest)
   }
 
+  prove every item, track in stays { keeps_owners_apart(item, track, old entries) } by {
+    lives_have_one_owner(item, track, sightings[item], old entries)
+  }
+
   (orphaned, orphan_conflicts) = conflicts.orphans(stays, sightings, final_stretch)
   known = Timeline { events, gaps, stays, snapshot_at, orphaned }
   var found =
@@ -296,17 +319,65 @@ pub fn build(take entries: List<Entry>, take latest: Snapshot) -> (Timeline, Lis
   (known, found)
 }
 
+pub spec fn are_sorted(stays: [Stay]) -> Bool {
+  every later in 0..stays.size {
+    every earlier in 0..later {
+      stays[earlier].span.last < stays[later].span.first
+        and stays[earlier].life <= stays[later].life
+    }
+  }
+}
+
+proof fn stay_follows(stays: [Stay], snapshot_at: Time, earlier: Int, later: Int) {
+  require is_in_order(stays, snapshot_at), 0 <= earlier < later < stays.size
+  claim stays[earlier].span.last < stays[later].span.first
+    and stays[earlier].life <= stays[later].life
+
+  if earlier + 1 < later { stay_follows(stays, snapshot_at, earlier, later - 1) }
+}
+
+pub proof fn stays_are_sorted(known: Timeline, item: Number) {
+  claim if known.stays.get(item) is some(stays) { are_sorted(stays) }
+
+  if known.stays.get(item) is some(stays) {
+    prove every later in 0..stays.size {
+      every earlier in 0..later {
+        stays[earlier].span.last < stays[later].span.first
+          and stays[earlier].life <= stays[later].life
+      }
+    } by {
+      stay_follows(stays, known.snapshot_at, earlier, later)
+    }
+  }
+}
+
+pub proof fn gaps_are_apart(known: Timeline) { claim are_apart(known.gaps) }
+
 pub fn Timeline.stay_at(self, item: Number, at: Int) -> read Stay? {
   claim if result is some(found) {
     found.span.has(at) and @stays.get(item) is some(track) and track.has(found)
   }
 
+  claim if @stays.get(item) is some(track) {
+    every each in track {
+      if each.span.has(at) { result == each }
+    }
+  }
+
+  proof stays_are_sorted(self, item)
   stays = try @stays.get(item)
   stay = try stays.get(stays.partition_point(each => each.span.last < at))
   if stay.span.has(at) { stay } else { none }
 }
 
 pub fn Timeline.gap_at(self, at: Int) -> Span? {
+  claim if result is some(found) {
+    found.has(at) and @gaps.has(found)
+  } else {
+    not @gaps.any(each => each.has(at))
+  }
+
+  proof gaps_are_apart(self)
   gap = try @gaps.get(@gaps.partition_point(each => each.last < at))
   if gap.has(at) { gap } else { none }
 }
@@ -318,13 +389,37 @@ pub fn Timeline.has_event(self, at: Int, action: Action, item: Number) -> Bool {
 
 // All the stays of one item, oldest first.
 pub fn Timeline.life_stays(self, item: Number, life: Time) -> [Stay] {
+  claim every stay in result {
+    stay.life == life and @stays.get(item) is some(track) and track.has(stay)
+  }
+
+  claim if @stays.get(item) is some(track) {
+    every stay in track { stay.life != life or result.has(stay) }
+  }
+
+  claim are_sorted(result)
+
+  proof stays_are_sorted(self, item)
   stays = @stays.get(item) else return []
   first = stays.partition_point(stay => stay.life < life)
   stays[first..stays.partition_point(stay => stay.life <= life)]
 }
 
+pub spec fn Timeline.is_in_one_life(self, item: Number, span: Span) -> Bool {
+  @stays.get(item) is some(track) and any earlier in track {
+    any later in track {
+      earlier.life == later.life
+        and earlier.span.first <= span.first
+        and span.last <= later.span.last
+    }
+  }
+}
+
 // From the first to the last stay of the item that had this number at this time.
 pub fn Timeline.life_span(self, item: Number, at: Int) -> Span? {
+  claim (result is none) == (@stay_at(item, at) is none)
+  claim if result is some(span) { span.has(at) and @is_in_one_life(item, span) }
+
   stays = @life_stays(item, (try @stay_at(item, at)).life)
   Span { first: stays[0].span.first, last: stays[stays.size - 1].span.last }
 }

@@ -95,3 +95,15 @@ pub proof fn certain_stays_are_true(
   prove every at in first..last { past.place_of(item, at) == past.place_of(item, at + 1) }
   prove every at in first..=last { past.place_of(item, at) == past.place_of(item, first) }
 }
+
+// Whether the journal shows no change of the number's owner from `first` to `last`. It may be
+// created at the first of those times and deleted at the last, but at no other.
+pub spec fn has_one_owner(item: Number, first: Int, last: Int, entries: [Entry]) -> Bool {
+  every entry in entries {
+    entry.item != item or match entry.action {
+      :created => not first < entry.at <= last
+      :deleted => not first <= entry.at < last
+      :changed | :moved_from | :moved_to => true
+    }
+  }
+}
