@@ -170,9 +170,43 @@ spec fn marks_guesses(parts: [Part]) -> Bool {
   }
 }
 
+pub spec fn Timeline.is_orphaned(self, item: Number, stay: Stay, at: Int) -> Bool {
+  @orphaned.get((item, stay.span.first)) is some(since) and since <= at
+}
+
+// The stay of the folder that holds this item, if that's known.
+pub spec fn Timeline.stay_above(self, item: Number, stay: Stay, at: Int) -> Stay? {
+  folder = try @stay_at(stay.place.parent, at)
+  is_other_owner = stay.is_guess and @stay_at(stay.place.parent, stay.seen_at)?.life != folder.life
+  if is_other_owner or @is_orphaned(item, stay, at) { none } else { folder }
+}
+
+// Each part is the one that's known to hold the part before, and none is repeated.
+spec fn Timeline.is_linked(self, at: Int, parts: [Part]) -> Bool {
+  every index, part in parts {
+    part.item != items.root
+      and @stay_at(part.item, at) == part.stay
+      and (index == 0 or @stay_above(parts[index - 1].item, parts[index - 1].stay, at) == part.stay)
+      and every below in 0..index { parts[below].item != part.item }
+  }
+}
+
+// A route only ends at the root, in a circle, or where nothing more is known.
+spec fn Timeline.must_end(self, at: Int, parts: [Part], top: Number) -> Bool {
+  top == items.root
+    or parts.any(part => part.item == top)
+    or if parts.last() is some(last) {
+      @stay_above(last.item, last.stay, at) is none
+    } else {
+      @stay_at(top, at) is none
+    }
+}
+
 pub fn Timeline.route(self, item: Number, at: Int) -> Route {
   claim @climbs(item, at, result.parts, result.top)
   claim marks_guesses(result.parts)
+  claim @is_linked(at, result.parts)
+  claim @must_end(at, result.parts, result.top)
 
   var parts = List<Part>(), top = item, is_doubtful = false
 
@@ -180,6 +214,11 @@ pub fn Timeline.route(self, item: Number, at: Int) -> Route {
   var visited = Set<Number>()
   while top != items.root and not visited.has(top) {
     invariant is_doubtful == parts.any(part => part.stay.is_guess)
+    invariant @climbs(item, at, parts, top)
+    invariant @is_linked(at, parts)
+    invariant every number: Number {
+      visited.has(number) == parts.any(part => part.item == number)
+    }
 
     stay = @stay_at(top, at) else break
     if parts.last() is some(child) and not @is_parent(stay, child, at) { break }
@@ -217,6 +256,71 @@ pub fn Timeline.path_times(self, item: Number, span: Span) -> List<Time> {
   }
 
   times
+}
+
+// ## Two timelines that give the same routes
+
+// Wherever `small` has an item, `known` has it too, and in the same folder.
+pub spec fn agrees(small: Timeline, known: Timeline) -> Bool {
+  every item: Number {
+    every at: Int {
+      if small.stay_at(item, at) is some(stay) {
+        known.stay_at(item, at) == stay
+          and small.stay_above(item, stay, at) == known.stay_above(item, stay, at)
+      }
+    }
+  }
+}
+
+pub spec fn Timeline.is_route(self, item: Number, at: Int, route: Route) -> Bool {
+  @climbs(item, at, route.parts, route.top)
+    and marks_guesses(route.parts)
+    and @is_linked(at, route.parts)
+    and @must_end(at, route.parts, route.top)
+}
+
+proof fn parts_agree(
+  small: Timeline,
+  known: Timeline,
+  item: Number,
+  at: Int,
+  ours: Route,
+  theirs: Route,
+  index: Size,
+) {
+  require agrees(small, known), small.is_route(item, at, ours), known.is_route(item, at, theirs)
+  require index < ours.parts.size, index < theirs.parts.size
+  claim ours.parts[index].item == theirs.parts[index].item
+  claim ours.parts[index].stay == theirs.parts[index].stay
+
+  if index > 0 { parts_agree(small, known, item, at, ours, theirs, index - 1) }
+}
+
+pub proof fn routes_agree(
+  small: Timeline,
+  known: Timeline,
+  item: Number,
+  at: Int,
+  ours: Route,
+  theirs: Route,
+) {
+  require agrees(small, known), small.is_route(item, at, ours), known.is_route(item, at, theirs)
+  require small.stay_at(item, at) is not none
+  claim ours == theirs
+
+  shared_size = min(ours.parts.size, theirs.parts.size)
+  prove every index in 0..shared_size {
+    ours.parts[index].item == theirs.parts[index].item
+      and ours.parts[index].stay == theirs.parts[index].stay
+  } by {
+    parts_agree(small, known, item, at, ours, theirs, index)
+  }
+
+  prove ours.parts.size <= theirs.parts.size
+  prove ours.parts.size >= theirs.parts.size
+  prove every index in 0..shared_size {
+    ours.parts[index].is_doubtful == theirs.parts[index].is_doubtful
+  }
 }
 
 // ## The order that the binary searches rely on
