@@ -5,7 +5,7 @@
 import ./history { History }
 import ./items { Number, Time }
 import ./rewind { Stay }
-import ./timeline { Event, Timeline, is_one_move }
+import ./timeline { Event, StayKey, Timeline, is_one_move }
 
 fn passes_through(known: Timeline, item: Number, at: Time, folder: Number) -> Bool {
   folder == items.root or known.route(item, at).parts.any(part => part.item == folder)
@@ -24,12 +24,31 @@ fn concerns(known: Timeline, folder: History, event: Event) -> Bool {
   is_move_above or is_inside(known, folder, event.item, event.at)
 }
 
+// No event is made up, and none is left out whose path has the folder in it during its history.
+spec fn has_events(kept: [Event], known: Timeline, folder: History) -> Bool {
+  (every event in kept { known.events.has(event) }) and every event in known.events {
+    if folder.span.has(event.at)
+        and (folder.item == items.root
+          or known.route(event.item, event.at).parts.any(part => part.item == folder.item)) {
+      kept.has(event)
+    }
+  }
+}
+
 // A move into or out of the folder keeps both its entries, to show where from or where to.
 fn events_of(known: Timeline, folder: History) -> List<Event> {
+  claim has_events(result, known, folder)
+
   events = known.events
   is_concerned = events.map(event => concerns(known, folder, event))
   var kept = List<Event>()
   for index, event in events {
+    invariant every done in 0..index {
+      if is_concerned[done] { kept.has(events[done]) }
+    }
+
+    invariant every each in kept { events.has(each) }
+
     leaves = index > 0 and is_concerned[index - 1] and is_one_move(events[index - 1], event)
     enters =
       index + 1 < events.size and is_concerned[index + 1] and is_one_move(event, events[index + 1])
@@ -42,57 +61,152 @@ fn events_of(known: Timeline, folder: History) -> List<Event> {
 // An item is known by its number and its life.
 type LifeKey = (Number, Time)
 
+spec fn is_kept(kept: Set<LifeKey>, known: Timeline, item: Number, at: Int) -> Bool {
+  known.stay_at(item, at) is some(stay) and kept.has((item, stay.life))
+}
+
 // The folder, the items that have these events, and those that the snapshot has in the folder.
 fn lives_seen(known: Timeline, folder: History, events: [Event]) -> List<LifeKey> {
+  claim every event in events {
+    if known.stay_at(event.item, event.at) is some(stay) { result.has((event.item, stay.life)) }
+  }
+
   var seen = events.map(event => (event.item, event.at))
   seen.push((folder.item, folder.span.first))
   for item, _ in known.stays {
+    invariant every event in events { seen.has((event.item, event.at)) }
+
     if is_inside(known, folder, item, known.snapshot_at) { seen.push((item, known.snapshot_at)) }
   }
 
   seen.filter_map(((item, at)) => known.stay_at(item, at).map(stay => (item, stay.life)))
 }
 
+// Each folder that may hold this stay is kept, or is waiting to be.
+spec fn has_holders(known: Timeline, stay: Stay, kept: Set<LifeKey>, pending: [LifeKey]) -> Bool {
+  parent = stay.place.parent
+  track = known.stays.get(parent) else return true
+  every folder in track {
+    if timeline.may_hold(folder, stay) {
+      kept.has((parent, folder.life)) or pending.has((parent, folder.life))
+    }
+  }
+}
+
+spec fn is_closed(known: Timeline, kept: Set<LifeKey>, pending: [LifeKey]) -> Bool {
+  every item, track in known.stays {
+    every stay in track {
+      if kept.has((item, stay.life)) { has_holders(known, stay, kept, pending) }
+    }
+  }
+}
+
+fn holders_of(known: Timeline, item: Number, life: Time) -> List<LifeKey> {
+  claim if known.stays.get(item) is some(track) {
+    every stay in track {
+      if stay.life == life { has_holders(known, stay, Set(), result) }
+    }
+  }
+
+  var holders = List<LifeKey>()
+  stays = known.life_stays(item, life)
+  for index, stay in stays {
+    invariant every done in stays[..index] { has_holders(known, done, Set(), holders) }
+
+    holders += known.parent_lives(stay).map(each => (stay.place.parent, each))
+  }
+
+  holders
+}
+
 // These items, the folders that have ever held them, and so on upward.
 fn with_folders_above(known: Timeline, take lives: List<LifeKey>) -> Set<LifeKey> {
+  claim every key in lives { result.has(key) }
+  claim is_closed(known, result, [])
+
   var kept = Set<LifeKey>(), pending = lives
   while pending.pop() is some((item, life)) {
+    invariant every key in old lives { kept.has(key) or pending.has(key) }
+    invariant is_closed(known, kept, pending)
+
     if kept.has((item, life)) { continue }
     kept.add((item, life))
-    for stay in known.life_stays(item, life) {
-      for parent_life in known.parent_lives(stay) { pending.push((stay.place.parent, parent_life)) }
-    }
+    pending += holders_of(known, item, life)
   }
 
   kept
 }
 
-pub fn of_folder(known: Timeline, folder: History) -> Timeline {
-  events = events_of(known, folder)
-  kept = with_folders_above(known, lives_seen(known, folder, events))
+spec fn has_stay(stays: Map<Number, List<Stay>>, item: Number, stay: Stay) -> Bool {
+  stays.get(item) is some(track) and track.has(stay)
+}
+
+spec fn has_stays(stays: Map<Number, List<Stay>>, known: Timeline, kept: Set<LifeKey>) -> Bool {
+  every item: Number {
+    every stay: Stay {
+      has_stay(stays, item, stay)
+        == (has_stay(known.stays, item, stay) and kept.has((item, stay.life)))
+    }
+  }
+}
+
+fn kept_stays(known: Timeline, kept: Set<LifeKey>) -> Map<Number, List<Stay>> {
+  claim has_stays(result, known, kept)
 
   var stays = Map<Number, List<Stay>>()
   for item, track in known.stays {
+    invariant every number: Number {
+      every stay: Stay {
+        has_stay(stays, number, stay)
+          == (not _rest.has(number)
+            and has_stay(known.stays, number, stay)
+            and kept.has((number, stay.life)))
+      }
+    }
+
     wanted = track.filter(stay => kept.has((item, stay.life)))
     if not wanted.is_empty() { stays[item] = wanted }
   }
+
+  stays
+}
+
+spec fn has_orphans(orphaned: Map<StayKey, Time>, known: Timeline, kept: Set<LifeKey>) -> Bool {
+  every key: StayKey {
+    if is_kept(kept, known, key.0, key.1) { orphaned.get(key) == known.orphaned.get(key) }
+  }
+}
+
+fn kept_orphans(known: Timeline, kept: Set<LifeKey>) -> Map<StayKey, Time> {
+  claim has_orphans(result, known, kept)
 
   var orphaned = copy known.orphaned
   orphaned.retain(
     ((item, at), _) => known.stay_at(item, at) is some(stay) and kept.has((item, stay.life))
   )
+  orphaned
+}
 
-  // Any gap may have hidden an event in the folder, or put a path in doubt.
+pub fn of_folder(known: Timeline, folder: History) -> Timeline {
+  claim has_events(result.events, known, folder) and result.gaps == known.gaps
+  claim timeline.agrees(result, known)
+  claim every event in result.events {
+    result.stay_at(event.item, event.at) == known.stay_at(event.item, event.at)
+  }
+
+  events = events_of(known, folder)
+  kept = with_folders_above(known, lives_seen(known, folder, events))
   var small = Timeline {
     events,
-    gaps: known.gaps,
-    stays,
+    gaps: known.gaps,  // Any gap may have hidden an event in the folder, or put a path in doubt.
+    stays: kept_stays(known, kept),
     snapshot_at: known.snapshot_at,
     unlisted: Set(),
-    orphaned,
+    orphaned: kept_orphans(known, kept),
   }
 
   small.unlisted = unlisted_ends(known, small)
+  proof closed_excerpts_agree(small, known, kept)
   small
 }
 
@@ -103,4 +217,36 @@ fn unlisted_ends(known: Timeline, small: Timeline) -> Set<Event> {
       and small.stay_at(event.item, event.at) is not none
       and not small.has_event(event.at, event.action, event.item)
   }))
+}
+
+// ## An excerpt has the same paths
+
+proof fn closed_excerpts_agree(small: Timeline, known: Timeline, kept: Set<LifeKey>) {
+  require is_closed(known, kept, []),
+    has_stays(small.stays, known, kept),
+    has_orphans(small.orphaned, known, kept)
+  claim timeline.agrees(small, known)
+  claim every item: Number {
+    every at: Int {
+      if is_kept(kept, known, item, at) { small.stay_at(item, at) == known.stay_at(item, at) }
+    }
+  }
+
+  prove every item: Number {
+    every at: Int {
+      small.stay_at(item, at)
+        == if is_kept(kept, known, item, at) { known.stay_at(item, at) } else { none }
+    }
+  }
+}
+
+// Rule 5 of NOTES.md. It covers each of the excerpt's events, and every path that `find` prints.
+pub proof fn paths_are_kept(known: Timeline, folder: History, item: Number, at: Time) {
+  claim if of_folder(known, folder) returns small {
+    if small.stay_at(item, at) is not none { small.route(item, at) == known.route(item, at) }
+  }
+
+  if of_folder(known, folder) returns small and small.stay_at(item, at) is not none {
+    timeline.routes_agree(small, known, item, at, small.route(item, at), known.route(item, at))
+  }
 }

@@ -118,8 +118,20 @@ pub fn Timeline.life_span(self, item: Number, at: Int) -> Span? {
   Span { first: stays[0].span.first, last: stays[stays.size - 1].span.last }
 }
 
+pub spec fn may_hold(folder: Stay, child: Stay) -> Bool {
+  if child.is_guess { return folder.span.has(child.seen_at) }
+  folder.span.first <= child.span.last and child.span.first <= folder.span.last
+}
+
 // The lives of the folders that a route may climb to from this stay.
 pub fn Timeline.parent_lives(self, child: Stay) -> List<Time> {
+  claim if @stays.get(child.place.parent) is some(track) {
+    every folder in track {
+      if may_hold(folder, child) { result.has(folder.life) }
+    }
+  }
+
+  proof stays_are_sorted(self, child.place.parent)
   span = if child.is_guess {
     Span { first: child.seen_at, last: child.seen_at }
   } else {
@@ -129,6 +141,10 @@ pub fn Timeline.parent_lives(self, child: Stay) -> List<Time> {
   stays = @stays.get(child.place.parent) else return []
   var lives = List<Time>(), index = stays.partition_point(each => each.span.last < span.first)
   while stays.get(index) is some(stay) and stay.span.first <= span.last {
+    invariant every done in 0..index {
+      stays[done].span.last < span.first or lives.has(stays[done].life)
+    }
+
     lives.push(stay.life)
     index = stays.partition_point(each => each.life <= stay.life)
   }
