@@ -165,7 +165,14 @@ pub fn Route.is_whole(self) -> Bool { @top == items.root }
 // orphan's parent is gone, so whatever has its number now is another folder.
 fn Timeline.is_parent(self, folder: Stay, child: Part, at: Int) -> Bool {
   stay = child.stay
-  if @orphaned.get((child.item, stay.span.first)) is some(since) and since <= at { return false }
+
+  // Nearly every journal has no orphans, and hashing the key for each part would slow it down.
+  if not @orphaned.is_empty()
+      and @orphaned.get((child.item, stay.span.first)) is some(since)
+      and since <= at {
+    return false
+  }
+
   not stay.is_guess or @stay_at(stay.place.parent, stay.seen_at)?.life == folder.life
 }
 
