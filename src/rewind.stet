@@ -131,6 +131,16 @@ pub fn track(sightings: [Sighting], start: Time, final_stretch: Span) -> Track {
 
     is_first_in_stretch = index == 0 or sightings[index - 1].at < sighting.stretch.first
     sure = sure_stay(sighting, is_first_in_stretch, next)
+
+    // The other sightings lie outside this stay. The proof is slow without these steps.
+    prove every other in 0..index { sightings[other].at < sure.span.first }
+    prove every other in 0..index {
+      every at in sure.span.first..sure.span.last { not changes_after(sightings[other], at) }
+    }
+
+    prove every other in index + 1..sightings.size { sure.span.last < sightings[other].at }
+    prove is_backed(sure, sightings)
+
     if is_conflict(sighting, next) { conflicts.push(sighting.at) }
 
     if next.before is :at(_) and stays.last() is some(later) {
