@@ -25,16 +25,8 @@ fn stretches_of(entries: [Entry], snapshot_at: Time) -> List<Span> {
   var stretches = List<Span>(), current = Span { first: snapshot_at, last: snapshot_at }
   for index, entry in reverse entries {
     invariant current.first == (entries.get(index)?.at else snapshot_at)
-    invariant (stretches.first() else current).last == snapshot_at
     invariant every stretch in stretches { current.last < stretch.first }
-    invariant every later in 0..stretches.size {
-      every earlier in later + 1..stretches.size {
-        stretches[earlier].last < stretches[later].first
-      }
-    }
 
-    invariant is_complete(current, entries, snapshot_at)
-    invariant every stretch in stretches { is_complete(stretch, entries, snapshot_at) }
     invariant every done in entries[index..] {
       current.has(done.at) or any stretch in stretches { stretch.has(done.at) }
     }
@@ -64,12 +56,6 @@ fn gaps_between(stretches: [Span]) -> List<Span> {
 
   var gaps = List<Span>()
   for index in 1..stretches.size {
-    invariant every at: Int {
-      gaps.any(gap => gap.has(at))
-        == (stretches[0].first <= at <= stretches[index - 1].last
-          and not stretches.any(stretch => stretch.has(at)))
-    }
-
     gaps.push(Span { first: stretches[index - 1].last + 1, last: stretches[index].first - 1 })
   }
 
@@ -192,7 +178,6 @@ pub fn build(take entries: List<Entry>, take latest: Snapshot) -> (Timeline, Lis
   final_stretch = stretches[stretches.size - 1]
   sightings = sightings_of(entries, latest, stretches)
   (stays, unexplained) = stays_of(sightings, stretches[0].first, final_stretch)
-  prove every item, own in sightings { are_sightings_of(item, own, old entries, old latest) }
   prove every item, track in stays {
     every stay in track {
       if not stay.is_guess { is_certain(item, stay, old entries, old latest) }
@@ -275,10 +260,6 @@ proof fn backed_stays_are_certain(
 ) {
   require are_sightings_of(item, own, entries, latest), rewind.is_backed(stay, own)
   claim is_certain(item, stay, entries, latest)
-
-  prove truth.was_seen(item, stay, entries, latest)
-  prove is_complete(stay.span, entries, latest.last_entry + 1)
-  prove truth.is_undisturbed(item, stay.span, entries)
 }
 
 spec fn keeps_owners_apart(item: Number, track: [Stay], entries: [Entry]) -> Bool {

@@ -43,10 +43,6 @@ fn events_of(known: Timeline, folder: History) -> List<Event> {
   is_concerned = events.map(event => concerns(known, folder, event))
   var kept = List<Event>()
   for index, event in events {
-    invariant every done in 0..index {
-      if is_concerned[done] { kept.has(events[done]) }
-    }
-
     invariant every each in kept { events.has(each) }
 
     leaves = index > 0 and is_concerned[index - 1] and is_one_move(events[index - 1], event)
@@ -74,8 +70,6 @@ fn lives_seen(known: Timeline, folder: History, events: [Event]) -> List<LifeKey
   var seen = events.map(event => (event.item, event.at))
   seen.push((folder.item, folder.span.first))
   for item, _ in known.stays {
-    invariant every event in events { seen.has((event.item, event.at)) }
-
     if is_inside(known, folder, item, known.snapshot_at) { seen.push((item, known.snapshot_at)) }
   }
 

@@ -78,16 +78,14 @@ pub fn at(known: Timeline, item: Number, time: Int) -> History? {
   split = known.gaps.partition_point(gap => gap.last < time)
   spec life = span
   for index, gap in reverse known.gaps[..split] {
-    invariant life.first <= span.first <= time and span.last == life.last
     invariant every done in index..split { respects(known, item, span, known.gaps[done]) }
 
     if gap.last < span.first { break }
     if gap.first <= span.first or not crosses(known, item, gap) { span.first = gap.last + 1 }
   }
 
-  for index, gap in known.gaps[split..] {
+  for gap in known.gaps[split..] {
     invariant life.first <= span.first <= time <= span.last <= life.last
-    invariant every done in 0..split + index { respects(known, item, span, known.gaps[done]) }
 
     if gap.first > span.last { break }
     if gap.last >= span.last or not crosses(known, item, gap) { span.last = gap.first - 1 }

@@ -13,17 +13,9 @@ spec fn outline(text: [u8]) -> [u8] { text.filter(byte => byte is '/' | '?') }
 fn add_name(edit text: Text, name: Str) {
   claim outline(text) == outline(old text)
 
-  if name.skip(0, plain) == name.size {
-    prove every byte in name.bytes { plain.has(byte) }
-    prove outline(name) == []
-    return text.add(name)
-  }
+  if name.skip(0, plain) == name.size { return text.add(name) }
 
-  for char in name.chars {
-    invariant outline(text) == outline(old text)
-
-    add_char(edit text, char)
-  }
+  for char in name.chars { add_char(edit text, char) }
 }
 
 fn add_char(edit text: Text, char: Char) {
@@ -53,9 +45,7 @@ pub fn path_text(route: Route) -> Text {
   var text = if route.is_whole() { "" } else { "#{route.top}?" }
   spec start = outline(text)
   prove start == (if route.is_whole() { "" } else { "?" }).bytes
-  for index, part in reverse route.parts {
-    invariant outline(text) == start + outlines(route.parts[index..])
-
+  for part in reverse route.parts {
     text.push('/')
     add_name(edit text, part.stay.place.name)
     if part.is_doubtful { text.push('?') }

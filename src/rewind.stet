@@ -134,9 +134,6 @@ pub fn track(sightings: [Sighting], start: Time, final_stretch: Span) -> Track {
 
     // The other sightings lie outside this stay. The proof is slow without these steps.
     prove every other in 0..index { sightings[other].at < sure.span.first }
-    prove every other in 0..index {
-      every at in sure.span.first..sure.span.last { not changes_after(sightings[other], at) }
-    }
 
     prove every other in index + 1..sightings.size { sure.span.last < sightings[other].at }
     prove is_backed(sure, sightings)

@@ -357,27 +357,8 @@ pub spec fn are_sorted(stays: [Stay]) -> Bool {
   }
 }
 
-proof fn stay_follows(stays: [Stay], snapshot_at: Time, earlier: Int, later: Int) {
-  require is_in_order(stays, snapshot_at), 0 <= earlier < later < stays.size
-  claim stays[earlier].span.last < stays[later].span.first
-    and stays[earlier].life <= stays[later].life
-
-  if earlier + 1 < later { stay_follows(stays, snapshot_at, earlier, later - 1) }
-}
-
 pub proof fn stays_are_sorted(known: Timeline, item: Number) {
   claim if known.stays.get(item) is some(stays) { are_sorted(stays) }
-
-  if known.stays.get(item) is some(stays) {
-    prove every later in 0..stays.size {
-      every earlier in 0..later {
-        stays[earlier].span.last < stays[later].span.first
-          and stays[earlier].life <= stays[later].life
-      }
-    } by {
-      stay_follows(stays, known.snapshot_at, earlier, later)
-    }
-  }
 }
 
 pub spec fn are_apart(spans: [Span]) -> Bool {

@@ -91,7 +91,6 @@ pub proof fn certain_stays_are_true(
   claim every at in stay.span.first..=stay.span.last { past.place_of(item, at) == stay.place }
 
   Span { first, last } = stay.span
-  prove is_recorded(entries, latest.last_entry + 1, last)
   prove every at in first..last { past.place_of(item, at) == past.place_of(item, at + 1) }
   prove every at in first..=last { past.place_of(item, at) == past.place_of(item, first) }
 }
