@@ -157,3 +157,26 @@ test "a journal that contradicts itself can still be followed and extracted from
     }
   }
 }
+
+test "the next owner of an orphan's number isn't an orphan" {
+  entries = [
+    entry(1, :deleted, 1, 0, "old"),
+    entry(2, :created, 1, 0, "new"),
+    entry(3, :deleted, 2, 1, "file"),
+    entry(4, :created, 2, 1, "file"),
+  ]
+  (known, found) = timeline.build(entries, Snapshot { last_entry: 9, items: [] })
+  expect found == [Conflict { at: 1, item: 2, kind: :orphaned(1) }]
+  expect report.path_text(known.route(2, 3)) == "#1?/file"
+  expect report.path_text(known.route(2, 4)) == "/new/file"
+}
+
+test "a circle is found even if it begins just after a gap" {
+  entries = [
+    entry(1, :deleted, 3, 0, "c"),
+    entry(4, :changed, 1, 2, "a"),
+    entry(5, :changed, 2, 1, "b"),
+  ]
+  (_, found) = timeline.build(entries, Snapshot { last_entry: 9, items: [] })
+  expect found == [Conflict { at: 4, item: 2, kind: :inside_itself }]
+}

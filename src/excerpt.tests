@@ -72,7 +72,9 @@ test "whatever is lost, an excerpt has all of the folder's events and no others"
       }
 
       expected = server.journal(lost).filter(entry => times.has(entry.at))
-      expect of_folder(known, folder).events
+      small = of_folder(known, folder)
+      expect history.at(small, folder.item, folder.span.first) == folder
+      expect small.events
         == expected.map(entry => Event { at: entry.at, action: entry.action, item: entry.item })
     }
   }

@@ -352,3 +352,28 @@ test "a file whose folder was deleted isn't put in the next owner of that number
     expect run_command("events out") == prints("{lines.lines()[1]}\n{lines.lines()[4]}")
   })
 }
+
+test "a standalone journal names what only the snapshot has in the folder" with scenarios {
+  with_example(() => {
+    write_file("j", journal_file([]))
+    expect run_command("extract j /Archive -s s -o out") == prints("wrote 0 events to out")
+    expect run_command("find out 4@13")
+      == prints("4@13 /Archive/Apollo 2026/plan.txt\n  now at /Archive/Apollo 2026/plan.txt")
+    expect run_command("find out /Projects") == refuses(3, "nothing is known as /Projects")
+  })
+}
+
+test "an item that's created just after a gap has no tie to its number's last owner"
+    with scenarios {
+  with_example(() => {
+    write_file("j", journal_file([
+      entry(1, :created, 2, 0, "Archive"),
+      entry(12, :created, 2, 0, "Archive"),
+    ]))
+    write_file("s", `{"last_entry":12,"items":[{"number":2,"parent":0,"name":"Archive"}]}`)
+    expect run_command("find j 2@1 -s s")
+      == prints("2@1 /Archive\n  trail lost after entry 1 at /Archive")
+    expect run_command("events j -s s -f 2@12")
+      == prints("gap     entries 2 to 11 are missing\n12      created     #2       /Archive")
+  })
+}
