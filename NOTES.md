@@ -8,6 +8,10 @@
   every gap would cut every folder's history short, so a history crosses one if the same number has
   the same full path on both sides, and the command says that it assumed so. An item that was deleted
   and made again inside one gap, with the same number and path, can't be told from one that stayed.
+- **May a standalone journal name folders outside the chosen one?** `find` needs them to say where an
+  item went after it left. So it names each folder that has ever held one of its items, or one of those
+  folders. If deep folders are often moved at random, as in test/large.py, that's thousands: one item's
+  journal, from two million entries, took 800 KB. This matters if it goes to an outsider.
 
 ## Rules that must always hold
 1. A part of a path that isn't marked is what it really was at the time of that entry.

@@ -49,21 +49,44 @@ To just print those events, use `events --folder FOLDER`.
 | 3 | Nothing had that path, or several items did and one is needed |
 
 Everything is held in memory. Two million entries, with paths some 55 folders deep, take about
-600 MB and 1 second to load, 15 seconds to print and 30 to 50 to extract from.
+600 to 800 MB and 2 seconds to load, 20 seconds to print and 10 to 25 to extract from.
 
 ## What's proved
-- Given one number's entries and the gaps around them, every place that's taken as certain is where
-  the item really was, whatever the gaps hid. Each entry is certain for its own item.
-- Two owners of a number are kept apart if the journal has a deletion or a creation between them.
+The proofs about paths and histories start from the entries and the snapshot once they've been read,
+and cover the calls that don't crash. src/truth.stet says what they assume of the server: it writes an
+entry for each change, and anything may have happened inside a gap.
+
+**Paths**
+- The gaps are just the entries that are missing.
+- A part of a path that isn't doubtful has the name and the parent that it really had at that time,
+  whatever the gaps hid. Each entry is certain for its own item.
 - Each part of a path is the parent of the next, going by the places found for that same moment. A
   part counts as doubtful just if its own place, or one below it, is a guess.
-- A standalone journal reads back exactly as it was written.
+- A path's text has a `?` in just the doubtful parts, and at its start if the trail is lost, whatever
+  the names are. How the names are spelled, and the lines that the paths go in, are only tested.
+
+**Histories**
+- No history that's looked up by a path or an id reaches across an entry that creates or deletes its
+  number. That a path finds every item that had it, and no other, is only tested.
+- Apart from the root's, a history crosses a gap only if its full path, which may have guesses in it,
+  is the same on both sides. It has a warning just if it crosses one. Printing that is only tested.
+
+**Standalone journals**
+- One has every gap, and every event from the folder's history that has the folder in its path. That
+  it also has the moves above and both halves of a move, and no other event, is only tested.
+- Its events, and every other place that it knows, have the same paths and marks as in the journal
+  that it came from. That `find` follows an item just as far there is only tested.
+- It reads back exactly as it was written.
+
+**Files**
 - No bytes can crash the reader of the server's journal.
 - The only file that's written is a new one.
 
 ## What's only tested
-The rest is tested, mostly against a model server that knows the true paths, reuses numbers and loses
-entries: finding the gaps, grouping entries by number, that paths are whole and unmarked when there's
-no gap, following a history, and choosing a standalone journal's events and keeping their paths.
-Parsing, skipping damage and printing are tested too. That entries, gaps and places are in order of
-time is checked on every run.
+Most of the rest is tested against a model server that knows the true paths, reuses numbers and loses
+entries. That includes that paths are whole and unmarked when there's no gap, and how a history ends.
+Finding contradictions is tested against a plain replay, on falsified journals and on all journals of
+three entries with two numbers and one name. Parsing, skipping damage, printing and exit codes are
+tested too.
+
+That entries, gaps and places are in order of time is checked on every run.
