@@ -377,3 +377,22 @@ test "an item that's created just after a gap has no tie to its number's last ow
       == prints("gap     entries 2 to 11 are missing\n12      created     #2       /Archive")
   })
 }
+
+test "a standalone journal doesn't pass off part of a folder's events as all" with scenarios {
+  lack = "this standalone journal may lack events of #1, which wasn't always inside its folder"
+  with_example(() => {
+    expect run_command("extract j /Projects/Gemini -s s -o gemini").exit_code == 0
+    crossing = "pathfinder: #1 is followed across a gap, in which it may have been replaced\n"
+    expect run_command("events gemini -f /Projects") == CommandResult {
+      stdout: run_command("events gemini").stdout,
+      stderr: "{crossing}pathfinder: {lack}\n",
+    }
+
+    expect run_command("extract gemini /Projects -o out") == CommandResult {
+      exit_code: 2,
+      stderr: "{crossing}pathfinder: {lack}, so extract from the server's journal\n",
+    }
+
+    expect read_file_bytes("out") is none
+  })
+}
