@@ -2,6 +2,8 @@
 import server/scenarios {
   CommandResult, check_all_or_nothing, check_concurrent, read_file_bytes, run_command, write_file,
 }
+import json
+import ./model { Trial }
 import ./samples { entry, journal_file }
 
 const example_journal: [u8] = embed "../examples/server.journal"
@@ -394,5 +396,43 @@ test "a standalone journal doesn't pass off part of a folder's events as all" wi
     }
 
     expect read_file_bytes("out") is none
+  })
+}
+
+// Whether the first of these was the second, or beneath it, at every entry for which it existed.
+fn was_always_inside(server: model.Server, item: model.Record, folder: model.Record) -> Bool {
+  (inner, outer) = (item.identity(), folder.identity())
+  server.records.all(record => {
+    found = record.tree.first_where(each => each.identity == inner) else return true
+    model.path_in(record.tree, found.number).any(each => each.identity == outer)
+  })
+}
+
+test "whatever is chosen in a standalone journal, it gives all of its events or says so" (seed: u64)
+    with scenarios {
+  set_time_limit(120s)
+  Trial { server, lost } = model.trials(seed)[0]
+  records = server.kept(lost)
+  folder = records.get(Int(seed % 8)) else return
+  with_example(() => {
+    write_file("j", journal_file(server.journal(lost)))
+    write_file("s", json.encode(server.snapshot()))
+    expect run_command("extract j {folder.id()} -s s -o small").exit_code == 0
+    for index, record in records {
+      ours = run_command("events small -f {record.id()}")
+      if ours == refuses(3, "nothing is known as {record.id()}") { continue }
+
+      is_partial = ours.stderr.contains("may lack events")
+      if lost.is_empty() {
+        expect is_partial == not was_always_inside(server, record, folder)
+      }
+
+      extracted = run_command("extract small {record.id()} -o out{index}")
+      expect extracted.exit_code == if is_partial { 2 } else { 0 }
+      if not is_partial {
+        theirs = run_command("events j -s s -f {record.id()}")
+        expect ours == theirs and run_command("events out{index}").stdout == theirs.stdout
+      }
+    }
   })
 }

@@ -22,6 +22,11 @@ pub data Item { identity: Int, number: Number, parent: Number, name: Text }
 // An entry, and all the items that existed at its time.
 pub data Record { entry: Entry, tree: List<Item> }
 
+// The id that names the entry's item on the command line.
+pub fn Record.id(self) -> Text { "{@entry.item}@{@entry.at}" }
+
+pub fn Record.identity(self) -> Int { path_in(@tree, @entry.item)[0].identity }
+
 pub data Server { tree: List<Item> = [], records: List<Record> = [] }
 
 // Returns an item and the folders above it, from the item upward.
