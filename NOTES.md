@@ -45,5 +45,8 @@
 - It has every path that its items ever had, even outside the folder, and so names the folders that
   held them. `find` answers for these as from the server's journal, but may lack the lead to a number's
   next owner. What they did outside the folder isn't among its events.
+- So if an item wasn't always inside that folder, `events --folder` warns that some of its events may
+  be missing, and `extract` refuses it, with exit code 2. A standalone journal that's too old to say
+  which folder it's for gets the same answers for every item.
 - In a printed name, `?`, `\` and control characters are escaped, as in `\u{3f}`. A path on the
   command line is written without escapes or marks, and has to match exactly, including case.

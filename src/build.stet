@@ -191,7 +191,8 @@ pub fn build(take entries: List<Entry>, take latest: Snapshot) -> (Timeline, Lis
   }
 
   (orphaned, orphan_conflicts) = conflicts.orphans(stays, sightings, final_stretch)
-  known = Timeline { events, gaps, stays, snapshot_at, orphaned }
+  folder = history.of_root(snapshot_at)
+  known = Timeline { events, gaps, stays, snapshot_at, orphaned, folder }
   var found =
     unexplained + orphan_conflicts + conflicts.half_moves(known.events) + conflicts.circles(known)
   found.sort_by_int(conflict => conflict.at)

@@ -16,6 +16,14 @@ fn is_inside(known: Timeline, folder: History, item: Number, at: Time) -> Bool {
   folder.span.has(at) and passes_through(known, item, at, folder.item)
 }
 
+// A timeline has all of an item's events if the item was always inside the timeline's own folder.
+pub fn has_all_events(known: Timeline, chosen: History) -> Bool {
+  folder = known.folder else return false
+  folder.span.has(chosen.span.last)
+    and known.path_times(chosen.item, chosen.span)
+      .all(at => is_inside(known, folder, chosen.item, at))
+}
+
 // The move of a folder above concerns this one too, since it takes this one along.
 fn concerns(known: Timeline, folder: History, event: Event) -> Bool {
   is_move_above = event.action is :moved_from | :moved_to
@@ -197,6 +205,7 @@ pub fn of_folder(known: Timeline, folder: History) -> Timeline {
     snapshot_at: known.snapshot_at,
     unlisted: Set(),
     orphaned: kept_orphans(known, kept),
+    folder,
   }
 
   small.unlisted = unlisted_ends(known, small)

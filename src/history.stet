@@ -8,6 +8,10 @@ import ./truth
 // One item, which had the number `item` throughout `span`.
 pub data History { item: Number, span: Span }
 
+pub fn of_root(snapshot_at: Time) -> History {
+  History { item: items.root, span: Span { first: 0, last: snapshot_at } }
+}
+
 // A gap can hide a deletion and the reuse of its number, or of a whole tree's numbers. So a history
 // only crosses one if the full path is the same on both sides, and nothing on it begins a new life.
 fn crosses(known: Timeline, item: Number, gap: Span) -> Bool {
@@ -70,9 +74,7 @@ pub fn at(known: Timeline, item: Number, time: Int) -> History? {
 
   proof timeline.gaps_are_apart(known)
   if known.gap_at(time) is not none or not 0 <= time <= known.snapshot_at { return none }
-  if item == items.root {
-    return History { item, span: Span { first: 0, last: known.snapshot_at } }
-  }
+  if item == items.root { return of_root(known.snapshot_at) }
 
   var span = try known.life_span(item, time)
   split = known.gaps.partition_point(gap => gap.last < time)

@@ -2,7 +2,7 @@
 import cli
 import io
 import ./excerpt
-import ./history { Match }
+import ./history { History, Match }
 import ./journal
 import ./report
 import ./snapshot
@@ -112,7 +112,7 @@ fn warn_of_crossings(known: Timeline, found: [Match]) {
 }
 
 // Items that had the same path are never merged, so the user has to choose one.
-fn excerpt_of(known: Timeline, folder: Str) -> Timeline {
+fn choose(known: Timeline, folder: Str) -> History {
   found = matches(known, folder)
   if found.size > 1 {
     warn_of_crossings(known, found)
@@ -124,12 +124,29 @@ fn excerpt_of(known: Timeline, folder: Str) -> Timeline {
 
   chosen = found[0].history
   for warning in report.history_warnings(known, chosen) { tell(warning) }
+  chosen
+}
+
+fn excerpt_to_print(known: Timeline, folder: Str) -> Timeline {
+  chosen = choose(known, folder)
+  if not excerpt.has_all_events(known, chosen) { tell(report.lack_warning(known, chosen.item)) }
+  excerpt.of_folder(known, chosen)
+}
+
+// Whoever reads the file later will take it for all of the folder's events, so a warning won't do.
+fn excerpt_to_save(known: Timeline, folder: Str) -> Timeline {
+  chosen = choose(known, folder)
+  if not excerpt.has_all_events(known, chosen) {
+    message = "{report.lack_warning(known, chosen.item)}, so extract from the server's journal"
+    fail Failure { exit: :failed, message }
+  }
+
   excerpt.of_folder(known, chosen)
 }
 
 fn print_events(journal_file: cli.File, options: Events) -> Exit {
   (known, exit) = load(journal_file, options.snapshot)
-  shown = if options.folder is some(folder) { excerpt_of(known, folder) } else { known }
+  shown = if options.folder is some(folder) { excerpt_to_print(known, folder) } else { known }
   io.with_stdout(add => report.print_events(shown, line => add(line)))
   exit
 }
@@ -144,7 +161,7 @@ fn find(journal_file: cli.File, wanted: Str, options: Find) -> Exit {
 
 fn extract(journal_file: cli.File, folder: Str, options: Extract) -> Exit {
   (known, exit) = load(journal_file, options.snapshot)
-  saved = excerpt_of(known, folder)
+  saved = excerpt_to_save(known, folder)
   io.save_new(options.out.path(), standalone.encode(saved))
   Console.print("wrote {saved.events.size.with_noun("event", "events")} to {options.out}")
   exit

@@ -280,6 +280,12 @@ test "a standalone journal from the first version can still be read" with scenar
   with_example(() => {
     write_file("old", first_version)
     expect run_command("events old") == prints(apollo_events)
+
+    lack = "pathfinder: this standalone journal may lack events of #3, "
+      + "since it's too old to say which folder it's for"
+    expect run_command("events old -f /Projects/Apollo")
+      == CommandResult { stdout: "{apollo_events}\n", stderr: "{apollo_warning}{lack}\n" }
+    expect run_command("extract old /Projects/Apollo -o out").exit_code == 2
   })
 }
 

@@ -1,7 +1,7 @@
 // The text that the commands print.
 import ./conflicts { Conflict }
 import ./history { History, Match }
-import ./items { Span }
+import ./items { Number, Span }
 import ./timeline { Event, Part, Route, Timeline }
 
 const plain = ascii_set_where(c => c is ' '..='~' and c is not '?' | '/' | '\\')
@@ -135,6 +135,17 @@ pub fn history_warnings(known: Timeline, followed: History) -> List<Text> {
   }
 
   warnings
+}
+
+// Why an excerpt can't vouch for all of this item's events.
+pub fn lack_warning(known: Timeline, item: Number) -> Text {
+  reason = if known.folder is none {
+    "since it's too old to say which folder it's for"
+  } else {
+    "which wasn't always inside its folder"
+  }
+
+  "this standalone journal may lack events of #{item}, {reason}"
 }
 
 pub fn conflict_text(conflict: Conflict) -> Text {

@@ -6,6 +6,7 @@ part build
 
 import bytes { Bytes }
 import ./conflicts { Conflict }
+import ./history { History }
 import ./items { Number, Place, Span, Time }
 import ./journal { Action, Entry }
 import ./rewind { Sighting, Stay }
@@ -32,6 +33,7 @@ pub data Timeline {
   snapshot_at: Time,
   unlisted: Set<Event> = Set(),  // In an excerpt, how its items began or ended outside the folder.
   orphaned: Map<StayKey, Time> = Map(),  // From this time on, the journal contradicts its parent.
+  folder: History? = none,  // Whose events these are. The earliest standalone journals don't say.
 }
   where every index in 1..events.size { events[index - 1].at < events[index].at },
     every index in 1..gaps.size { gaps[index - 1].last + 1 < gaps[index].first },
