@@ -442,3 +442,23 @@ test "whatever is chosen in a standalone journal, it gives all of its events or 
     }
   })
 }
+
+test "an item isn't guessed to have existed while its number was unused" with scenarios {
+  with_example(() => {
+    write_file("j", journal_file([
+      entry(1, :deleted, 3, 0, "old"),
+      entry(2, :moved_from, 1, 0, "A"),
+      entry(3, :moved_to, 1, 0, "B"),
+    ]))
+    write_file(
+      "s",
+      `{"last_entry":9,"items":[{"number":1,"parent":0,"name":"B"},{"number":3,"parent":1,"name":"new"}]}`,
+    )
+    wanted = each("/A/new", "3@2")
+    expect run_command("find j {wanted} -s s") == refuses(3, "nothing is known as {wanted}")
+    expect run_command("events j -s s -f /B/new") == CommandResult {
+      stdout: "gap     entries 4 to 9 are missing\n",
+      stderr: "pathfinder: #3 can't be followed back across the gap that ends at entry 9\n",
+    }
+  })
+}
