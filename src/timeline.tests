@@ -1,4 +1,4 @@
-import ./model { Change }
+import ./model { Change, Trial }
 import ./samples { entry }
 
 test "with no gap, every path is the true one, and unmarked" (changes: List<Change>, skipped: u8) {
@@ -72,3 +72,28 @@ expect build([entry(5, :deleted, 7, 0, "a")], Snapshot {
   last_entry: 4,
   items: [],
 }) fails StaleSnapshot { snapshot_entry: 4, journal_entry: 5 }
+
+test "whatever is lost, a number isn't guessed at in a stretch that has an entry for it" (
+  seed: u64,
+) {
+  for Trial { server, lost } in model.trials(seed) {
+    entries = server.journal(lost)
+    (timeline, _) = build(entries, server.snapshot())
+    for at in server.times(lost) {
+      for item, _ in timeline.stays {
+        // The snapshot speaks for every number, even by leaving it out.
+        seen = entries.filter(each => each.item == item).map(each => Int(each.at))
+          + [timeline.snapshot_at]
+        is_settled = seen.any(time => {
+          not timeline.gaps.any(gap => min(time, at) < gap.first < max(time, at))
+        })
+
+        if not is_settled { continue }
+        truth = server.tree_at(at).first_where(each => each.number == item)
+        stay = timeline.stay_at(item, at)
+        expect stay?.place == truth.map(each => Place { parent: each.parent, name: each.name })
+        expect stay?.is_guess != true
+      }
+    }
+  }
+}
