@@ -142,9 +142,10 @@ pub fn track(sightings: [Sighting], start: Time, final_stretch: Span) -> Track {
 
     if next.before is :at(_) and stays.last() is some(later) {
       // If the two disagree, the number may have changed hands at any time between them, and a
-      // guess could put one item's entries in the other's history.
+      // guess could put one item's entries in the other's history. A guess starts no sooner than
+      // the next gap, since a deleted number is known to be unused until then.
       if sighting.action == :deleted or is_same_item(sighting, next) {
-        add_guess(edit stays, later, sure.span.last + 1, later.span.first - 1)
+        add_guess(edit stays, later, sighting.stretch.last + 1, later.span.first - 1)
       }
     } else if sighting.action != :deleted {
       gone_by = if has_gap_between(sighting, next) { next.stretch_start } else { next.at }
