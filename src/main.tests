@@ -462,3 +462,17 @@ test "an item isn't guessed to have existed while its number was unused" with sc
     }
   })
 }
+
+test "find gives its lead even if other gaps come before the number is seen again" with scenarios {
+  with_example(() => {
+    write_file("j", journal_file([
+      entry(1, :created, 2, 0, "Payroll"),
+      entry(2, :created, 3, 2, "Apollo 2026"),
+      entry(7, :changed, 1, 0, "Projects"),
+    ]))
+    lead = "  same number, but perhaps another item:"
+    expect run_command("find j /Payroll -s s")
+      == prints("2@1 /Payroll\n  trail lost after entry 2 at /Payroll\n{lead} 2@13 /Archive")
+    expect run_command("find j 3@2 -s s").stdout.ends_with("{lead} 3@13 /Archive/Apollo 2026\n")
+  })
+}
