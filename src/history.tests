@@ -169,3 +169,28 @@ test "a history stops at a gap if a folder above is known to be new, though its 
   )
   expect at(known, 2, 2)?.span == Span { first: 2, last: 2 }
 }
+
+test "whatever is lost, a lost trail leads to the item's next sighting" (seed: u64) {
+  for Trial { server, lost } in model.trials(seed) {
+    entries = server.journal(lost)
+    (known, _) = timeline.build(entries, server.snapshot())
+    for Entry { at: asked, item, .. } in entries {
+      found = at(known, item, asked) else panic("an entry's item has no history")
+      :lost(lead) = found.fate(known) else continue
+
+      next = entries.first_where(each => each.item == item and each.at > found.span.last)
+      seen_at = next?.at else known.snapshot_at
+      if owner(server, item, seen_at) is none or next?.action == :created {
+        // Whatever has the number then is known to be another item.
+        if lead is some(time) {
+          expect time < seen_at and known.route(item, time).parts[0].is_doubtful
+        }
+      } else {
+        time = lead else panic("the number is seen again, but there's no lead")
+        expect found.span.last < time <= seen_at
+        expect at(known, item, time) == at(known, item, seen_at)
+        expect not known.route(item, time).parts[0].is_doubtful
+      }
+    }
+  }
+}
