@@ -31,6 +31,8 @@
   would run in a circle.
 - A history doesn't cross a gap if the entries beside it show that a folder above was deleted, created
   or moved into place, even though its path is the same.
+- Where `find` loses a trail, it gives a lead: the number's next entry or its row in the snapshot,
+  unless that entry creates it. Failing that, the lead is a guess just past the gap, if there is one.
 - Damaged bytes in the server's journal are skipped, and the entries that they held become a gap.
 - These contradictions are reported, with exit code 1: a change of place or owner that no entry or gap
   explains, half of a move, a folder inside itself, and an item in a folder that doesn't exist or is

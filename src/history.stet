@@ -171,8 +171,18 @@ pub fn History.fate(self, known: Timeline) -> Fate {
   if @span.last == known.snapshot_at { return :present }
   if known.has_event(@span.last, :deleted, @item) { return :deleted }
 
-  next = (known.gap_at(@span.last + 1)?.last else @span.last) + 1
-  may_be_same =
-    known.stay_at(@item, next) is not none and not known.has_event(next, :created, @item)
-  :lost(if may_be_same { next } else { none })
+  :lost(lead(known, @item, (known.gap_at(@span.last + 1)?.last else @span.last) + 1))
+}
+
+// Where to pick up a trail from `next` on: where the number is next seen, unless it's created
+// there, or else at a guess.
+fn lead(known: Timeline, item: Number, next: Time) -> Time? {
+  current = known.stay_at(item, next)
+  if known.next_sure_stay(item, next) is some(seen)
+      and not known.has_event(seen.span.first, :created, item) {
+    // An excerpt leaves out other items, and one of them may have had the number in between.
+    if known.folder?.item == items.root or current?.life == seen.life { return seen.span.first }
+  }
+
+  if current?.is_guess == true { next } else { none }
 }

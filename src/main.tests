@@ -476,3 +476,18 @@ test "find gives its lead even if other gaps come before the number is seen agai
     expect run_command("find j 3@2 -s s").stdout.ends_with("{lead} 3@13 /Archive/Apollo 2026\n")
   })
 }
+
+test "a standalone journal gives no lead past an owner that it leaves out" with scenarios {
+  with_example(() => {
+    write_file("j", journal_file([
+      entry(1, :created, 4, 2, "old"),
+      entry(5, :deleted, 4, 1, "elsewhere"),
+      entry(12, :changed, 4, 3, "plan.txt"),
+    ]))
+    lost = "4@1 /Archive?/old\n  trail lost after entry 1 at /Archive?/old"
+    expect run_command("find j 4@1 -s s")
+      == prints("{lost}\n  same number, but perhaps another item: 4@5 /Projects?/elsewhere")
+    expect run_command("extract j /Archive -s s -o out").exit_code == 0
+    expect run_command("find out 4@1") == prints(lost)
+  })
+}

@@ -66,6 +66,12 @@ pub fn Timeline.stay_at(self, item: Number, at: Int) -> read Stay? {
   if stay.span.has(at) { stay } else { none }
 }
 
+// The number's first stay that isn't a guess, and isn't over by this time.
+pub fn Timeline.next_sure_stay(self, item: Number, at: Int) -> read Stay? {
+  stays = try @stays.get(item)
+  stays[stays.partition_point(each => each.span.last < at)..].first_where(each => not each.is_guess)
+}
+
 pub fn Timeline.gap_at(self, at: Int) -> Span? {
   claim if result is some(found) {
     found.has(at) and @gaps.has(found)
