@@ -97,3 +97,22 @@ test "whatever is lost, a number isn't guessed at in a stretch that has an entry
     }
   }
 }
+
+// What walks through an item's past takes a step for each of these times, so they have to be few.
+test "whatever is lost, a path is looked at again only after a gap or a change of place" (
+  seed: u64,
+) {
+  for Trial { server, lost } in model.trials(seed) {
+    entries = server.journal(lost)
+    (timeline, _) = build(entries, server.snapshot())
+    for item, stays in timeline.stays {
+      span = Span { first: stays[0].span.first, last: timeline.snapshot_at }
+      for at in timeline.path_times(item, span).filter(time => time > span.first) {
+        expect timeline.gap_at(at - 1) is not none or entries.any(each => {
+          (each.at == at and each.action is :created | :moved_to)
+            or (each.at == at - 1 and each.action == :deleted)
+        })
+      }
+    }
+  }
+}
