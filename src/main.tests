@@ -146,7 +146,7 @@ test "a path that two items had has to be narrowed to one" with scenarios {
     2 items have had that path, so choose one by its id:
     2@11 /Archive
       deleted at entry 11 from /Archive
-    2@13 /Archive
+    2@12 /Archive
       now at /Archive
     """
   with_example(() => {

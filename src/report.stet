@@ -116,8 +116,10 @@ pub fn crossing_warning(known: Timeline, followed: History) -> Text? {
     }
   }
 
+  proof timeline.gaps_are_apart(known)
   History { item, span } = followed
-  if item == items.root or not known.gaps.any(gap => span.has(gap.first)) { return none }
+  next_gap = try known.gaps.get(known.gaps.partition_point(gap => gap.first < span.first))
+  if item == items.root or not span.has(next_gap.first) { return none }
   "#{item} is followed across a gap, in which it may have been replaced"
 }
 

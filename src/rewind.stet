@@ -16,7 +16,7 @@ pub data Stay {
   span: Span,
   place: Place,
   is_guess: Bool,
-  seen_at: Time,  // The sighting that this rests on.
+  seen_at: Time,  // The first sighting that this rests on.
   life: Time,     // When the item was last seen, which tells apart the items that had one number.
 }
 
@@ -116,6 +116,7 @@ pub fn track(sightings: [Sighting], start: Time, final_stretch: Span) -> Track {
       next.at == done.at
         and next.before == done.before()
         and stays.last() is some(earliest)
+        and not earliest.is_guess
         and earliest.life == next.life
         and earliest.span.has(done.at)
     } else {
@@ -152,14 +153,22 @@ pub fn track(sightings: [Sighting], start: Time, final_stretch: Span) -> Track {
       add_guess(edit stays, sure, sure.span.last + 1, gone_by - 1)
     }
 
+    // An entry that finds the item where it was, with no gap before it, doesn't begin a new stay.
+    if next.before is :at(_)
+        and is_same_item(sighting, next)
+        and edit stays.last() is some(later)
+        and sighting.stretch.has(later.span.last) {
+      later = Stay { ..sure, span: Span { first: sure.span.first, last: later.span.last } }
+    } else {
+      stays.push(sure)
+    }
+
     next = Next {
       at: sighting.at,
       stretch_start: sighting.stretch.first,
       before: sighting.before(),
       life: sure.life,
     }
-
-    stays.push(sure)
   }
 
   if next.before is :at(_) and stays.last() is some(earliest) {

@@ -24,12 +24,12 @@ test "the snapshot is certain back to the last gap" {
 
 test "a move takes effect at its second entry" {
   expect stays_of([(22, :moved_from, "a"), (23, :moved_to, "b"), (30, :changed, "b")])
-    == "1-19 a? (30), 20-22 a (30), 23-29 b (30), 30-30 b (30)"
+    == "1-19 a? (30), 20-22 a (30), 23-30 b (30)"
 }
 
 test "a reused number starts a new life, even under the same name" {
   expect stays_of([(2, :deleted, "a"), (4, :created, "a"), (6, :deleted, "a")])
-    == "1-2 a (2), 4-5 a (6), 6-6 a (6)"
+    == "1-2 a (2), 4-6 a (6)"
 }
 
 test "a life crosses a gap only if its place is the same on both sides" {
@@ -40,7 +40,7 @@ test "a life crosses a gap only if its place is the same on both sides" {
 
 test "two halves of a move aren't paired across a gap" {
   expect stays_of([(9, :moved_from, "a"), (20, :moved_to, "b"), (21, :deleted, "b")])
-    == "1-9 a (9), 10-19 a? (9), 20-20 b (21), 21-21 b (21)"
+    == "1-9 a (9), 10-19 a? (9), 20-21 b (21)"
 }
 
 test "a change that neither an entry nor a gap explains is a conflict" {
