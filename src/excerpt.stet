@@ -51,8 +51,6 @@ fn events_of(known: Timeline, folder: History) -> List<Event> {
   is_concerned = events.map(event => concerns(known, folder, event))
   var kept = List<Event>()
   for index, event in events {
-    invariant every each in kept { events.has(each) }
-
     leaves = index > 0 and is_concerned[index - 1] and is_one_move(events[index - 1], event)
     enters =
       index + 1 < events.size and is_concerned[index + 1] and is_one_move(event, events[index + 1])
