@@ -8,6 +8,20 @@
   every gap would cut every folder's history short, so a history crosses one if the same number has
   the same full path on both sides, and the command says that it assumed so. An item that was deleted
   and made again inside one gap, with the same number and path, can't be told from one that stayed.
+- **May a guess carry a history across a gap?** Today it does, with marks and that warning, because
+  most folders have no entries of their own. But a guess is copied from the gap's other side, so the
+  paths are bound to agree. Stopping there instead would avoid these three, and lose most histories:
+  - If a gap hides that /Payroll was deleted and its number went to /Public, an earlier event shows
+    as `/Public?/salaries`, and goes into /Public's standalone journal.
+  - For an item that vanished in one of several gaps, `find` may say that the trail was lost just
+    before the last of them, and not when the item was last seen.
+  - A folder may be guessed to be inside one that was created or deleted since the last gap, though
+    it has no entry of its own to get it in or out.
+- **Should a standalone journal repeat what was wrong with the server's?** Today only `extract`
+  reports damage and contradictions. Whoever reads its file later sees the gaps and marks, but gets no
+  message and exit code 0.
+- **Should it name a file that left with its subfolder, and has no event inside the folder?** Today it
+  doesn't, so `find` there knows the subfolder but not the file. Naming it would show an outsider more.
 - **May a standalone journal name folders outside the chosen one?** `find` needs them to say where an
   item went after it left. So it names each folder that has ever held one of its items, or one of those
   folders. If deep folders are often moved at random, as in test/large.py, that's thousands: one item's
@@ -24,8 +38,9 @@
 
 ## Other rules
 - Everything above a doubtful folder is marked too, since the folder may have been somewhere else.
-- A folder that has no entry before a gap is guessed to have been where it's next seen. Events inside
-  it then count as its history, with their paths marked.
+- A folder that has no entry before a gap is guessed to have been where it's next seen, though never
+  while its number is known to be unused. One that isn't seen again is guessed to have stayed until
+  its number is known to be free. Events inside it then count as its history, with their paths marked.
 - There's no guess between two sightings of a number in different places, and a guess is never put
   inside another owner of its parent's number. The path begins `#NUMBER?` there, as it does where it
   would run in a circle.
@@ -34,6 +49,9 @@
 - Where `find` loses a trail, it gives a lead: the number's next entry or its row in the snapshot,
   unless that entry creates it. Failing that, the lead is a guess just past the gap, if there is one.
 - Damaged bytes in the server's journal are skipped, and the entries that they held become a gap.
+  There's no gap before the first entry that can be read, since a journal may start at any number.
+- A journal may begin or end between the halves of a move.
+- In a name in the snapshot, half of a surrogate pair, such as `\ud800`, is read as U+FFFD.
 - These contradictions are reported, with exit code 1: a change of place or owner that no entry or gap
   explains, half of a move, a folder inside itself, and an item in a folder that doesn't exist or is
   being created or deleted. That item's path begins `#NUMBER?` until it leaves or a gap comes, even if

@@ -32,7 +32,8 @@ that path, with an id: `3@6` is whatever had number 3 at entry 6. An id can stan
       now at /Archive/Apollo 2026
 
 **`extract`** writes a folder's standalone journal, which all three commands read with no snapshot.
-To just print those events, use `events --folder FOLDER`.
+To just print those events, use `events --folder FOLDER`. From a standalone journal, you can only
+extract what was always inside its folder.
 
     $ tmp/pathfinder extract examples/server.journal /Projects/Gemini -s examples/snapshot.json -o tmp/gemini.journal
     wrote 2 events to tmp/gemini.journal
@@ -49,7 +50,8 @@ To just print those events, use `events --folder FOLDER`.
 | 3 | Nothing had that path, or several items did and one is needed |
 
 Everything is held in memory. Two million entries, with paths some 55 folders deep, take about
-600 to 800 MB and 2 seconds to load, 20 seconds to print and 10 to 25 to extract from.
+600 to 800 MB and 2 seconds to load, 20 seconds to print and 10 to 25 to extract from. Extracting
+the root takes 1 GB. With 10,000 gaps, `find` can take 10 seconds for a path that very many items had.
 
 ## What's proved
 The proofs about paths and histories start from the entries and the snapshot once they've been read,
@@ -57,7 +59,7 @@ and cover the calls that don't crash. src/truth.stet says what they assume of th
 entry for each change, and anything may have happened inside a gap.
 
 **Paths**
-- The gaps are just the entries that are missing.
+- The gaps are just the entries that are missing between the first one and the snapshot.
 - A part of a path that isn't doubtful has the name and the parent that it really had at that time,
   whatever the gaps hid. Each entry is certain for its own item.
 - Each part of a path is the parent of the next, going by the places found for that same moment. A
@@ -68,12 +70,15 @@ entry for each change, and anything may have happened inside a gap.
 **Histories**
 - No history that's looked up by a path or an id reaches across an entry that creates or deletes its
   number. That a path finds every item that had it, and no other, is only tested.
-- Apart from the root's, a history crosses a gap only if its full path, which may have guesses in it,
-  is the same on both sides. It has a warning just if it crosses one. Printing that is only tested.
+- Apart from the root's, a history crosses a gap only if its full path is the same on both sides. It
+  has a warning just if it crosses one. Printing that is only tested.
+- Neither rule can see a number that was reused inside a gap, and a guessed path counts as the same.
+  So a history that has the warning may join two items.
 
 **Standalone journals**
 - One has every gap, and every event from the folder's history that has the folder in its path. That
   it also has the moves above and both halves of a move, and no other event, is only tested.
+  So is telling whether a standalone journal has all the events of an item that's chosen from it.
 - Its events, and every other place that it knows, have the same paths and marks as in the journal
   that it came from. That `find` follows an item just as far there is only tested.
 - It reads back exactly as it was written.
@@ -84,7 +89,8 @@ entry for each change, and anything may have happened inside a gap.
 
 ## What's only tested
 Most of the rest is tested against a model server that knows the true paths, reuses numbers and loses
-entries. That includes that paths are whole and unmarked when there's no gap, and how a history ends.
+entries. That includes that paths are whole and unmarked when there's no gap, that nothing is guessed
+where the entries settle it, how a history ends, and the lead that `find` gives for a lost trail.
 Finding contradictions is tested against a plain replay, on falsified journals and on all journals of
 three entries with two numbers and one name. Parsing, skipping damage, printing and exit codes are
 tested too.

@@ -134,7 +134,7 @@ fn candidates(known: Timeline, names: [Str]) -> List<(Number, Span)> {
   level
 }
 
-// Every item that ever had the path with these names, in the order that they last had it.
+// Every item that ever had the path with these names, in the order of their matches' times.
 pub fn with_path(known: Timeline, names: [Str]) -> List<Match> {
   claim every each in result {
     is_one_item(known, each.history) and each.history.span.has(each.at)
@@ -164,8 +164,8 @@ pub fn with_path(known: Timeline, names: [Str]) -> List<Match> {
   found
 }
 
-// How a history ends. After `lost`, the number's next owner may be the same item or another.
-pub type Fate = present | deleted | lost(next_owner_at: Time?)
+// How a history ends. After `lost`, the lead may be to the same item or to another.
+pub type Fate = present | deleted | lost(lead_at: Time?)
 
 pub fn History.fate(self, known: Timeline) -> Fate {
   if @span.last == known.snapshot_at { return :present }
