@@ -3,6 +3,7 @@ import server/scenarios {
   CommandResult, check_all_or_nothing, check_concurrent, read_file_bytes, run_command, write_file,
 }
 import json
+import ./items { Number, Time }
 import ./model { Trial }
 import ./samples { entry, journal_file }
 
@@ -489,5 +490,54 @@ test "a standalone journal gives no lead past an owner that it leaves out" with 
       == prints("{lost}\n  same number, but perhaps another item: 4@5 /Projects?/elsewhere")
     expect run_command("extract j /Archive -s s -o out").exit_code == 0
     expect run_command("find out 4@1") == prints(lost)
+  })
+}
+
+// Each of the snapshot's rows is a number, its parent and its name.
+fn write_server(entries: [journal.Entry], last_entry: Time, rows: [(Number, Number, Str)]) {
+  listing = rows.map(((number, parent, name)) => snapshot.Listed { number, parent, name })
+  write_file("j", journal_file(entries))
+  write_file("s", json.encode(snapshot.Snapshot { last_entry, items: listing }))
+}
+
+test "a standalone journal says that the server's had contradictions" with scenarios {
+  with_example(() => {
+    entries = [entry(1, :changed, 2, 1, "f"), entry(2, :created, 4, 1, "g")]
+    write_server(entries, 2, [(1, 0, "Other"), (2, 1, "zzz")])
+    expect run_command("extract j /Other -s s -o x").exit_code == 1
+    expect run_command("events x") == CommandResult {
+      exit_code: 1,
+      stdout: "1       changed     #2       /Other/f\n2       created     #4       /Other/g\n",
+      stderr: "pathfinder: the server's journal had 2 contradictions\n",
+    }
+  })
+}
+
+test "a standalone journal says that the server's was damaged, and so does one that's cut from it"
+    with scenarios {
+  stderr = "pathfinder: the server's journal had 7 damaged bytes\n"
+  flawed = CommandResult { exit_code: 1, stderr }
+  plan = "3@6 /Apollo/Sub/plan\n  now at /Apollo/Sub/plan\n"
+  with_example(() => {
+    write_server([], 5, [(1, 0, "Apollo"), (2, 1, "Sub"), (3, 2, "plan")])
+    expect run_command("extract j /Apollo -s s -o sound") == prints("wrote 0 events to sound")
+    expect run_command("find sound /Apollo/Sub/plan") == CommandResult { stdout: plan }
+
+    write_file("j", "CHGJRNL1garbage")
+    expect run_command("extract j /Apollo -s s -o x") == CommandResult {
+      exit_code: 1,
+      stdout: "wrote 0 events to x\n",
+      stderr: "pathfinder: skipped 7 damaged bytes at offset 8\n",
+    }
+
+    expect run_command("events x") == flawed
+    expect run_command("find x /Apollo/Sub/plan") == CommandResult { ..flawed, stdout: plan }
+    expect run_command("extract x /Apollo/Sub -o y")
+      == CommandResult { ..flawed, stdout: "wrote 0 events to y\n" }
+    expect run_command("find y /Apollo/Sub/plan") == CommandResult { ..flawed, stdout: plan }
+    expect run_command("find y /Gemini")
+      == CommandResult { exit_code: 3, stderr: "{stderr}pathfinder: nothing is known as /Gemini\n" }
+    expect run_command("extract y /Apollo/Sub -o x")
+      == CommandResult { exit_code: 2, stderr: "{stderr}pathfinder: x: it already exists\n" }
   })
 }
