@@ -81,30 +81,10 @@ fn could_have_happened(entries: [Entry], latest: Snapshot) -> Bool {
   true
 }
 
-fn falsify(edit rng: random.Rng, edit wrong: Entry) {
-  match rng.below(5) {
-    0 => wrong.item = u64(rng.between(1, 5))
-    1 => wrong.action = Action.all[rng.below(5)]
-    2 => wrong.place.name = "c"
-    else => wrong.place.parent = u64(rng.below(6))
-  }
-}
-
-fn falsified_journal(edit rng: random.Rng, trial: Trial) -> List<Entry> {
-  var entries = trial.server.journal(trial.lost)
-  if entries.is_empty() { return entries }
-  for _ in 0..rng.between(1, 2) {
-    index = rng.below(entries.size)
-    falsify(edit rng, edit entries[index])
-  }
-
-  entries
-}
-
 test "a conflict is reported just if no server could have written the journal" (seed: u64) {
   var rng = random.new(seed)
   for trial in model.trials(seed) {
-    entries = falsified_journal(edit rng, trial)
+    entries = trial.falsified_journal(edit rng)
     latest = trial.server.snapshot()
     expect timeline.build(entries, latest).1.is_empty() == could_have_happened(entries, latest)
   }
@@ -144,7 +124,7 @@ test "every journal of three entries and two numbers is reported, or else true a
 test "a journal that contradicts itself can still be followed and extracted from" (seed: u64) {
   var rng = random.new(seed)
   for trial in model.trials(seed) {
-    (known, _) = timeline.build(falsified_journal(edit rng, trial), trial.server.snapshot())
+    (known, _) = timeline.build(trial.falsified_journal(edit rng), trial.server.snapshot())
     for chosen in known.events {
       folder =
         history.at(known, chosen.item, chosen.at) else panic("an entry's item has no history")

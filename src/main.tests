@@ -3,6 +3,7 @@ import server/scenarios {
   CommandResult, check_all_or_nothing, check_concurrent, read_file_bytes, run_command, write_file,
 }
 import json
+import random
 import ./items { Number, Time }
 import ./model { Trial }
 import ./samples { entry, journal_file }
@@ -539,5 +540,57 @@ test "a standalone journal says that the server's was damaged, and so does one t
       == CommandResult { exit_code: 3, stderr: "{stderr}pathfinder: nothing is known as /Gemini\n" }
     expect run_command("extract y /Apollo/Sub -o x")
       == CommandResult { exit_code: 2, stderr: "{stderr}pathfinder: x: it already exists\n" }
+  })
+}
+
+fn flaw_line(count: Int, noun: Str) -> Text {
+  if count == 0 { return "" }
+  "pathfinder: the server's journal had {count} {noun}{if count == 1 { "" } else { "s" }}\n"
+}
+
+test "whatever was wrong with the server's journal, each command on a standalone one says so first" (
+  seed: u64,
+) with scenarios {
+  set_time_limit(120s)
+  var rng = random.new(seed)
+  trial = model.trials(seed)[0]
+  entries = if rng.below(3) == 0 {
+    trial.server.journal(trial.lost)
+  } else {
+    trial.falsified_journal(edit rng)
+  }
+
+  chosen = rng.choice(entries) else return
+  folder = "{chosen.item}@{chosen.at}"
+  (leading, trailing) = (rng.below(2), rng.below(3))
+  with_example(() => {
+    var file = journal_file(entries)
+    for _ in 0..leading { file.insert("CHGJRNL1".size, 0) }
+    file.grow_by(trailing, 0)
+    write_file("j", file)
+    write_file("s", json.encode(trial.server.snapshot()))
+    source = run_command("events j -s s")
+    contradictions = source.stderr.lines().count(line => not line.contains("skipped"))
+    flaws =
+      flaw_line(leading + trailing, "damaged byte") + flaw_line(contradictions, "contradiction")
+
+    expect run_command("extract j {folder} -s s -o first").exit_code == source.exit_code
+    expect run_command("extract first {folder} -o second").exit_code == source.exit_code
+    for name in ["first", "second"] {
+      commands: List<(Text, Int)> = [
+        ("events {name}", source.exit_code),
+        ("events {name} -f {folder}", source.exit_code),
+        ("find {name} {folder}", source.exit_code),
+        ("extract {name} {folder} -o {name}-again", source.exit_code),
+        ("extract {name} {folder} -o j", 2),
+        ("find {name} neither", 2),
+        ("find {name} /nowhere", 3),
+      ]
+      for (command, exit_code) in commands {
+        done = run_command(command)
+        expect done.exit_code == exit_code
+        expect done.stderr.strip_prefix(flaws) is some(rest) and not rest.contains("journal had")
+      }
+    }
   })
 }

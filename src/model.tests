@@ -143,3 +143,24 @@ pub fn trials(seed: u64) -> List<Trial> {
 pub fn Server.times(self, lost: [u8]) -> List<Int> {
   @kept(lost).map(record => Int(record.entry.at)) + [@records.size + 1]
 }
+
+fn falsify(edit rng: random.Rng, edit wrong: Entry) {
+  match rng.below(5) {
+    0 => wrong.item = u64(rng.between(1, 5))
+    1 => wrong.action = Action.all[rng.below(5)]
+    2 => wrong.place.name = "c"
+    else => wrong.place.parent = u64(rng.below(6))
+  }
+}
+
+// The journal with one or two of its entries altered, which usually makes it contradict itself.
+pub fn Trial.falsified_journal(self, edit rng: random.Rng) -> List<Entry> {
+  var entries = @server.journal(@lost)
+  if entries.is_empty() { return entries }
+  for _ in 0..rng.between(1, 2) {
+    index = rng.below(entries.size)
+    falsify(edit rng, edit entries[index])
+  }
+
+  entries
+}
