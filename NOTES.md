@@ -17,9 +17,6 @@
     before the last of them, and not when the item was last seen.
   - A folder may be guessed to be inside one that was created or deleted since the last gap, though
     it has no entry of its own to get it in or out.
-- **Should a standalone journal repeat what was wrong with the server's?** Today only `extract`
-  reports damage and contradictions. Whoever reads its file later sees the gaps and marks, but gets no
-  message and exit code 0.
 - **Should it name a file that left with its subfolder, and has no event inside the folder?** Today it
   doesn't, so `find` there knows the subfolder but not the file. Naming it would show an outsider more.
 - **May a standalone journal name folders outside the chosen one?** `find` needs them to say where an
@@ -35,6 +32,7 @@
 5. A folder's standalone journal shows all of its events, with the paths and marks that they had in
    the server's journal.
 6. No existing file is ever changed, since it may be evidence.
+7. A standalone journal never looks sounder than the journal that it came from.
 
 ## Other rules
 - Everything above a doubtful folder is marked too, since the folder may have been somewhere else.
@@ -55,7 +53,10 @@
 - These contradictions are reported, with exit code 1: a change of place or owner that no entry or gap
   explains, half of a move, a folder inside itself, and an item in a folder that doesn't exist or is
   being created or deleted. That item's path begins `#NUMBER?` until it leaves or a gap comes, even if
-  the number is reused. A standalone journal keeps those marks, but doesn't report anything again.
+  the number is reused. A standalone journal keeps those marks.
+- Each command that reads a standalone journal first says how many damaged bytes and then how many
+  contradictions the whole of the server's journal had, if any, and exits with 1 in place of 0. Counts
+  are written as in "1,200". A journal that's extracted from it keeps them. An older file has none.
 - Two items may have the same name in one folder. That isn't a contradiction.
 - These are refused: entries out of order, a snapshot that's older than the journal or isn't a tree,
   and a standalone journal with any damage.

@@ -45,7 +45,7 @@ extract what was always inside its folder.
 | Exit code | Meaning |
 |-|-|
 | 0 | Done, with or without gaps |
-| 1 | Done, but the journal has damaged bytes, or contradicts itself or the snapshot |
+| 1 | Done, but the server's journal has damaged bytes, or contradicts itself or the snapshot. A standalone journal that came from it says so too |
 | 2 | A wrong command line, or a file that can't be used |
 | 3 | Nothing had that path, or several items did and one is needed |
 

@@ -189,6 +189,7 @@ fn kept_orphans(known: Timeline, kept: Set<LifeKey>) -> Map<StayKey, Time> {
 
 pub fn of_folder(known: Timeline, folder: History) -> Timeline {
   claim has_events(result.events, known, folder) and result.gaps == known.gaps
+  claim result.flaws == known.flaws
   claim timeline.agrees(result, known)
   claim every event in result.events {
     result.stay_at(event.item, event.at) == known.stay_at(event.item, event.at)
@@ -204,6 +205,7 @@ pub fn of_folder(known: Timeline, folder: History) -> Timeline {
     unlisted: Set(),
     orphaned: kept_orphans(known, kept),
     folder,
+    flaws: known.flaws,  // These can't be narrowed to the folder, since any path may rest on them.
   }
 
   small.unlisted = unlisted_ends(known, small)

@@ -8,7 +8,7 @@ import ./report
 import ./snapshot
 import ./standalone
 import ./target { Target }
-import ./timeline { Timeline }
+import ./timeline { Flaws, Timeline }
 
 // Recovers the full path that each file had at every entry of a change journal.
 // A part of a path that ends in ? is a guess, which a gap in the journal has made doubtful.
@@ -55,8 +55,8 @@ fn bad_file(file: cli.File, reason: Str) -> Failure {
 
 fn tell(message: Str) { io.print_error("pathfinder: {message}") }
 
-// Damage and conflicts don't stop the command, but each is reported, and they set its exit.
-fn rewind_from(snapshot_file: cli.File, take found: journal.Journal) -> (Timeline, Exit) {
+// Damage and conflicts don't stop the command, but each is reported, and counted.
+fn rewind_from(snapshot_file: cli.File, take found: journal.Journal) -> Timeline {
   listing = io.read(snapshot_file.path())
   latest = snapshot.decode(listing) catch e { fail bad_file(snapshot_file, "{e}") }
   journal.Journal { entries, damage } = take found
@@ -70,10 +70,15 @@ fn rewind_from(snapshot_file: cli.File, take found: journal.Journal) -> (Timelin
 
   for conflict in conflicts { tell(report.conflict_text(conflict)) }
 
-  (known, if damage.is_empty() and conflicts.is_empty() { :ok } else { :flawed_input })
+  flaws = Flaws { damaged_bytes: damage.sum(run => run.size), contradictions: conflicts.size }
+  Timeline { ..known, flaws }
 }
 
-fn load(journal_file: cli.File, snapshot_file: cli.File?) -> (Timeline, Exit) {
+fn exit_after(known: Timeline) -> Exit {
+  if known.flaws == Flaws {} { :ok } else { :flawed_input }
+}
+
+fn load(journal_file: cli.File, snapshot_file: cli.File?) -> Timeline {
   contents = io.read(journal_file.path())
   if standalone.has_magic(contents) {
     if snapshot_file is not none {
@@ -81,7 +86,8 @@ fn load(journal_file: cli.File, snapshot_file: cli.File?) -> (Timeline, Exit) {
     }
 
     known = standalone.decode(contents) catch e { fail bad_file(journal_file, "{e}") }
-    return (known, :ok)
+    for warning in report.flaw_warnings(known.flaws) { tell(warning) }
+    return known
   }
 
   found = journal.decode(contents) catch e { fail bad_file(journal_file, "{e}") }
@@ -145,26 +151,26 @@ fn excerpt_to_save(known: Timeline, folder: Str) -> Timeline {
 }
 
 fn print_events(journal_file: cli.File, options: Events) -> Exit {
-  (known, exit) = load(journal_file, options.snapshot)
+  known = load(journal_file, options.snapshot)
   shown = if options.folder is some(folder) { excerpt_to_print(known, folder) } else { known }
   io.with_stdout(add => report.print_events(shown, line => add(line)))
-  exit
+  exit_after(shown)
 }
 
 fn find(journal_file: cli.File, wanted: Str, options: Find) -> Exit {
-  (known, exit) = load(journal_file, options.snapshot)
+  known = load(journal_file, options.snapshot)
   found = matches(known, wanted)
   warn_of_crossings(known, found)
   io.with_stdout(add => for each_match in found { add(report.match_text(known, each_match)) })
-  exit
+  exit_after(known)
 }
 
 fn extract(journal_file: cli.File, folder: Str, options: Extract) -> Exit {
-  (known, exit) = load(journal_file, options.snapshot)
+  known = load(journal_file, options.snapshot)
   saved = excerpt_to_save(known, folder)
   io.save_new(options.out.path(), standalone.encode(saved))
   Console.print("wrote {saved.events.size.with_noun("event", "events")} to {options.out}")
-  exit
+  exit_after(known)
 }
 
 fn run(command: Command) -> Exit {

@@ -359,7 +359,11 @@ test "a file whose folder was deleted isn't put in the next owner of that number
       == CommandResult { exit_code: 1, stdout: "2@2 /old/file\n  now at #1?/file\n", stderr }
 
     expect run_command("extract j /old/file -s s -o out").exit_code == 1
-    expect run_command("events out") == prints("{lines.lines()[1]}\n{lines.lines()[4]}")
+    expect run_command("events out") == CommandResult {
+      exit_code: 1,
+      stdout: "{lines.lines()[1]}\n{lines.lines()[4]}\n",
+      stderr: "pathfinder: the server's journal had 1 contradiction\n",
+    }
   })
 }
 

@@ -2,7 +2,7 @@
 import ./conflicts { Conflict }
 import ./history { History, Match }
 import ./items { Number, Span }
-import ./timeline { Event, Part, Route, Timeline }
+import ./timeline { Event, Flaws, Part, Route, Timeline }
 
 const plain = ascii_set_where(c => c is ' '..='~' and c is not '?' | '/' | '\\')
 
@@ -148,6 +148,14 @@ pub fn lack_warning(known: Timeline, item: Number) -> Text {
   }
 
   "this standalone journal may lack events of #{item}, {reason}"
+}
+
+// What a standalone journal has to say of the server's.
+pub fn flaw_warnings(flaws: Flaws) -> List<Text> {
+  counts = [(flaws.damaged_bytes, "damaged byte"), (flaws.contradictions, "contradiction")]
+  counts.filter_map(((count, noun)) => {
+    if count == 0 { none } else { "the server's journal had {count.with_noun(noun)}" }
+  })
 }
 
 pub fn conflict_text(conflict: Conflict) -> Text {

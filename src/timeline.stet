@@ -25,6 +25,9 @@ pub fn is_one_move(from: Event, to: Event) -> Bool {
 // A stay is known by its number and its start.
 pub type StayKey = (Number, Time)
 
+// What was wrong with the server's journal, in all.
+pub data Flaws { damaged_bytes: Size = 0, contradictions: Size = 0 }
+
 // Each list is oldest first, which the binary searches below rely on.
 pub data Timeline {
   events: List<Event>,
@@ -34,6 +37,7 @@ pub data Timeline {
   unlisted: Set<Event> = Set(),  // In an excerpt, how its items began or ended outside the folder.
   orphaned: Map<StayKey, Time> = Map(),  // From this time on, the journal contradicts its parent.
   folder: History? = none,  // Whose events these are. The earliest standalone journals don't say.
+  flaws: Flaws = Flaws {},  // Older standalone journals don't say, and so count as having none.
 }
   where every index in 1..events.size { events[index - 1].at < events[index].at },
     every index in 1..gaps.size { gaps[index - 1].last + 1 < gaps[index].first },
