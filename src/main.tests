@@ -598,3 +598,21 @@ test "whatever was wrong with the server's journal, each command on a standalone
     }
   })
 }
+
+test "a standalone journal's events come with the warnings about its folder" with scenarios {
+  warning = "pathfinder: #1 is followed across a gap, in which it may have been replaced\n"
+  lines = """
+    1       changed     #2       /Public?/salaries
+    gap     entries 2 to 8 are missing
+    9       created     #3       /Public/menu
+    """
+  with_example(() => {
+    entries = [entry(1, :changed, 2, 1, "salaries"), entry(9, :created, 3, 1, "menu")]
+    write_server(entries, 9, [(1, 0, "Public"), (3, 1, "menu")])
+    expect run_command("extract j /Public -s s -o x").stderr == warning
+    expect run_command("events x") == CommandResult { stdout: "{lines}\n", stderr: warning }
+    expect run_command("events x -f /Public") == run_command("events x")
+    expect run_command("events x -f /Public/menu").stderr == ""
+    expect run_command("events j -s s") == prints(lines)
+  })
+}
