@@ -558,12 +558,7 @@ test "whatever was wrong with the server's journal, each command on a standalone
   set_time_limit(120s)
   var rng = random.new(seed)
   trial = model.trials(seed)[0]
-  entries = if rng.below(3) == 0 {
-    trial.server.journal(trial.lost)
-  } else {
-    trial.falsified_journal(edit rng)
-  }
-
+  entries = trial.true_or_falsified_journal(edit rng)
   chosen = rng.choice(entries) else return
   folder = "{chosen.item}@{chosen.at}"
   (leading, trailing) = (rng.below(2), rng.below(3))
@@ -614,5 +609,26 @@ test "a standalone journal's events come with the warnings about its folder" wit
     expect run_command("events x -f /Public") == run_command("events x")
     expect run_command("events x -f /Public/menu").stderr == ""
     expect run_command("events j -s s") == prints(lines)
+  })
+}
+
+test "whatever is lost, a standalone journal's events come with each warning that extract gave" (
+  seed: u64,
+) with scenarios {
+  set_time_limit(120s)
+  var rng = random.new(seed)
+  trial = model.trials(seed).first_where(each => not each.lost.is_empty()) else return
+  entries = trial.true_or_falsified_journal(edit rng)
+  with_example(() => {
+    write_file("j", journal_file(entries))
+    write_file("s", json.encode(trial.server.snapshot()))
+    for chosen in entries {
+      id = "{chosen.item}@{chosen.at}"
+      extracted = run_command("extract j {id} -s s -o out{chosen.at}")
+      printed = run_command("events out{chosen.at}")
+      expect printed.exit_code == extracted.exit_code
+      expect printed.stderr.lines().filter(line => not line.contains("journal had"))
+        == extracted.stderr.lines().filter(line => line.contains("followed"))
+    }
   })
 }

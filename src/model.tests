@@ -164,3 +164,7 @@ pub fn Trial.falsified_journal(self, edit rng: random.Rng) -> List<Entry> {
 
   entries
 }
+
+pub fn Trial.true_or_falsified_journal(self, edit rng: random.Rng) -> List<Entry> {
+  if rng.below(2) == 0 { @server.journal(@lost) } else { @falsified_journal(edit rng) }
+}
