@@ -57,6 +57,8 @@
 - Each command that reads a standalone journal first says how many damaged bytes and then how many
   contradictions the whole of the server's journal had, if any, and exits with 1 in place of 0. Counts
   are written as in "1,200". A journal that's extracted from it keeps them. An older file has none.
+- Without `--folder`, `events` on a standalone journal then gives the warnings about following its
+  folder that `extract` gave, if the file says which folder it's for. They change no exit code.
 - Two items may have the same name in one folder. That isn't a contradiction.
 - These are refused: entries out of order, a snapshot that's older than the journal or isn't a tree,
   and a standalone journal with any damage.

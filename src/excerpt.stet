@@ -189,7 +189,7 @@ fn kept_orphans(known: Timeline, kept: Set<LifeKey>) -> Map<StayKey, Time> {
 
 pub fn of_folder(known: Timeline, folder: History) -> Timeline {
   claim has_events(result.events, known, folder) and result.gaps == known.gaps
-  claim result.flaws == known.flaws
+  claim result.flaws == known.flaws and result.folder == folder
   claim timeline.agrees(result, known)
   claim every event in result.events {
     result.stay_at(event.item, event.at) == known.stay_at(event.item, event.at)

@@ -168,7 +168,7 @@ pub fn with_path(known: Timeline, names: [Str]) -> List<Match> {
 pub type Fate = present | deleted | lost(lead_at: Time?)
 
 pub fn History.fate(self, known: Timeline) -> Fate {
-  if @span.last == known.snapshot_at { return :present }
+  if @span.last >= known.snapshot_at { return :present }
   if known.has_event(@span.last, :deleted, @item) { return :deleted }
 
   :lost(lead(known, @item, (known.gap_at(@span.last + 1)?.last else @span.last) + 1))

@@ -117,6 +117,10 @@ fn warn_of_crossings(known: Timeline, found: [Match]) {
   }
 }
 
+fn warn_of_gaps(known: Timeline, followed: History) {
+  for warning in report.history_warnings(known, followed) { tell(warning) }
+}
+
 // Items that had the same path are never merged, so the user has to choose one.
 fn choose(known: Timeline, folder: Str) -> History {
   found = matches(known, folder)
@@ -129,7 +133,7 @@ fn choose(known: Timeline, folder: Str) -> History {
   }
 
   chosen = found[0].history
-  for warning in report.history_warnings(known, chosen) { tell(warning) }
+  warn_of_gaps(known, chosen)
   chosen
 }
 
@@ -152,6 +156,7 @@ fn excerpt_to_save(known: Timeline, folder: Str) -> Timeline {
 
 fn print_events(journal_file: cli.File, options: Events) -> Exit {
   known = load(journal_file, options.snapshot)
+  if options.folder is none and known.folder is some(own) { warn_of_gaps(known, own) }
   shown = if options.folder is some(folder) { excerpt_to_print(known, folder) } else { known }
   io.with_stdout(add => report.print_events(shown, line => add(line)))
   exit_after(shown)

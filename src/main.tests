@@ -166,7 +166,8 @@ test "a standalone journal works with every command, and needs no snapshot" with
   with_example(() => {
     expect run_command("extract j /Projects/Apollo -s s -o apollo")
       == CommandResult { stdout: "wrote 7 events to apollo\n", stderr: apollo_warning }
-    expect run_command("events apollo") == prints(apollo_events)
+    expect run_command("events apollo")
+      == CommandResult { stdout: "{apollo_events}\n", stderr: apollo_warning }
     expect read_file_bytes("apollo") is some(saved) and not saved.contains("Gemini")
 
     plan = "/Projects/Apollo/plan.txt"
@@ -288,6 +289,29 @@ test "a standalone journal from the first version can still be read" with scenar
     expect run_command("events old -f /Projects/Apollo")
       == CommandResult { stdout: "{apollo_events}\n", stderr: "{apollo_warning}{lack}\n" }
     expect run_command("extract old /Projects/Apollo -o out").exit_code == 2
+  })
+}
+
+// A later version extracted this for the same folder, from the example with 7 damaged bytes added.
+const uncounted: [u8] = embed "../examples/uncounted.journal"
+
+test "a standalone journal that names its folder but counts no flaws can still be read"
+    with scenarios {
+  with_example(() => {
+    write_file("old", uncounted)
+    expect run_command("extract old /Projects/Apollo -o new").exit_code == 0
+    expect run_command("events {each("old", "new")}")
+      == CommandResult { stdout: "{apollo_events}\n", stderr: apollo_warning }
+  })
+}
+
+test "a standalone journal whose folder is forged to outlast the snapshot doesn't crash events"
+    with scenarios {
+  folder = History { item: 3, span: items.Span { first: 0, last: items.sequence_limit } }
+  with_example(() => {
+    write_file("forged", standalone.encode(Timeline { ..standalone.decode(uncounted), folder }))
+    expect run_command("events forged")
+      == CommandResult { stdout: "{apollo_events}\n", stderr: apollo_warning }
   })
 }
 
