@@ -656,3 +656,29 @@ test "whatever is lost, a standalone journal's events come with each warning tha
     }
   })
 }
+
+test "a standalone journal knows a file that left with its subfolder, but not one made since"
+    with scenarios {
+  with_example(() => {
+    moves = [entry(1, :moved_from, 2, 1, "Sub"), entry(2, :moved_to, 2, 4, "Sub")]
+    rows: List<(Number, Number, Str)> = [
+      (1, 0, "Apollo"),
+      (4, 0, "Archive"),
+      (2, 4, "Sub"),
+      (3, 2, "plan"),
+    ]
+    if each(false, true) {
+      write_server(moves + [entry(3, :created, 5, 2, "secret")], 3, rows + [(5, 2, "secret")])
+    } else {
+      write_server(moves, 2, rows)
+    }
+
+    expect run_command("extract j /Apollo -s s -o x") == prints("wrote 2 events to x")
+    expect run_command("find x /Apollo/Sub/plan")
+      == prints("3@1 /Apollo/Sub/plan\n  now at /Archive/Sub/plan")
+    expect run_command("events x") == prints(
+      "1       moved-from  #2       /Apollo/Sub\n2       moved-to    #2       /Archive/Sub"
+    )
+    expect read_file_bytes("x") is some(saved) and not saved.contains("secret")
+  })
+}
