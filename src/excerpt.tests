@@ -1,9 +1,21 @@
+import random
 import ./journal { Entry }
 import ./model { Change, Record, Trial }
 import ./report
 
 fn history_of(known: Timeline, record: Record) -> History {
   history.at(known, record.entry.item, record.entry.at) else panic("an entry's item has no history")
+}
+
+fn Timeline.times(self) -> List<Time> { @events.map(event => event.at) + [@snapshot_at] }
+
+fn Timeline.histories(self) -> Set<History> {
+  var found = Set<History>()
+  for item, _ in @stays {
+    found.extend(@times().filter_map(at => history.at(self, item, at)))
+  }
+
+  found
 }
 
 fn identities_on_path(record: Record, number: Number) -> List<Int> {
@@ -53,12 +65,7 @@ test "whatever is lost, an excerpt has all of the folder's events and no others"
   for Trial { server, lost } in model.trials(seed) {
     records = server.kept(lost)
     (known, _) = timeline.build(server.journal(lost), server.snapshot())
-    var folders = Set<History>()
-    for item, _ in known.stays {
-      folders.extend(server.times(lost).filter_map(at => history.at(known, item, at)))
-    }
-
-    for folder in folders {
+    for folder in known.histories() {
       var times = Set<Int>()
       for record in records.filter(each => folder.span.has(each.entry.at)) {
         Entry { at, action, item, .. } = record.entry
@@ -93,9 +100,11 @@ test "an excerpt names only its own items, and the folders that have held them" 
       expected.add(identities_on_path(records[event.at - 1], event.item)[0])
     }
 
-    for item in server.tree {
-      if model.path_in(server.tree, item.number).any(each => each.identity == folder) {
-        expected.add(item.identity)
+    for tree in records.map(record => record.tree) {
+      for item in tree {
+        if model.path_in(tree, item.number).any(each => each.identity == folder) {
+          expected.add(item.identity)
+        }
       }
     }
 
@@ -169,6 +178,48 @@ test "whatever is lost, an excerpt says of each of its items what the server's j
         if known.gaps.is_empty() {
           expect not lines.any(line => line.has('?') or line.contains("lost"))
         }
+      }
+    }
+  }
+}
+
+// Journals that may begin late, so that many items have no entry, and may contradict themselves.
+fn drawn_timelines(seed: u64) -> List<Timeline> {
+  var rng = random.new(seed)
+  model.trials(seed).map(trial => {
+    entries = trial.true_or_falsified_journal(edit rng)
+    timeline.build(entries[rng.below(entries.size / 2 + 1)..], trial.server.snapshot()).0
+  })
+}
+
+// Each number and time at which a path has the folder in it, with marks or without.
+fn sightings_inside(known: Timeline, folder: History) -> List<(Number, Time)> {
+  var found = List<(Number, Time)>()
+  for at in known.times().filter(time => folder.span.has(time)) {
+    for item, _ in known.stays {
+      if known.route(item, at).parts.any(part => part.item == folder.item) {
+        found.push((item, at))
+      }
+    }
+  }
+
+  found
+}
+
+test "an excerpt finds whatever was ever in its folder, as the server's journal does" (seed: u64) {
+  set_time_limit(120s)
+  for known in drawn_timelines(seed) {
+    for folder in known.histories() {
+      small = of_folder(known, folder)
+      for (item, at) in sightings_inside(known, folder) {
+        expect answer(small, item, at) is some(lines) and lines == answer(known, item, at)
+
+        route = known.route(item, at)
+        if not route.is_whole() { continue }
+        names = route.parts.reversed().map(part => part.stay.place.name[..])
+        wanted = history.at(known, item, at)
+        expect history.with_path(small, names).filter(found => found.history == wanted)
+          == history.with_path(known, names).filter(found => found.history == wanted)
       }
     }
   }
