@@ -37,6 +37,6 @@ rest is a gap.
 ## A standalone journal
 The 8 bytes `FOLDJRN1`, the CRC-32 of the rest, and then a `Timeline` of src/timeline.stet in Stet's
 binary encoding. It says which folder it's for, and holds that folder's events, the gaps, and the
-whole life of each item on their paths and of each folder that has held one: where it was over time,
-and how it began and ended. It also counts the damaged bytes and the contradictions in the server's
-journal. Only this program is meant to read it.
+whole life of each item that has one of those events or was ever beneath the folder, and of each
+folder that has held one: where it was over time, and how it began and ended. It also counts the
+damaged bytes and the contradictions in the server's journal. Only this program is meant to read it.

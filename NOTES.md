@@ -17,8 +17,6 @@
     before the last of them, and not when the item was last seen.
   - A folder may be guessed to be inside one that was created or deleted since the last gap, though
     it has no entry of its own to get it in or out.
-- **Should it name a file that left with its subfolder, and has no event inside the folder?** Today it
-  doesn't, so `find` there knows the subfolder but not the file. Naming it would show an outsider more.
 - **May a standalone journal name folders outside the chosen one?** `find` needs them to say where an
   item went after it left. So it names each folder that has ever held one of its items, or one of those
   folders. If deep folders are often moved at random, as in test/large.py, that's thousands: one item's
@@ -33,6 +31,7 @@
    the server's journal.
 6. No existing file is ever changed, since it may be evidence.
 7. A standalone journal never looks sounder than the journal that it came from.
+8. It can find whatever was ever in its folder, with the same paths and marks.
 
 ## Other rules
 - Everything above a doubtful folder is marked too, since the folder may have been somewhere else.
@@ -64,7 +63,10 @@
   and a standalone journal with any damage.
 - A folder's events are its own, those of whatever was beneath it at the time, both halves of a move
   in or out, and the moves of the folders above it. Every gap is kept. A file or `/` may be chosen too.
-- A standalone journal also names what the snapshot has in the folder, so that it can be found.
+- A standalone journal knows every item that was beneath its folder at any entry or in the snapshot,
+  for certain or by a guess, even one with no event there. A file that's created in a subfolder after
+  that has left isn't one. An older file may lack those that left with their subfolder, and so may one
+  that's extracted from it.
 - It has every path that its items ever had, even outside the folder, and so names the folders that
   held them. `find` answers for these as from the server's journal, but may lack the lead to a number's
   next owner. What they did outside the folder isn't among its events.

@@ -2,10 +2,11 @@
 //
 // The excerpt keeps whole lives and never rewrites one, so each item that it knows has the same
 // paths, doubts and fate as in the timeline that it came from.
+import ./contents
 import ./history { History }
 import ./items { Number, Time }
 import ./rewind { Stay }
-import ./timeline { Event, StayKey, Timeline, is_one_move }
+import ./timeline { Event, LifeKey, StayKey, Timeline, is_one_move }
 
 fn passes_through(known: Timeline, item: Number, at: Time, folder: Number) -> Bool {
   folder == items.root or known.route(item, at).parts.any(part => part.item == folder)
@@ -60,26 +61,32 @@ fn events_of(known: Timeline, folder: History) -> List<Event> {
   kept
 }
 
-// An item is known by its number and its life.
-type LifeKey = (Number, Time)
-
 spec fn is_kept(kept: Set<LifeKey>, known: Timeline, item: Number, at: Int) -> Bool {
   known.stay_at(item, at) is some(stay) and kept.has((item, stay.life))
 }
 
-// The folder, the items that have these events, and those that the snapshot has in the folder.
+fn all_lives(known: Timeline) -> List<LifeKey> {
+  var lives = List<LifeKey>()
+  for item, stays in known.stays {
+    for stay in stays { lives.push((item, stay.life)) }
+  }
+
+  lives
+}
+
+// The folder, the items that have these events, and all others that were ever beneath the folder.
 fn lives_seen(known: Timeline, folder: History, events: [Event]) -> List<LifeKey> {
   claim every event in events {
     if known.stay_at(event.item, event.at) is some(stay) { result.has((event.item, stay.life)) }
   }
 
+  // Everything is beneath the root, even if its trail is lost.
+  if folder.item == items.root { return all_lives(known) }
+
   var seen = events.map(event => (event.item, event.at))
   seen.push((folder.item, folder.span.first))
-  for item, _ in known.stays {
-    if is_inside(known, folder, item, known.snapshot_at) { seen.push((item, known.snapshot_at)) }
-  }
-
-  seen.filter_map(((item, at)) => known.stay_at(item, at).map(stay => (item, stay.life)))
+  lives = seen.filter_map(((item, at)) => known.stay_at(item, at).map(stay => (item, stay.life)))
+  contents.with_all_beneath(known, folder, Set.of(lives)).keys()
 }
 
 // Each folder that may hold this stay is kept, or is waiting to be.

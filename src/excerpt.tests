@@ -224,3 +224,17 @@ test "an excerpt finds whatever was ever in its folder, as the server's journal 
     }
   }
 }
+
+test "an excerpt names nothing but what was in its folder, and the folders that held it" (
+  seed: u64,
+) {
+  set_time_limit(120s)
+  for known in drawn_timelines(seed) {
+    for folder in known.histories() {
+      small = of_folder(known, folder)
+      seen = sightings_inside(known, folder) + small.events.map(event => (event.item, event.at))
+      lives = seen.map(((item, at)) => (item, known.stay_at(item, at)?.life else panic("no stay")))
+      expect small.stays == kept_stays(known, with_folders_above(known, lives))
+    }
+  }
+}

@@ -175,7 +175,7 @@ fn extract(journal_file: cli.File, folder: Str, options: Extract) -> Exit {
   saved = excerpt_to_save(known, folder)
   io.save_new(options.out.path(), standalone.encode(saved))
   Console.print("wrote {saved.events.size.with_noun("event", "events")} to {options.out}")
-  exit_after(known)
+  exit_after(saved)
 }
 
 fn run(command: Command) -> Exit {

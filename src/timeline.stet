@@ -25,6 +25,9 @@ pub fn is_one_move(from: Event, to: Event) -> Bool {
 // A stay is known by its number and its start.
 pub type StayKey = (Number, Time)
 
+// An item is known by its number and its life.
+pub type LifeKey = (Number, Time)
+
 // What was wrong with the server's journal, in all.
 pub data Flaws { damaged_bytes: Size = 0, contradictions: Size = 0 }
 
@@ -186,6 +189,21 @@ fn Timeline.is_parent(self, folder: Stay, child: Part, at: Int) -> Bool {
   }
 
   not stay.is_guess or @stay_at(stay.place.parent, stay.seen_at)?.life == folder.life
+}
+
+// The same rule for a whole stay: when a route may climb from it to its parent's number.
+pub fn Timeline.held_span(self, item: Number, stay: Stay) -> Span? {
+  limit = if stay.is_guess { try @life_span(stay.place.parent, stay.seen_at) } else { stay.span }
+  first = max(stay.span.first, limit.first)
+  var last: Int = min(stay.span.last, limit.last)
+  if @orphaned.get((item, stay.span.first)) is some(since) { last = min(last, since - 1) }
+  if first <= last { Span { first, last } } else { none }
+}
+
+// The item's stay at this time, if a route may climb from it.
+pub fn Timeline.held_stay(self, item: Number, at: Int) -> read Stay? {
+  stay = try @stay_at(item, at)
+  if (try @held_span(item, stay)).has(at) { stay } else { none }
 }
 
 // Each part is the parent of the one before, and is named as it was at that very time.
