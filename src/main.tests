@@ -682,3 +682,42 @@ test "a standalone journal knows a file that left with its subfolder, but not on
     expect read_file_bytes("x") is some(saved) and not saved.contains("secret")
   })
 }
+
+test "a lost trail that ends in a guess says when the item was last certain" with scenarios {
+  crossing = "pathfinder: #2 is followed across a gap, in which it may have been replaced\n"
+  lines = """
+    2@5 /A?/f?
+      trail lost after entry 10 at /A?/f?
+      last certain at entry 1 as /A?/f
+    """
+  with_example(() => {
+    others = [5, 10, 15].map(at => entry(at, :changed, 3, 0, "g"))
+    write_server([entry(1, :changed, 2, 1, "f")] + others, 15, [(1, 0, "A"), (3, 0, "g")])
+    expected = CommandResult { stdout: "{lines}\n", stderr: crossing }
+    expect run_command("find j /A/f -s s") == expected
+    expect run_command("extract j /A -s s -o x").exit_code == 0
+    expect run_command("find x /A/f") == expected
+  })
+}
+
+test "the last certain entry comes before a lead, and in a list of items to choose from"
+    with scenarios {
+  lost = """
+    2@5 /f?
+      trail lost after entry 5 at /f?
+      last certain at entry 1 as /f
+      same number, but perhaps another item: 2@9 /h
+    """
+  with_example(() => {
+    entries = [
+      entry(1, :changed, 2, 0, "f"),
+      entry(5, :changed, 3, 0, "g"),
+      entry(9, :moved_to, 2, 0, "h"),
+      entry(10, :created, 4, 0, "f"),
+    ]
+    write_server(entries, 10, [(2, 0, "h"), (3, 0, "g"), (4, 0, "f")])
+    both = "{lost}\n4@10 /f\n  now at /f\n"
+    expect run_command("find j /f -s s").stdout == both
+    expect run_command("events j -s s -f /f").stderr.ends_with("choose one by its id:\n{both}")
+  })
+}
