@@ -159,7 +159,8 @@ test "whatever is lost, an excerpt has the same paths, marks and gaps" (
 fn answer(known: Timeline, item: Number, at: Time) -> List<Text>? {
   found = try history.at(known, item, at)
   text = report.match_text(known, history.Match { history: found, at })
-  [text.lines()[..2].join("\n")] + report.history_warnings(known, found)
+  own_lines = text.lines().filter(line => not line.starts_with("  same number"))
+  [own_lines.join("\n")] + report.history_warnings(known, found)
 }
 
 test "whatever is lost, an excerpt says of each of its items what the server's journal does" (
