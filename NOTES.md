@@ -10,11 +10,9 @@
   and made again inside one gap, with the same number and path, can't be told from one that stayed.
 - **May a guess carry a history across a gap?** Today it does, with marks and that warning, because
   most folders have no entries of their own. But a guess is copied from the gap's other side, so the
-  paths are bound to agree. Stopping there instead would avoid these three, and lose most histories:
+  paths are bound to agree. Stopping there instead would avoid these two, and lose most histories:
   - If a gap hides that /Payroll was deleted and its number went to /Public, an earlier event shows
     as `/Public?/salaries`, and goes into /Public's standalone journal.
-  - For an item that vanished in one of several gaps, `find` may say that the trail was lost just
-    before the last of them, and not when the item was last seen.
   - A folder may be guessed to be inside one that was created or deleted since the last gap, though
     it has no entry of its own to get it in or out.
 - **May a standalone journal name folders outside the chosen one?** `find` needs them to say where an
@@ -32,6 +30,7 @@
 6. No existing file is ever changed, since it may be evidence.
 7. A standalone journal never looks sounder than the journal that it came from.
 8. It can find whatever was ever in its folder, with the same paths and marks.
+9. At a lost trail's last certain entry, the number really had that name and parent.
 
 ## Other rules
 - Everything above a doubtful folder is marked too, since the folder may have been somewhere else.

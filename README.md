@@ -31,6 +31,13 @@ that path, with an id: `3@6` is whatever had number 3 at entry 6. An id can stan
     3@6 /Projects/Apollo
       now at /Archive/Apollo 2026
 
+If a trail is lost at a guess, the item may have gone in an earlier gap. So if its own name is marked
+there, and was unmarked earlier in that history, the next line gives the last entry at which it was.
+
+    2@5 /A?/f?
+      trail lost after entry 10 at /A?/f?
+      last certain at entry 1 as /A?/f
+
 **`extract`** writes a folder's standalone journal, which all three commands read with no snapshot.
 To just print those events, use `events --folder FOLDER`. From a standalone journal, you can only
 extract what was always inside its folder.

@@ -174,6 +174,13 @@ pub fn History.fate(self, known: Timeline) -> Fate {
   :lost(lead(known, @item, (known.gap_at(@span.last + 1)?.last else @span.last) + 1))
 }
 
+// If the history ends in a guess, the last time in it when the item's own place wasn't one.
+pub fn History.last_certain(self, known: Timeline) -> Time? {
+  if known.stay_at(@item, @span.last)?.is_guess != true { return none }
+  time = (try known.last_sure_stay(@item, @span.last)).span.last
+  if @span.has(time) { time } else { none }
+}
+
 // Where to pick up a trail from `next` on: where the number is next seen, unless it's created
 // there, or else at a guess.
 fn lead(known: Timeline, item: Number, next: Time) -> Time? {

@@ -99,6 +99,10 @@ pub fn match_text(known: Timeline, found: Match) -> Text {
   }
 
   var text = "{item}@{found.at} {path_text(known.route(item, found.at))}\n  {ending}\n"
+  if fate is :lost(_) and found.history.last_certain(known) is some(at) {
+    text.add("  last certain at entry {at} as {path_text(known.route(item, at))}\n")
+  }
+
   if fate is :lost(some(next)) {
     text.add(
       "  same number, but perhaps another item: {item}@{next} {path_text(known.route(item, next))}\n"

@@ -79,6 +79,12 @@ pub fn Timeline.next_sure_stay(self, item: Number, at: Int) -> read Stay? {
   stays[stays.partition_point(each => each.span.last < at)..].first_where(each => not each.is_guess)
 }
 
+// The number's last stay that isn't a guess, and is over by this time.
+pub fn Timeline.last_sure_stay(self, item: Number, at: Int) -> read Stay? {
+  stays = try @stays.get(item)
+  stays[..stays.partition_point(each => each.span.last < at)].last_where(each => not each.is_guess)
+}
+
 pub fn Timeline.gap_at(self, at: Int) -> Span? {
   claim if result is some(found) {
     found.has(at) and @gaps.has(found)
