@@ -45,6 +45,8 @@ fn Search.flag(edit self, known: Timeline, start: Number, at: Time) {
 
 // Finds the flagged items that are beneath the folder at this time, and clears their flags.
 fn Search.collect(edit self, known: Timeline, folder: Number, at: Time) {
+  claim every key in old @found { @found.has(key) }
+
   var pending: List<Number> = [folder]
   while pending.pop() is some(parent) {
     children = @flagged.swap_remove(parent) else continue
@@ -59,19 +61,18 @@ fn Search.collect(edit self, known: Timeline, folder: Number, at: Time) {
 }
 
 // Adds to `lives` each item whose path had the folder in it, at any time outside the gaps.
-pub fn with_all_beneath(
-  known: Timeline,
-  folder: History,
-  take lives: Set<LifeKey>,
-) -> Set<LifeKey> {
+pub fn with_all_beneath(known: Timeline, folder: History, lives: [LifeKey]) -> List<LifeKey> {
   require folder.item != items.root
+  claim every key in lives { result.has(key) }
 
-  var search = Search { found: lives }
+  var search = Search { found: Set.of(lives) }
   for Arrival { at, item, life } in arrivals(known, folder.span) {
+    invariant every key in lives { search.found.has(key) }
+
     if search.found.has((item, life)) and not search.flagged.has(item) { continue }
     search.flag(known, item, at)
     search.collect(known, folder.item, at)
   }
 
-  search.found
+  search.found.keys()
 }

@@ -66,6 +66,10 @@ spec fn is_kept(kept: Set<LifeKey>, known: Timeline, item: Number, at: Int) -> B
 }
 
 fn all_lives(known: Timeline) -> List<LifeKey> {
+  claim every item, track in known.stays {
+    every stay in track { result.has((item, stay.life)) }
+  }
+
   var lives = List<LifeKey>()
   for item, stays in known.stays {
     for stay in stays { lives.push((item, stay.life)) }
@@ -86,7 +90,11 @@ fn lives_seen(known: Timeline, folder: History, events: [Event]) -> List<LifeKey
   var seen = events.map(event => (event.item, event.at))
   seen.push((folder.item, folder.span.first))
   lives = seen.filter_map(((item, at)) => known.stay_at(item, at).map(stay => (item, stay.life)))
-  contents.with_all_beneath(known, folder, Set.of(lives)).keys()
+  prove every event in events {
+    if known.stay_at(event.item, event.at) is some(stay) { lives.has((event.item, stay.life)) }
+  }
+
+  contents.with_all_beneath(known, folder, lives)
 }
 
 // Each folder that may hold this stay is kept, or is waiting to be.

@@ -174,11 +174,50 @@ pub fn History.fate(self, known: Timeline) -> Fate {
   :lost(lead(known, @item, (known.gap_at(@span.last + 1)?.last else @span.last) + 1))
 }
 
+spec fn is_sure(known: Timeline, item: Number, time: Int) -> Bool {
+  known.stay_at(item, time) is some(stay) and not stay.is_guess
+}
+
 // If the history ends in a guess, the last time in it when the item's own place wasn't one.
 pub fn History.last_certain(self, known: Timeline) -> Time? {
+  claim if result is some(time) {
+    @span.has(time)
+      and is_sure(known, @item, time)
+      and every later in time + 1..=@span.last { not is_sure(known, @item, later) }
+  }
+
+  claim if known.stay_at(@item, @span.last) is some(end) {
+    (result is none)
+      == (not end.is_guess
+        or every time in @span.first..@span.last { not is_sure(known, @item, time) })
+  }
+
+  proof timeline.stays_are_sorted(known, @item)
   if known.stay_at(@item, @span.last)?.is_guess != true { return none }
   time = (try known.last_sure_stay(@item, @span.last)).span.last
   if @span.has(time) { time } else { none }
+}
+
+// Rule 9 of NOTES.md, from the entries to the route that's printed for the last certain entry.
+pub proof fn last_certain_is_true(
+  past: truth.Past,
+  entries: List<Entry>,
+  latest: Snapshot,
+  found: History,
+) {
+  require truth.could_explain(past, entries, latest), found.item != items.root
+  claim if timeline.build(entries, latest) returns (known, _) {
+    if found.last_certain(known) is some(time) {
+      known.route(found.item, time).parts.first() is some(own)
+        and not own.is_doubtful
+        and past.place_of(found.item, time) == own.stay.place
+    }
+  }
+
+  if timeline.build(entries, latest) returns (known, _)
+      and found.last_certain(known) is some(time) {
+    timeline.undoubted_parts_are_true(past, entries, latest, found.item, time)
+  }
 }
 
 // Where to pick up a trail from `next` on: where the number is next seen, unless it's created
