@@ -5,20 +5,40 @@
 // upward. Only flags are followed down, and each is followed once.
 import ./history { History }
 import ./items { Number, Span, Time }
-import ./timeline { LifeKey, Timeline }
+import ./rewind { Stay }
+import ./timeline { LifeKey, Route, Timeline }
 
 // An item comes into a folder.
-data Arrival { at: Time, item: Number, life: Time }
+data Arrival { at: Time, item: Number, stay: read Stay }
 
 // The first time in `during` that each stay is held by its parent, outside the gaps. Oldest first.
 fn arrivals(known: Timeline, during: Span) -> List<Arrival> {
+  claim every later in 0..result.size {
+    every earlier in 0..later { result[earlier].at <= result[later].at }
+  }
+
+  claim every arrival in result { is_held(known, arrival.item, arrival.stay, arrival.at) }
+  claim every item, stays in known.stays {
+    every stay in stays { has_arrival(result, known, during, item, stay) }
+  }
+
   var found = List<Arrival>()
   for item, stays in known.stays {
-    for stay in stays {
+    invariant every each in found { is_held(known, each.item, each.stay, each.at) }
+    invariant every number, track in known.stays {
+      _rest.has(number) or every each in track { has_arrival(found, known, during, number, each) }
+    }
+
+    spec before = found
+    for index, stay in stays {
+      invariant every each in found { is_held(known, each.item, each.stay, each.at) }
+      invariant every each in before { found.has(each) }
+      invariant every done in stays[..index] { has_arrival(found, known, during, item, done) }
+
       held = known.held_span(item, stay) else continue
       first = max(held.first, during.first)
       at = if known.gap_at(first) is some(gap) { gap.last + 1 } else { first }
-      if held.has(at) and during.has(at) { found.push(Arrival { at, item, life: stay.life }) }
+      if held.has(at) and during.has(at) { found.push(Arrival { at, item, stay }) }
     }
   }
 
@@ -33,8 +53,19 @@ data Search {
 
 // Flags an item and the folders above it. One that already has flags is itself flagged.
 fn Search.flag(edit self, known: Timeline, start: Number, at: Time) {
+  claim @found == old @found
+  claim every item: Number {
+    if item == start or (old self).tracks(known, item, at) { @tracks(known, item, at) }
+  }
+
   var item = start
   while known.held_stay(item, at) is some(stay) {
+    invariant every other: Number {
+      if other != item and (other == start or (old self).tracks(known, other, at)) {
+        @tracks(known, other, at)
+      }
+    }
+
     parent = stay.place.parent
     had_flags = @flagged.has(parent)
     @flagged.get_or_insert(parent, []).push(item)
@@ -46,11 +77,31 @@ fn Search.flag(edit self, known: Timeline, start: Number, at: Time) {
 // Finds the flagged items that are beneath the folder at this time, and clears their flags.
 fn Search.collect(edit self, known: Timeline, folder: Number, at: Time) {
   claim every key in old @found { @found.has(key) }
+  claim not @flagged.has(folder)
+  claim every item: Number {
+    if (old self).tracks(known, item, at) { @tracks(known, item, at) }
+  }
 
   var pending: List<Number> = [folder]
   while pending.pop() is some(parent) {
+    invariant pending.has(folder) or not @flagged.has(folder)
+    invariant every item: Number {
+      if (old self).tracks(known, item, at) {
+        @tracks(known, item, at) or (pending.has(item) and is_found(@found, known, item, at))
+      }
+    }
+
     children = @flagged.swap_remove(parent) else continue
-    for child in children {
+    for index, child in children {
+      invariant pending.has(folder) or not @flagged.has(folder)
+      invariant every item: Number {
+        if (old self).tracks(known, item, at) {
+          @tracks(known, item, at)
+            or (pending.has(item) and is_found(@found, known, item, at))
+            or (children[index..].has(item) and known.stay_at(item, at)?.place.parent == parent)
+        }
+      }
+
       // One that has left since it was flagged has been flagged again, wherever it went.
       if known.held_stay(child, at) is some(stay) and stay.place.parent == parent {
         @found.add((child, stay.life))
@@ -61,18 +112,194 @@ fn Search.collect(edit self, known: Timeline, folder: Number, at: Time) {
 }
 
 // Adds to `lives` each item whose path had the folder in it, at any time outside the gaps.
-pub fn with_all_beneath(known: Timeline, folder: History, lives: [LifeKey]) -> List<LifeKey> {
+pub fn with_all_beneath(known: Timeline, folder: History, lives: [LifeKey]) -> Set<LifeKey> {
   require folder.item != items.root
   claim every key in lives { result.has(key) }
+  claim every at: Int {
+    if is_watched(known, folder.span, at) { has_all_beneath(result, known, folder.item, at) }
+  }
 
   var search = Search { found: Set.of(lives) }
-  for Arrival { at, item, life } in arrivals(known, folder.span) {
+  arrived = arrivals(known, folder.span)
+  spec var now = 0
+  for index, Arrival { at, item, stay } in arrived {
     invariant every key in lives { search.found.has(key) }
+    invariant now == (arrived.get(index - 1)?.at else 0)
+    invariant not search.flagged.has(folder.item)
+    invariant every done in arrived[..index] {
+      if is_held(known, done.item, done.stay, now) { search.tracks(known, done.item, now) }
+    }
 
-    if search.found.has((item, life)) and not search.flagged.has(item) { continue }
+    invariant every time in 0..now {
+      if is_watched(known, folder.span, time) {
+        has_all_beneath(search.found, known, folder.item, time)
+      }
+    }
+
+    prove every time in now..at {
+      if is_watched(known, folder.span, time) {
+        has_all_beneath(search.found, known, folder.item, time)
+      }
+    } by {
+      nothing_is_missed(search, known, folder, arrived, index, now, time)
+    }
+
+    prove every done in arrived[..index] {
+      if is_held(known, done.item, done.stay, at) { search.tracks(known, done.item, at) }
+    } by {
+      held_between(known, done.item, done.stay, done.at, now, at)
+    }
+
+    spec now = at
+    if search.found.has((item, stay.life)) and not search.flagged.has(item) { continue }
     search.flag(known, item, at)
     search.collect(known, folder.item, at)
   }
 
-  search.found.keys()
+  prove every time in now..=folder.span.last {
+    if is_watched(known, folder.span, time) {
+      has_all_beneath(search.found, known, folder.item, time)
+    }
+  } by {
+    nothing_is_missed(search, known, folder, arrived, arrived.size, now, time)
+  }
+
+  search.found
+}
+
+// ## Nothing is missed
+
+pub spec fn is_watched(known: Timeline, during: Span, at: Int) -> Bool {
+  during.has(at) and not known.gaps.any(gap => gap.has(at))
+}
+
+spec fn is_held(known: Timeline, item: Number, stay: Stay, at: Int) -> Bool {
+  known.stay_at(item, at) == stay and known.held_span(item, stay) is some(held) and held.has(at)
+}
+
+spec fn has_arrival(
+  arrived: [Arrival],
+  known: Timeline,
+  during: Span,
+  item: Number,
+  stay: Stay,
+) -> Bool {
+  every at: Int {
+    if is_watched(known, during, at) and is_held(known, item, stay, at) {
+      any arrival in arrived {
+        arrival.item == item and arrival.stay == stay and arrival.at <= at
+      }
+    }
+  }
+}
+
+spec fn is_found(found: Set<LifeKey>, known: Timeline, item: Number, at: Int) -> Bool {
+  known.stay_at(item, at) is some(stay) and found.has((item, stay.life))
+}
+
+// The item is flagged in its parent, or else it's found and has no flags of its own.
+spec fn Search.tracks(self, known: Timeline, item: Number, at: Int) -> Bool {
+  stay = known.stay_at(item, at) else return true
+  not is_held(known, item, stay, at)
+    or (@flagged.get(stay.place.parent) is some(children) and children.has(item))
+    or (@found.has((item, stay.life)) and not @flagged.has(item))
+}
+
+// The folder is this many levels above the item, or fewer.
+pub spec fn is_beneath(known: Timeline, folder: Number, item: Number, at: Int, depth: Int) -> Bool {
+  stay = known.stay_at(item, at) else return false
+  depth > 0
+    and is_held(known, item, stay, at)
+    and (stay.place.parent == folder or is_beneath(known, folder, stay.place.parent, at, depth - 1))
+}
+
+pub spec fn has_all_beneath(found: Set<LifeKey>, known: Timeline, folder: Number, at: Int) -> Bool {
+  every item: Number {
+    every depth: Int {
+      if is_beneath(known, folder, item, at, depth) { is_found(found, known, item, at) }
+    }
+  }
+}
+
+proof fn held_between(known: Timeline, item: Number, stay: Stay, first: Int, at: Int, last: Int) {
+  claim if first <= at <= last
+      and is_held(known, item, stay, first)
+      and is_held(known, item, stay, last) {
+    is_held(known, item, stay, at)
+  }
+}
+
+proof fn flags_lead_down(
+  search: Search,
+  known: Timeline,
+  folder: Number,
+  item: Number,
+  at: Int,
+  depth: Int,
+) {
+  require not search.flagged.has(folder), every each: Number { search.tracks(known, each, at) }
+  claim if is_beneath(known, folder, item, at, depth) {
+    is_found(search.found, known, item, at) and not search.flagged.has(item)
+  }
+
+  if depth > 0 and known.stay_at(item, at) is some(stay) {
+    flags_lead_down(search, known, folder, stay.place.parent, at, depth - 1)
+  }
+}
+
+// The first `count` arrivals have been dealt with by `now`, and no other comes by `at`.
+proof fn nothing_is_missed(
+  search: Search,
+  known: Timeline,
+  folder: History,
+  arrived: [Arrival],
+  count: Size,
+  now: Int,
+  at: Int,
+) {
+  require count <= arrived.size, now <= at, is_watched(known, folder.span, at)
+  require not search.flagged.has(folder.item)
+  require every item, stays in known.stays {
+    every stay in stays { has_arrival(arrived, known, folder.span, item, stay) }
+  }
+
+  require every later in arrived[count..] { at < later.at }
+  require every done in arrived[..count] {
+    done.at <= now
+      and is_held(known, done.item, done.stay, done.at)
+      and if is_held(known, done.item, done.stay, now) { search.tracks(known, done.item, now) }
+  }
+
+  claim has_all_beneath(search.found, known, folder.item, at)
+
+  prove every done in arrived[..count] {
+    if is_held(known, done.item, done.stay, at) { search.tracks(known, done.item, at) }
+  } by {
+    held_between(known, done.item, done.stay, done.at, now, at)
+  }
+
+  prove every item: Number { search.tracks(known, item, at) }
+  prove every item: Number {
+    every depth: Int {
+      if is_beneath(known, folder.item, item, at, depth) { is_found(search.found, known, item, at) }
+    }
+  } by {
+    flags_lead_down(search, known, folder.item, item, at, depth)
+  }
+}
+
+// Whatever has the folder in its route is beneath it.
+pub proof fn routes_are_held(
+  known: Timeline,
+  item: Number,
+  at: Int,
+  route: Route,
+  low: Size,
+  high: Size,
+) {
+  require known.is_route(item, at, route), low < high < route.parts.size
+  claim is_beneath(known, route.parts[high].item, route.parts[low].item, at, high - low)
+  decreases high - low
+
+  if low + 1 < high { routes_are_held(known, item, at, route, low + 1, high) }
 }

@@ -78,10 +78,24 @@ fn all_lives(known: Timeline) -> List<LifeKey> {
   lives
 }
 
+spec fn was_beneath(known: Timeline, folder: History, item: Number, at: Int) -> Bool {
+  folder.item == items.root
+    or (contents.is_watched(known, folder.span, at)
+      and any depth: Int { contents.is_beneath(known, folder.item, item, at, depth) })
+}
+
 // The folder, the items that have these events, and all others that were ever beneath the folder.
 fn lives_seen(known: Timeline, folder: History, events: [Event]) -> List<LifeKey> {
   claim every event in events {
     if known.stay_at(event.item, event.at) is some(stay) { result.has((event.item, stay.life)) }
+  }
+
+  claim every item: Number {
+    every at: Int {
+      if was_beneath(known, folder, item, at) and known.stay_at(item, at) is some(stay) {
+        result.has((item, stay.life))
+      }
+    }
   }
 
   // Everything is beneath the root, even if its trail is lost.
@@ -94,7 +108,7 @@ fn lives_seen(known: Timeline, folder: History, events: [Event]) -> List<LifeKey
     if known.stay_at(event.item, event.at) is some(stay) { lives.has((event.item, stay.life)) }
   }
 
-  contents.with_all_beneath(known, folder, lives)
+  contents.with_all_beneath(known, folder, lives).keys()
 }
 
 // Each folder that may hold this stay is kept, or is waiting to be.
@@ -210,6 +224,14 @@ pub fn of_folder(known: Timeline, folder: History) -> Timeline {
     result.stay_at(event.item, event.at) == known.stay_at(event.item, event.at)
   }
 
+  claim every item: Number {
+    every at: Int {
+      if was_beneath(known, folder, item, at) {
+        result.stay_at(item, at) == known.stay_at(item, at)
+      }
+    }
+  }
+
   events = events_of(known, folder)
   kept = with_folders_above(known, lives_seen(known, folder, events))
   var small = Timeline {
@@ -267,4 +289,25 @@ pub proof fn paths_are_kept(known: Timeline, folder: History, item: Number, at: 
   if of_folder(known, folder) returns small and small.stay_at(item, at) is not none {
     timeline.routes_agree(small, known, item, at, small.route(item, at), known.route(item, at))
   }
+}
+
+// Rule 8 of NOTES.md. Whatever has the folder above it, with marks or without, has the same route.
+pub proof fn contents_are_kept(
+  known: Timeline,
+  folder: History,
+  item: Number,
+  at: Time,
+  depth: Size,
+) {
+  require folder.span.has(at), not known.gaps.any(gap => gap.has(at)), depth > 0
+  claim if of_folder(known, folder) returns small {
+    if known.route(item, at).parts.get(depth)?.item == folder.item
+        or (folder.item == items.root and known.stay_at(item, at) is not none) {
+      small.route(item, at) == known.route(item, at)
+    }
+  }
+
+  route = known.route(item, at)
+  if depth < route.parts.size { contents.routes_are_held(known, item, at, route, 0, depth) }
+  paths_are_kept(known, folder, item, at)
 }

@@ -199,6 +199,13 @@ fn Timeline.is_parent(self, folder: Stay, child: Part, at: Int) -> Bool {
 
 // The same rule for a whole stay: when a route may climb from it to its parent's number.
 pub fn Timeline.held_span(self, item: Number, stay: Stay) -> Span? {
+  claim if result is some(held) { stay.span.has(held.first) and stay.span.has(held.last) }
+  claim every at: Int {
+    if stay.span.has(at) and @stay_above(item, stay, at) is not none {
+      result is some(held) and held.has(at)
+    }
+  }
+
   limit = if stay.is_guess { try @life_span(stay.place.parent, stay.seen_at) } else { stay.span }
   first = max(stay.span.first, limit.first)
   var last: Int = min(stay.span.last, limit.last)
