@@ -123,9 +123,7 @@ pub fn with_all_beneath(known: Timeline, folder: History, lives: [LifeKey]) -> S
   arrived = arrivals(known, folder.span)
   spec var now = 0
   for index, Arrival { at, item, stay } in arrived {
-    invariant every key in lives { search.found.has(key) }
     invariant now == (arrived.get(index - 1)?.at else 0)
-    invariant not search.flagged.has(folder.item)
     invariant every done in arrived[..index] {
       if is_held(known, done.item, done.stay, now) { search.tracks(known, done.item, now) }
     }
@@ -142,12 +140,6 @@ pub fn with_all_beneath(known: Timeline, folder: History, lives: [LifeKey]) -> S
       }
     } by {
       nothing_is_missed(search, known, folder, arrived, index, now, time)
-    }
-
-    prove every done in arrived[..index] {
-      if is_held(known, done.item, done.stay, at) { search.tracks(known, done.item, at) }
-    } by {
-      held_between(known, done.item, done.stay, done.at, now, at)
     }
 
     spec now = at
@@ -221,14 +213,6 @@ pub spec fn has_all_beneath(found: Set<LifeKey>, known: Timeline, folder: Number
   }
 }
 
-proof fn held_between(known: Timeline, item: Number, stay: Stay, first: Int, at: Int, last: Int) {
-  claim if first <= at <= last
-      and is_held(known, item, stay, first)
-      and is_held(known, item, stay, last) {
-    is_held(known, item, stay, at)
-  }
-}
-
 proof fn flags_lead_down(
   search: Search,
   known: Timeline,
@@ -274,8 +258,6 @@ proof fn nothing_is_missed(
 
   prove every done in arrived[..count] {
     if is_held(known, done.item, done.stay, at) { search.tracks(known, done.item, at) }
-  } by {
-    held_between(known, done.item, done.stay, done.at, now, at)
   }
 
   prove every item: Number { search.tracks(known, item, at) }
