@@ -4,31 +4,20 @@
 - **What do the journal and the snapshot look like?** SPEC.md gives no layout, so FORMATS.md invents
   one. Beyond the four facts that the spec lists, an entry has just a sequence number, without which
   no gap could be seen, and a checksum. It has no clock time, so "when" is always an entry's number.
-- **May a history cross a gap?** A gap can hide a deletion and the reuse of its number. Stopping at
-  every gap would cut every folder's history short, so a history crosses one if the same number has
-  the same full path on both sides, and the command says that it assumed so. An item that was deleted
-  and made again inside one gap, with the same number and path, can't be told from one that stayed.
-- **May a guess carry a history across a gap?** Today it does, with marks and that warning, because
-  most folders have no entries of their own. But a guess is copied from the gap's other side, so the
-  paths are bound to agree. Stopping there instead would avoid these two, and lose most histories:
-  - If a gap hides that /Payroll was deleted and its number went to /Public, an earlier event shows
-    as `/Public?/salaries`, and goes into /Public's standalone journal.
-  - A folder may be guessed to be inside one that was created or deleted since the last gap, though
-    it has no entry of its own to get it in or out.
-- **May a standalone journal name folders outside the chosen one?** `find` needs them to say where an
-  item went after it left. So it names each folder that has ever held one of its items, or one of those
-  folders. If deep folders are often moved at random, as in test/large.py, that's thousands: one item's
-  journal, from two million entries, took 800 KB. This matters if it goes to an outsider.
 
 ## Rules that must always hold
 1. A part of a path that isn't marked is what it really was at the time of that entry.
-2. A reused number never links a new file to an old file's history.
+2. A reused number never links a new file to an old file's history, unless a gap hides the reuse. A
+   history crosses a gap if the same number has the same full path on both sides, even by a guess, and
+   the command then warns that it may have been replaced. So if a gap hides that /Payroll's number went
+   to /Public, an earlier event shows as `/Public?/salaries`, and goes into /Public's standalone journal.
 3. Moving a folder changes the paths of everything beneath it from that entry on, and none before.
 4. With no gap, and a snapshot that agrees with the journal, every path is whole and unmarked.
 5. A folder's standalone journal shows all of its events, with the paths and marks that they had in
    the server's journal.
 6. No existing file is ever changed, since it may be evidence.
-7. A standalone journal never looks sounder than the journal that it came from.
+7. A standalone journal never looks sounder than the journal that it came from. The exception is a file
+   that's too old to have the counts of flaws, or to say which folder it's for.
 8. It can find whatever was ever in its folder, with the same paths and marks.
 9. At a lost trail's last certain entry, the number really had that name and parent.
 
@@ -37,6 +26,8 @@
 - A folder that has no entry before a gap is guessed to have been where it's next seen, though never
   while its number is known to be unused. One that isn't seen again is guessed to have stayed until
   its number is known to be free. Events inside it then count as its history, with their paths marked.
+- A folder may be guessed to be inside one that was created or deleted since the last gap, though it
+  has no entry of its own to get it in or out.
 - There's no guess between two sightings of a number in different places, and a guess is never put
   inside another owner of its parent's number. The path begins `#NUMBER?` there, as it does where it
   would run in a circle.
@@ -55,6 +46,7 @@
 - Each command that reads a standalone journal first says how many damaged bytes and then how many
   contradictions the whole of the server's journal had, if any, and exits with 1 in place of 0. Counts
   are written as in "1,200". A journal that's extracted from it keeps them. An older file has none.
+  A standalone journal that's given with `--snapshot` is refused before it's read, so without them.
 - Without `--folder`, `events` on a standalone journal then gives the warnings about following its
   folder that `extract` gave, if the file says which folder it's for. They change no exit code.
 - Two items may have the same name in one folder. That isn't a contradiction.

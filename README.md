@@ -49,15 +49,28 @@ extract what was always inside its folder.
     11      created     #5       /Projects/Gemini
     12      created     #6       /Projects/Gemini/notes.txt
 
+`find` there knows whatever was ever in the folder. If the server's journal had damaged bytes or
+contradictions, each command first says how many. `events` also repeats `extract`'s warnings about gaps.
+
+**Before you hand on a standalone journal,** know that it reveals more than `events` prints. Whoever
+has the file can read:
+- The name of everything that was ever beneath the folder, even briefly. That includes guesses, so
+  after a gap it may have files from another folder that had the same number.
+- Every name and place that those items had outside the folder, before they came and after they left,
+  and the entries at which they were created, moved and deleted.
+- The same for each outside folder that ever held one of them, or held such a folder. If folders are
+  often moved, that can be thousands.
+- All the gaps in the server's journal, and its counts of damaged bytes and contradictions.
+
 | Exit code | Meaning |
 |-|-|
 | 0 | Done, with or without gaps |
-| 1 | Done, but the server's journal has damaged bytes, or contradicts itself or the snapshot. A standalone journal that came from it says so too |
+| 1 | Done, but the server's journal has damaged bytes, or contradicts itself or the snapshot |
 | 2 | A wrong command line, or a file that can't be used |
 | 3 | Nothing had that path, or several items did and one is needed |
 
 Everything is held in memory. Two million entries, with paths some 55 folders deep, take about
-600 to 800 MB and 2 seconds to load, 20 seconds to print and 10 to 25 to extract from. Extracting
+600 to 800 MB and 2 seconds to load, 20 seconds to print and 10 to 30 to extract from. Extracting
 the root takes 1 GB. With 10,000 gaps, `find` can take 10 seconds for a path that very many items had.
 
 ## What's proved
@@ -81,6 +94,9 @@ entry for each change, and anything may have happened inside a gap.
   has a warning just if it crosses one. Printing that is only tested.
 - Neither rule can see a number that was reused inside a gap, and a guessed path counts as the same.
   So a history that has the warning may join two items.
+- At a history's last certain entry, the number really had that name and parent. There's one just if
+  the item's own place ends as a guess and wasn't always one, and no later entry of that history is
+  certain. Printing it for a lost trail is only tested.
 
 **Standalone journals**
 - One has every gap, and every event from the folder's history that has the folder in its path. That
@@ -88,6 +104,11 @@ entry for each change, and anything may have happened inside a gap.
   So is telling whether a standalone journal has all the events of an item that's chosen from it.
 - Its events, and every other place that it knows, have the same paths and marks as in the journal
   that it came from. That `find` follows an item just as far there is only tested.
+- It knows every item that had the folder above it, for certain or by a guess, at any entry of the
+  folder's history or in the snapshot. That `find` gets to each by its path, and that nothing else is
+  named but those and the folders that held them, is only tested.
+- It keeps its source's counts of damage and contradictions, and says which folder it's for. Counting
+  them, printing them and repeating the warnings about gaps are only tested.
 - It reads back exactly as it was written.
 
 **Files**
