@@ -124,6 +124,7 @@ pub fn with_all_beneath(known: Timeline, folder: History, lives: [LifeKey]) -> S
   spec var now = 0
   for index, Arrival { at, item, stay } in arrived {
     invariant now == (arrived.get(index - 1)?.at else 0)
+    invariant not search.flagged.has(folder.item) or arrived.get(index)?.at == now
     invariant every done in arrived[..index] {
       if is_held(known, done.item, done.stay, now) { search.tracks(known, done.item, now) }
     }
@@ -143,9 +144,11 @@ pub fn with_all_beneath(known: Timeline, folder: History, lives: [LifeKey]) -> S
     }
 
     spec now = at
-    if search.found.has((item, stay.life)) and not search.flagged.has(item) { continue }
-    search.flag(known, item, at)
-    search.collect(known, folder.item, at)
+    may_lead_to_more = not search.found.has((item, stay.life)) or search.flagged.has(item)
+    if may_lead_to_more { search.flag(known, item, at) }
+
+    // A whole tree may arrive at once, and its items then share the flags on their folders.
+    if arrived.get(index + 1)?.at != at { search.collect(known, folder.item, at) }
   }
 
   prove every time in now..=folder.span.last {
@@ -161,10 +164,12 @@ pub fn with_all_beneath(known: Timeline, folder: History, lives: [LifeKey]) -> S
 
 // ## Nothing is missed
 
+// The times that have paths to look at.
 pub spec fn is_watched(known: Timeline, during: Span, at: Int) -> Bool {
   during.has(at) and not known.gaps.any(gap => gap.has(at))
 }
 
+// The item is in this stay, and a route may climb from it.
 spec fn is_held(known: Timeline, item: Number, stay: Stay, at: Int) -> Bool {
   known.stay_at(item, at) == stay and known.held_span(item, stay) is some(held) and held.has(at)
 }
