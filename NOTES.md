@@ -60,7 +60,7 @@
   that's extracted from it.
 - It has every path that its items ever had, even outside the folder, and so names the folders that
   held them. `find` answers for these as from the server's journal, but may lack the lead to a number's
-  next owner. What they did outside the folder isn't among its events.
+  next owner, and then falls back on a guess. What they did outside the folder isn't among its events.
 - So if an item wasn't always inside that folder, `events --folder` warns that some of its events may
   be missing, and `extract` refuses it, with exit code 2. A standalone journal that's too old to say
   which folder it's for gets the same answers for every item.
