@@ -11,6 +11,7 @@
    history crosses a gap if the same number has the same full path on both sides, even by a guess, and
    the command then warns that it may have been replaced. So if a gap hides that /Payroll's number went
    to /Public, an earlier event shows as `/Public?/salaries`, and goes into /Public's standalone journal.
+   For an item in an account, a `?` on its outcome is that warning, and only a gap that counts gives one.
 3. Moving a folder changes the paths of everything beneath it from that entry on, and none before.
 4. With no gap, and a snapshot that agrees with the journal, every path is whole and unmarked.
 5. A folder's standalone journal shows all of its events, with the paths and marks that they had in
@@ -20,6 +21,11 @@
    that's too old to have the counts of flaws, or to say which folder it's for.
 8. It can find whatever was ever in its folder, with the same paths and marks.
 9. At a lost trail's last certain entry, the number really had that name and parent.
+10. If no gap counts and the input is sound, a folder's account has exactly one row for each item that
+    was beneath it during its history, from `--since` on, and none for anything else.
+11. An unmarked `inside`, `moved` or `deleted` is what really became of the item with that id.
+12. A standalone journal gives the same account of its folder as the journal that it came from. An
+    older file may lack rows.
 
 ## Other rules
 - Everything above a doubtful folder is marked too, since the folder may have been somewhere else.
@@ -62,7 +68,15 @@
   held them. `find` answers for these as from the server's journal, but may lack the lead to a number's
   next owner, and then falls back on a guess. What they did outside the folder isn't among its events.
 - So if an item wasn't always inside that folder, `events --folder` warns that some of its events may
-  be missing, and `extract` refuses it, with exit code 2. A standalone journal that's too old to say
-  which folder it's for gets the same answers for every item.
+  be missing, and `extract` and `account` refuse it, with exit code 2. A standalone journal that's too
+  old to say which folder it's for gets the same answers for every item.
+- An account has a row for each history, so an item whose trail breaks at a gap may have one on each
+  side. A file may be chosen too. The folder gets no row, even if it would have been inside itself.
+- An account goes by the paths that `find` prints. So where a contradiction makes a path begin
+  `#NUMBER?`, the item isn't beneath any folder above that but `/`, even in the snapshot.
+- `--since` doesn't affect which folder is chosen, or the warnings about it, and a lost trail's last
+  certain entry may come before it. One that's past the snapshot is refused before the folder is chosen.
+- A gap after the folder was deleted still counts. So does one before its history, unless that begins
+  with the entry that creates it.
 - In a printed name, `?`, `\` and control characters are escaped, as in `\u{3f}`. A path on the
   command line is written without escapes or marks, and has to match exactly, including case.
