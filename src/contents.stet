@@ -46,70 +46,84 @@ fn arrivals(known: Timeline, during: Span) -> List<Arrival> {
   found
 }
 
-data Search {
-  found: Set<LifeKey>,
-  flagged: Map<Number, List<Number>> = Map(),  // Each folder's children that may lead to more.
-}
+// Each folder's children that may lead to an item that isn't found yet.
+data Flags { children: Map<Number, List<Number>> = Map() }
+
+fn Flags.are_in(self, folder: Number) -> Bool { @children.has(folder) }
 
 // Flags an item and the folders above it. One that already has flags is itself flagged.
-fn Search.flag(edit self, known: Timeline, start: Number, at: Time) {
-  claim @found == old @found
+fn Flags.raise(edit self, known: Timeline, start: Number, at: Time) {
   claim every item: Number {
-    if item == start or (old self).tracks(known, item, at) { @tracks(known, item, at) }
+    if item == start
+        or (old self).lead_to(known, item, at)
+        or (@are_in(item) and not (old self).are_in(item)) {
+      @lead_to(known, item, at)
+    }
   }
 
   var item = start
   while known.held_stay(item, at) is some(stay) {
     invariant every other: Number {
-      if other != item and (other == start or (old self).tracks(known, other, at)) {
-        @tracks(known, other, at)
+      if other != item
+          and (other == start
+            or (old self).lead_to(known, other, at)
+            or (@are_in(other) and not (old self).are_in(other))) {
+        @lead_to(known, other, at)
       }
     }
 
     parent = stay.place.parent
-    had_flags = @flagged.has(parent)
-    @flagged.get_or_insert(parent, []).push(item)
+    had_flags = @are_in(parent)
+    @children.get_or_insert(parent, []).push(item)
     if had_flags { break }
     item = parent
   }
 }
 
-// Finds the flagged items that are beneath the folder at this time, and clears their flags.
-fn Search.collect(edit self, known: Timeline, folder: Number, at: Time) {
-  claim every key in old @found { @found.has(key) }
-  claim not @flagged.has(folder)
+// Returns the flagged items that are beneath the folder at this time, and clears their flags.
+fn Flags.collect(edit self, known: Timeline, folder: Number, at: Time) -> List<LifeKey> {
+  claim not @are_in(folder)
+  claim every item: Number { (old self).are_in(item) or not @are_in(item) }
   claim every item: Number {
-    if (old self).tracks(known, item, at) { @tracks(known, item, at) }
+    if (old self).lead_to(known, item, at) {
+      @lead_to(known, item, at) or (is_among(result, known, item, at) and not @are_in(item))
+    }
   }
 
-  var pending: List<Number> = [folder]
+  var reached = List<LifeKey>(), pending: List<Number> = [folder]
   while pending.pop() is some(parent) {
-    invariant pending.has(folder) or not @flagged.has(folder)
+    invariant pending.has(folder) or not @are_in(folder)
+    invariant every item: Number { (old self).are_in(item) or not @are_in(item) }
     invariant every item: Number {
-      if (old self).tracks(known, item, at) {
-        @tracks(known, item, at) or (pending.has(item) and is_found(@found, known, item, at))
+      if (old self).lead_to(known, item, at) {
+        @lead_to(known, item, at)
+          or (is_among(reached, known, item, at) and (pending.has(item) or not @are_in(item)))
       }
     }
 
-    children = @flagged.swap_remove(parent) else continue
+    children = @children.swap_remove(parent) else continue
     for index, child in children {
-      invariant pending.has(folder) or not @flagged.has(folder)
+      invariant pending.has(folder) or not @are_in(folder)
       invariant every item: Number {
-        if (old self).tracks(known, item, at) {
-          @tracks(known, item, at)
-            or (pending.has(item) and is_found(@found, known, item, at))
+        if (old self).lead_to(known, item, at) {
+          @lead_to(known, item, at)
+            or (is_among(reached, known, item, at) and (pending.has(item) or not @are_in(item)))
             or (children[index..].has(item) and known.stay_at(item, at)?.place.parent == parent)
         }
       }
 
       // One that has left since it was flagged has been flagged again, wherever it went.
       if known.held_stay(child, at) is some(stay) and stay.place.parent == parent {
-        @found.add((child, stay.life))
+        reached.push((child, stay.life))
         pending.push(child)
       }
     }
   }
+
+  reached
 }
+
+data Search { found: Set<LifeKey>, flags: Flags = Flags {} }
 
 // Adds to `lives` each item whose path had the folder in it, at any time outside the gaps.
 pub fn with_all_beneath(known: Timeline, folder: History, lives: [LifeKey]) -> Set<LifeKey> {
@@ -124,7 +138,7 @@ pub fn with_all_beneath(known: Timeline, folder: History, lives: [LifeKey]) -> S
   spec var now = 0
   for index, Arrival { at, item, stay } in arrived {
     invariant now == (arrived.get(index - 1)?.at else 0)
-    invariant not search.flagged.has(folder.item) or arrived.get(index)?.at == now
+    invariant not search.flags.are_in(folder.item) or arrived.get(index)?.at == now
     invariant every done in arrived[..index] {
       if is_held(known, done.item, done.stay, now) { search.tracks(known, done.item, now) }
     }
@@ -144,11 +158,13 @@ pub fn with_all_beneath(known: Timeline, folder: History, lives: [LifeKey]) -> S
     }
 
     spec now = at
-    may_lead_to_more = not search.found.has((item, stay.life)) or search.flagged.has(item)
-    if may_lead_to_more { search.flag(known, item, at) }
+    may_lead_to_more = not search.found.has((item, stay.life)) or search.flags.are_in(item)
+    if may_lead_to_more { search.flags.raise(known, item, at) }
 
     // A whole tree may arrive at once, and its items then share the flags on their folders.
-    if arrived.get(index + 1)?.at != at { search.collect(known, folder.item, at) }
+    if arrived.get(index + 1)?.at != at {
+      search.found.extend(search.flags.collect(known, folder.item, at))
+    }
   }
 
   prove every time in now..=folder.span.last {
@@ -194,12 +210,20 @@ spec fn is_found(found: Set<LifeKey>, known: Timeline, item: Number, at: Int) ->
   known.stay_at(item, at) is some(stay) and found.has((item, stay.life))
 }
 
-// The item is flagged in its parent, or else it's found and has no flags of its own.
-spec fn Search.tracks(self, known: Timeline, item: Number, at: Int) -> Bool {
+spec fn is_among(lives: [LifeKey], known: Timeline, item: Number, at: Int) -> Bool {
+  known.stay_at(item, at) is some(stay) and lives.has((item, stay.life))
+}
+
+// The item is flagged in its parent, if it's held by one.
+spec fn Flags.lead_to(self, known: Timeline, item: Number, at: Int) -> Bool {
   stay = known.stay_at(item, at) else return true
   not is_held(known, item, stay, at)
-    or (@flagged.get(stay.place.parent) is some(children) and children.has(item))
-    or (@found.has((item, stay.life)) and not @flagged.has(item))
+    or (@children.get(stay.place.parent) is some(flagged) and flagged.has(item))
+}
+
+// The item is flagged, or else it's found and has no flags of its own.
+spec fn Search.tracks(self, known: Timeline, item: Number, at: Int) -> Bool {
+  @flags.lead_to(known, item, at) or (is_found(@found, known, item, at) and not @flags.are_in(item))
 }
 
 // The folder is this many levels above the item, or fewer.
@@ -226,9 +250,9 @@ proof fn flags_lead_down(
   at: Int,
   depth: Int,
 ) {
-  require not search.flagged.has(folder), every each: Number { search.tracks(known, each, at) }
+  require not search.flags.are_in(folder), every each: Number { search.tracks(known, each, at) }
   claim if is_beneath(known, folder, item, at, depth) {
-    is_found(search.found, known, item, at) and not search.flagged.has(item)
+    is_found(search.found, known, item, at) and not search.flags.are_in(item)
   }
 
   if depth > 0 and known.stay_at(item, at) is some(stay) {
@@ -247,7 +271,7 @@ proof fn nothing_is_missed(
   at: Int,
 ) {
   require count <= arrived.size, now <= at, is_watched(known, folder.span, at)
-  require not search.flagged.has(folder.item)
+  require not search.flags.are_in(folder.item)
   require every item, stays in known.stays {
     every stay in stays { has_arrival(arrived, known, folder.span, item, stay) }
   }
