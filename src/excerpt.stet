@@ -65,19 +65,6 @@ spec fn is_kept(kept: Set<LifeKey>, known: Timeline, item: Number, at: Int) -> B
   known.stay_at(item, at) is some(stay) and kept.has((item, stay.life))
 }
 
-fn all_lives(known: Timeline) -> List<LifeKey> {
-  claim every item, track in known.stays {
-    every stay in track { result.has((item, stay.life)) }
-  }
-
-  var lives = List<LifeKey>()
-  for item, stays in known.stays {
-    for stay in stays { lives.push((item, stay.life)) }
-  }
-
-  lives
-}
-
 spec fn was_beneath(known: Timeline, folder: History, item: Number, at: Int) -> Bool {
   folder.item == items.root
     or (contents.is_watched(known, folder.span, at)
@@ -99,7 +86,7 @@ fn lives_seen(known: Timeline, folder: History, events: [Event]) -> List<LifeKey
   }
 
   // Everything is beneath the root, even if its trail is lost.
-  if folder.item == items.root { return all_lives(known) }
+  if folder.item == items.root { return known.all_lives() }
 
   var seen = events.map(event => (event.item, event.at))
   seen.push((folder.item, folder.span.first))

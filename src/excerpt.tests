@@ -1,21 +1,10 @@
-import random
+import ./drawn
 import ./journal { Entry }
 import ./model { Change, Record, Trial }
 import ./report
 
 fn history_of(known: Timeline, record: Record) -> History {
   history.at(known, record.entry.item, record.entry.at) else panic("an entry's item has no history")
-}
-
-fn Timeline.times(self) -> List<Time> { @events.map(event => event.at) + [@snapshot_at] }
-
-fn Timeline.histories(self) -> Set<History> {
-  var found = Set<History>()
-  for item, _ in @stays {
-    found.extend(@times().filter_map(at => history.at(self, item, at)))
-  }
-
-  found
 }
 
 fn identities_on_path(record: Record, number: Number) -> List<Int> {
@@ -65,7 +54,7 @@ test "whatever is lost, an excerpt has all of the folder's events and no others"
   for Trial { server, lost } in model.trials(seed) {
     records = server.kept(lost)
     (known, _) = timeline.build(server.journal(lost), server.snapshot())
-    for folder in known.histories() {
+    for folder in drawn.histories(known) {
       var times = Set<Int>()
       for record in records.filter(each => folder.span.has(each.entry.at)) {
         Entry { at, action, item, .. } = record.entry
@@ -184,19 +173,10 @@ test "whatever is lost, an excerpt says of each of its items what the server's j
   }
 }
 
-// Journals that may begin late, so that many items have no entry, and may contradict themselves.
-fn drawn_timelines(seed: u64) -> List<Timeline> {
-  var rng = random.new(seed)
-  model.trials(seed).map(trial => {
-    entries = trial.true_or_falsified_journal(edit rng)
-    timeline.build(entries[rng.below(entries.size / 2 + 1)..], trial.server.snapshot()).0
-  })
-}
-
 // Each number and time at which a path has the folder in it, with marks or without.
 fn sightings_inside(known: Timeline, folder: History) -> List<(Number, Time)> {
   var found = List<(Number, Time)>()
-  for at in known.times().filter(time => folder.span.has(time)) {
+  for at in drawn.times(known).filter(time => folder.span.has(time)) {
     for item, _ in known.stays {
       if known.route(item, at).parts.any(part => part.item == folder.item) {
         found.push((item, at))
@@ -209,8 +189,8 @@ fn sightings_inside(known: Timeline, folder: History) -> List<(Number, Time)> {
 
 test "an excerpt finds whatever was ever in its folder, as the server's journal does" (seed: u64) {
   set_time_limit(120s)
-  for known in drawn_timelines(seed) {
-    for folder in known.histories() {
+  for known in drawn.timelines(seed) {
+    for folder in drawn.histories(known) {
       small = of_folder(known, folder)
       for (item, at) in sightings_inside(known, folder) {
         expect answer(small, item, at) is some(lines) and lines == answer(known, item, at)
@@ -230,8 +210,8 @@ test "an excerpt names nothing but what was in its folder, and the folders that 
   seed: u64,
 ) {
   set_time_limit(120s)
-  for known in drawn_timelines(seed) {
-    for folder in known.histories() {
+  for known in drawn.timelines(seed) {
+    for folder in drawn.histories(known) {
       small = of_folder(known, folder)
       seen = sightings_inside(known, folder) + small.events.map(event => (event.item, event.at))
       lives = seen.map(((item, at)) => (item, known.stay_at(item, at)?.life else panic("no stay")))

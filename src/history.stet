@@ -1,8 +1,10 @@
 // Finds the items that have had a path, and what became of each.
+part crossings
+
 import ./items { Number, Span, Time }
 import ./journal { Entry }
 import ./snapshot { Snapshot }
-import ./timeline { Route, Timeline }
+import ./timeline { LifeKey, Route, Timeline }
 import ./truth
 
 // One item, which had the number `item` throughout `span`.

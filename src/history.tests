@@ -1,3 +1,4 @@
+import ./drawn
 import ./journal { Entry }
 import ./model { Change, Item, Name, Trial }
 import ./report
@@ -193,4 +194,25 @@ test "whatever is lost, a lost trail leads to the item's next sighting" (seed: u
       }
     }
   }
+}
+
+test "histories that are found together are those that are found one by one" (seed: u64) {
+  for known in drawn.timelines(seed) {
+    together = of_lives(known, Set.of(known.all_lives()))
+    one_by_one = drawn.histories(known)
+    expect Set.of(together) == one_by_one and together.size == one_by_one.size
+  }
+}
+
+test "histories that are found together stop at a gap if their folders run in a circle" {
+  known = timeline_of(
+    [1, 5].flat_map(first => [
+      entry(first, :changed, 1, 2, "a"),
+      entry(first + 1, :changed, 2, 1, "b"),
+      entry(first + 2, :changed, 3, 2, "file"),
+    ]),
+    [],
+  )
+  expect at(known, 3, 3)?.span == Span { first: 1, last: 3 }
+  expect Set.of(of_lives(known, Set.of(known.all_lives()))) == drawn.histories(known)
 }

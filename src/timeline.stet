@@ -97,6 +97,13 @@ pub fn Timeline.gap_at(self, at: Int) -> Span? {
   if gap.has(at) { gap } else { none }
 }
 
+// What's left of the times from `first` to `last`, once neither end is in a gap.
+pub fn Timeline.trimmed(self, first: Int, last: Int) -> Span? {
+  from = if @gap_at(first) is some(gap) { gap.last + 1 } else { first }
+  to = if @gap_at(last) is some(gap) { gap.first - 1 } else { last }
+  if from <= to { Span { first: from, last: to } } else { none }
+}
+
 pub fn Timeline.has_event(self, at: Int, action: Action, item: Number) -> Bool {
   event = Event { at, action, item }
   @events.get(@events.partition_point(each => each.at < at)) == event or @unlisted.has(event)
@@ -118,6 +125,20 @@ pub fn Timeline.life_stays(self, item: Number, life: Time) -> [Stay] {
   stays = @stays.get(item) else return []
   first = stays.partition_point(stay => stay.life < life)
   stays[first..stays.partition_point(stay => stay.life <= life)]
+}
+
+// A life comes once for each of its stays.
+pub fn Timeline.all_lives(self) -> List<LifeKey> {
+  claim every item, track in @stays {
+    every stay in track { result.has((item, stay.life)) }
+  }
+
+  var lives = List<LifeKey>()
+  for item, stays in @stays {
+    for stay in stays { lives.push((item, stay.life)) }
+  }
+
+  lives
 }
 
 pub spec fn Timeline.is_in_one_life(self, item: Number, span: Span) -> Bool {
