@@ -3,6 +3,8 @@
 // A folder's move takes along items that have no entry, but to list them at each move would be too
 // slow. So an item that isn't found yet is flagged in its parent, and that in its own, and so on
 // upward. Only flags are followed down, and each is followed once.
+part departures
+
 import ./history { History }
 import ./items { Number, Span, Time }
 import ./rewind { Stay }

@@ -127,6 +127,13 @@ pub fn Timeline.life_stays(self, item: Number, life: Time) -> [Stay] {
   stays[first..stays.partition_point(stay => stay.life <= life)]
 }
 
+// The number's stays that overlap this span, oldest first.
+pub fn Timeline.stays_during(self, item: Number, span: Span) -> [Stay] {
+  stays = @stays.get(item) else return []
+  first = stays.partition_point(stay => stay.span.last < span.first)
+  stays[first..stays.partition_point(stay => stay.span.first <= span.last)]
+}
+
 // A life comes once for each of its stays.
 pub fn Timeline.all_lives(self) -> List<LifeKey> {
   claim every item, track in @stays {
