@@ -1,5 +1,4 @@
-// Finds when each item was last beneath a folder, by following the same flags backward through
-// time.
+// Finds when each item was last beneath a folder, by following the flags backward through time.
 part of contents
 
 // An item is about to leave a folder, or its history is about to end.
