@@ -1,8 +1,10 @@
 // The command line. Only this module reads or writes anything.
 import cli
 import io
+import ./account
 import ./excerpt
 import ./history { History, Match }
+import ./items { Time }
 import ./journal
 import ./report
 import ./snapshot
@@ -17,6 +19,7 @@ type Command =
   | events(journal: cli.File, Events)  // print each event, with its path at the time
   | find(journal: cli.File, path: Text, Find)  // say what became of each item that had a path
   | extract(journal: cli.File, folder: Text, Extract)  // write a folder's standalone journal
+  | account(journal: cli.File, folder: Text, Account)  // say what became of all that a folder held
 
 data Events {
   snapshot: cli.File?,  // the later snapshot, unless the journal is a standalone one
@@ -32,9 +35,15 @@ data Extract {
   out: cli.File,        // the file to write, which mustn't exist yet
 }
 
+data Account {
+  snapshot: cli.File?,  // the later snapshot, unless the journal is a standalone one
+  since: Time = 0,      // leave out the entries before this one
+}
+
 Command is cli.Cli
 Find is cli.Cli { snapshot as "-s --snapshot FILE" }
 Extract is cli.Cli { snapshot as "-s --snapshot FILE", out as "-o --out FILE" }
+Account is cli.Cli { snapshot as "-s --snapshot FILE", since as "--since ENTRY" }
 
 Events is cli.Cli {
   snapshot as "-s --snapshot FILE", folder as "-f --folder FOLDER"
@@ -143,15 +152,15 @@ fn excerpt_to_print(known: Timeline, folder: Str) -> Timeline {
   excerpt.of_folder(known, chosen)
 }
 
-// Whoever reads the file later will take it for all of the folder's events, so a warning won't do.
-fn excerpt_to_save(known: Timeline, folder: Str) -> Timeline {
+// Whoever reads a saved file or a table later will take it for the whole, so a warning won't do.
+fn choose_whole(known: Timeline, folder: Str) -> History {
   chosen = choose(known, folder)
   if not excerpt.has_all_events(known, chosen) {
     message = "{report.lack_warning(known, chosen.item)}, so extract from the server's journal"
     fail Failure { exit: :failed, message }
   }
 
-  excerpt.of_folder(known, chosen)
+  chosen
 }
 
 fn print_events(journal_file: cli.File, options: Events) -> Exit {
@@ -172,10 +181,23 @@ fn find(journal_file: cli.File, wanted: Str, options: Find) -> Exit {
 
 fn extract(journal_file: cli.File, folder: Str, options: Extract) -> Exit {
   known = load(journal_file, options.snapshot)
-  saved = excerpt_to_save(known, folder)
+  saved = excerpt.of_folder(known, choose_whole(known, folder))
   io.save_new(options.out.path(), standalone.encode(saved))
   Console.print("wrote {saved.events.size.with_noun("event", "events")} to {options.out}")
   exit_after(saved)
+}
+
+fn print_account(journal_file: cli.File, folder: Str, options: Account) -> Exit {
+  known = load(journal_file, options.snapshot)
+  if options.since > known.snapshot_at {
+    message = "--since can't be past the snapshot, which counts as entry {known.snapshot_at}"
+    fail Failure { exit: :failed, message }
+  }
+
+  held = account.of_folder(known, choose_whole(known, folder), options.since)
+  if report.hiding_warning(held) is some(warning) { tell(warning) }
+  io.with_stdout(add => report.print_account(known, held, line => add(line)))
+  exit_after(known)
 }
 
 fn run(command: Command) -> Exit {
@@ -183,6 +205,7 @@ fn run(command: Command) -> Exit {
     :events(journal_file, options) => print_events(journal_file, options)
     :find(journal_file, path, options) => find(journal_file, path, options)
     :extract(journal_file, folder, options) => extract(journal_file, folder, options)
+    :account(journal_file, folder, options) => print_account(journal_file, folder, options)
   }
 }
 

@@ -721,3 +721,140 @@ test "the last certain entry comes before a lead, and in a list of items to choo
     expect run_command("events j -s s -f /f").stderr.ends_with("choose one by its id:\n{both}")
   })
 }
+
+test "an account has what left with a subfolder, and not the next owner of a number"
+    with scenarios {
+  left = "moved\t4@1\t/Apollo/Specs\tnow\t/Archive/Specs\n"
+    + "moved\t6@1\t/Apollo/Specs/api\tnow\t/Archive/Specs/api\n"
+    + "deleted\t7@1\t/Apollo/Specs/old\t5\t/Archive/Specs/old\n"
+  plan = "deleted\t5@3\t/Apollo/plan\t3\t/Apollo/plan\n"
+  with_example(() => {
+    entries = [
+      entry(1, :moved_from, 4, 2, "Specs"),
+      entry(2, :moved_to, 4, 9, "Specs"),
+      entry(3, :deleted, 5, 2, "plan"),
+      entry(4, :deleted, 2, 0, "Apollo"),
+      entry(5, :deleted, 7, 4, "old"),
+      entry(6, :created, 5, 4, "new"),
+    ]
+    write_server(entries, 6, [(9, 0, "Archive"), (4, 9, "Specs"), (6, 4, "api"), (5, 4, "new")])
+    expect run_command("account j /Apollo -s s")
+      == prints("{left}{plan}4 items: 0 inside, 2 moved, 2 deleted, 0 lost; 0 doubtful")
+    expect run_command("account j /Apollo -s s --since 2")
+      == prints("{plan}1 item: 0 inside, 0 moved, 1 deleted, 0 lost; 0 doubtful")
+    expect run_command("account j /Apollo -s s --since 5") == prints(no_items)
+  })
+}
+
+const no_items = "0 items: 0 inside, 0 moved, 0 deleted, 0 lost; 0 doubtful"
+
+test "an account marks what crosses a gap, unless that ends before --since" with scenarios {
+  crossing = "pathfinder: #1 is followed across a gap, in which it may have been replaced\n"
+  g = "\t3@11\t/A/g\tnow\t/A/g\n"
+  with_example(() => {
+    others = [5, 10].map(at => entry(at, :changed, 3, 1, "g"))
+    write_server([entry(1, :changed, 2, 1, "f")] + others, 10, [(1, 0, "A"), (3, 1, "g")])
+    expect run_command("account j /A -s s") == CommandResult {
+      stdout: "lost?\t2@5\t/A?/f?\t1\t/A?/f\ninside?{g}"
+        + "2 items: 1 inside, 0 moved, 0 deleted, 1 lost; 2 doubtful\n",
+      stderr: "{crossing}pathfinder: 2 gaps may hide other items\n",
+    }
+
+    expect run_command("account j /A -s s --since {each(6, 9)}") == CommandResult {
+      stdout: "inside?{g}1 item: 1 inside, 0 moved, 0 deleted, 0 lost; 1 doubtful\n",
+      stderr: "{crossing}pathfinder: 1 gap may hide other items\n",
+    }
+
+    expect run_command("account j /A -s s --since 10") == CommandResult {
+      stdout: "inside{g}1 item: 1 inside, 0 moved, 0 deleted, 0 lost; 0 doubtful\n",
+      stderr: crossing,
+    }
+  })
+}
+
+test "a gap before the folder was created doesn't count, though one after it was deleted does"
+    with scenarios {
+  rows = "moved\t2@7\t/New/f\tnow\t/f\n1 item: 0 inside, 1 moved, 0 deleted, 0 lost; 0 doubtful"
+  with_example(() => {
+    entries = [
+      entry(1, :changed, 2, 0, "f"),
+      entry(4, :created, 1, 0, "New"),
+      entry(5, :moved_from, 2, 0, "f"),
+      entry(6, :moved_to, 2, 1, "f"),
+      entry(7, :moved_from, 2, 1, "f"),
+      entry(8, :moved_to, 2, 0, "f"),
+      entry(9, :deleted, 1, 0, "New"),
+    ]
+    write_server(entries, 9, [(2, 0, "f")])
+    expect run_command("account j /New -s s") == prints(rows)
+
+    write_server(entries, 10, [(2, 0, "f")])
+    expect run_command("account j /New -s s") == CommandResult {
+      stdout: "moved?\t2@7\t/New/f\tnow\t/f\n1 item: 0 inside, 1 moved, 0 deleted, 0 lost; 1 doubtful\n",
+      stderr: "pathfinder: 1 gap may hide other items\n",
+    }
+  })
+}
+
+fn write_projects() {
+  write_server([], 5, [
+    (1, 0, "Projects"),
+    (2, 1, "Apollo"),
+    (3, 2, "Sub"),
+    (4, 3, "plan"),
+    (5, 2, "Sub 2"),
+    (6, 2, "a\tb?"),
+    (10, 2, "Z"),
+    (9, 2, "Z"),
+    (7, 1, "Gemini"),
+  ])
+}
+
+fn still_inside(number: Number, name: Str) -> Text {
+  "inside\t{number}@6\t/Projects/Apollo/{name}\tnow\t/Projects/Apollo/{name}\n"
+}
+
+fn apollo_account() -> Text {
+  rows: List<(Number, Str)> = [
+    (3, "Sub"),
+    (5, "Sub 2"),
+    (4, "Sub/plan"),
+    (9, "Z"),
+    (10, "Z"),
+    (6, `a\u{9}b\u{3f}`),
+  ]
+  rows.map(((number, name)) => still_inside(number, name)).join("")
+    + "6 items: 6 inside, 0 moved, 0 deleted, 0 lost; 0 doubtful\n"
+}
+
+test "an account's rows are escaped, and in order of their bytes and then their numbers"
+    with scenarios {
+  with_example(() => {
+    write_projects()
+    expect run_command("account j /Projects/Apollo -s s")
+      == CommandResult { stdout: apollo_account() }
+    expect run_command("account j /Projects/Gemini -s s --since 0") == prints(no_items)
+
+    ambiguous = run_command("account j /Projects/Apollo/Z -s s")
+    expect ambiguous.exit_code == 3
+      and ambiguous.stdout == ""
+      and ambiguous.stderr.contains("choose")
+    expect run_command("account j /Apollo -s s") == refuses(3, "nothing is known as /Apollo")
+  })
+}
+
+test "--since is a whole number from 0 up to the snapshot" with scenarios {
+  with_example(() => {
+    write_projects()
+    expect run_command("account j 3@6 -s s --since 6") == prints(
+      "{still_inside(4, "Sub/plan")}1 item: 1 inside, 0 moved, 0 deleted, 0 lost; 0 doubtful"
+    )
+    expect run_command("account j {each("/Projects/Apollo", "/Apollo")} -s s --since 7")
+      == refuses(2, "--since can't be past the snapshot, which counts as entry 6")
+
+    for wrong in ["-1", "1.5", "1e0", "0x1", "x", "''", "99999999999999999999"] {
+      done = run_command("account j 3@6 -s s --since {wrong}")
+      expect done.exit_code == 2 and done.stdout == ""
+    }
+  })
+}

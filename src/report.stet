@@ -1,4 +1,5 @@
 // The text that the commands print.
+import ./account { Account, Outcome, Row }
 import ./conflicts { Conflict }
 import ./history { History, Match }
 import ./items { Number, Span }
@@ -110,6 +111,50 @@ pub fn match_text(known: Timeline, found: Match) -> Text {
   }
 
   text
+}
+
+// A row, and its item's path when it was last beneath the folder.
+data Line { row: read Row, path: Text }
+
+fn Line.is_doubtful(self) -> Bool { @row.crosses_gap or @path.has('?') }
+
+fn Line.text(self, known: Timeline) -> Text {
+  Row { followed, at, outcome, outcome_at, crosses_gap } = @row
+  mark = if crosses_gap { "?" } else { "" }
+  when = if outcome is :inside | :moved { "now" } else { "{outcome_at}" }
+  path_then = if outcome_at == at {
+    @path
+  } else {
+    path_text(known.route(followed.item, outcome_at))
+  }
+
+  "{outcome.name}{mark}\t{followed.item}@{at}\t{@path}\t{when}\t{path_then}\n"
+}
+
+fn totals_line(lines: [Line]) -> Text {
+  counts = Outcome.all.map(outcome => {
+    "{lines.count(line => line.row.outcome == outcome).with_commas()} {outcome.name}"
+  })
+
+  doubtful = lines.count(line => line.is_doubtful())
+  "{lines.size.with_noun("item")}: {counts.join(", ")}; {doubtful.with_commas()} doubtful\n"
+}
+
+// Prints a line for each row, and then the totals.
+pub fn print_account<E>(known: Timeline, held: Account, print: fn(Str) fails E) {
+  var lines = List<Line>()
+  for row in held.rows {
+    lines.push(Line { row, path: path_text(known.route(row.followed.item, row.at)) })
+  }
+
+  lines.sort_by(line => (line.row.at, line.path[..], line.row.followed.item))
+  for line in lines { print(line.text(known)) }
+  print(totals_line(lines))
+}
+
+pub fn hiding_warning(held: Account) -> Text? {
+  if held.gaps_that_count == 0 { return none }
+  "{held.gaps_that_count.with_noun("gap")} may hide other items"
 }
 
 // A history that crosses a gap rests on an assumption, which the user has to be told of.
