@@ -858,3 +858,40 @@ test "--since is a whole number from 0 up to the snapshot" with scenarios {
     }
   })
 }
+
+test "a standalone journal gives its folder's account, and refuses one that it may lack"
+    with scenarios {
+  damage = "pathfinder: the server's journal had 7 damaged bytes\n"
+  lack = "pathfinder: this standalone journal may lack events of"
+  with_example(() => {
+    write_projects()
+    write_file("j", "CHGJRNL1garbage")
+    expect run_command("account j /Projects/Apollo -s s") == CommandResult {
+      exit_code: 1,
+      stdout: apollo_account(),
+      stderr: "pathfinder: skipped 7 damaged bytes at offset 8\n",
+    }
+
+    expect run_command("extract j /Projects/Apollo -s s -o x").exit_code == 1
+    expect run_command("account x /Projects/Apollo")
+      == CommandResult { exit_code: 1, stdout: apollo_account(), stderr: damage }
+
+    outside = each("/Projects", "/")
+    refused = run_command("account x {outside}")
+    expect refused.exit_code == 2 and refused.stderr.starts_with("{damage}{lack}")
+    expect refused == run_command("extract x {outside} -o y")
+  })
+}
+
+test "an older standalone journal gives an account only if it says which folder it's for"
+    with scenarios {
+  with_example(() => {
+    write_file("old", uncounted)
+    expect run_command("account old /Projects/Apollo")
+      == run_command("account j /Projects/Apollo -s s")
+
+    write_file("old", first_version)
+    refused = run_command("account old /Projects/Apollo")
+    expect refused.exit_code == 2 and refused == run_command("extract old /Projects/Apollo -o out")
+  })
+}

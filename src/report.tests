@@ -1,4 +1,6 @@
 import random
+import ./drawn
+import ./excerpt
 import ./model { Trial }
 
 fn shown(name: Str) -> Text {
@@ -72,6 +74,96 @@ test "whatever is lost, a lost trail says when its name was last unmarked, which
           real = model.path_in(trial.server.tree_at(at), item)[0]
           expect route.parts[0].stay.place == items.Place { parent: real.parent, name: real.name }
         }
+      }
+    }
+  }
+}
+
+fn account_text(known: Timeline, folder: History, since: Int) -> Text {
+  held = account.of_folder(known, folder, since)
+  var text = ""
+  print_account(known, held, line => text.add(line))
+  text + (hiding_warning(held) else "")
+}
+
+fn is_beneath(known: Timeline, item: Number, at: Int, folder: History) -> Bool {
+  folder.span.has(at)
+    and item != folder.item
+    and (folder.item == 0 or known.route(item, at).parts.any(part => part.item == folder.item))
+}
+
+// The five fields of a row, short of its mark, from what `find` prints for the id.
+fn fields_from_find(known: Timeline, found: Match, folder: History) -> List<Text> {
+  lines = match_text(known, found).lines().map(line => line.words().list())
+  (outcome, when, path) = match (lines[1], lines.get(2) else []) {
+    (["now", "at", path], _) => {
+      is_inside = is_beneath(known, found.history.item, known.snapshot_at, folder)
+      (if is_inside { "inside" } else { "moved" }, "now", path)
+    }
+    (["deleted", _, _, at, _, path], _) => ("deleted", at, path)
+    (_, ["last", "certain", _, _, at, _, path]) => ("lost", at, path)
+    (["trail", "lost", _, _, at, _, path], _) => ("lost", at, path)
+    else => panic("find printed something new")
+  }
+
+  [outcome, lines[0][0], lines[0][1], when, path]
+}
+
+// An account as one would make it by hand, with one `find` for each item.
+fn account_slowly(known: Timeline, folder: History, since: Int) -> Text {
+  creations = known.events.filter(event => {
+    event.action == :created and event.item == folder.item and folder.span.has(event.at)
+  })
+
+  gaps = known.gaps.filter(gap => gap.last >= since and creations.all(each => gap.last >= each.at))
+  var rows = List<(Int, Text, Number, List<Text>)>()
+  for followed in drawn.histories(known) {
+    History { item, span } = followed
+    times = drawn.times(known).filter(at => at >= since and span.has(at))
+    at = times.last_where(time => is_beneath(known, item, time, folder)) else continue
+    var fields = fields_from_find(known, Match { history: followed, at }, folder)
+    if gaps.any(gap => span.first < gap.first and gap.last < span.last) { fields[0].add("?") }
+    rows.push((at, fields[2], item, fields))
+  }
+
+  table_rows = rows.sorted().map(row => row.3)
+  counts = ["inside", "moved", "deleted", "lost"].map(word => {
+    "{table_rows.count(fields => fields[0].starts_with(word))} {word}"
+  })
+
+  doubtful = table_rows.count(fields => fields[0].has('?') or fields[2].has('?'))
+  table_rows.map(fields => "{fields.join("\t")}\n").join("")
+    + "{rows.size.with_noun("item")}: {counts.join(", ")}; {doubtful} doubtful\n"
+    + if gaps.is_empty() { "" } else { "{gaps.size.with_noun("gap")} may hide other items" }
+}
+
+fn choices(known: Timeline) -> List<History> {
+  drawn.histories(known).keys() + [history.of_root(known.snapshot_at)]
+}
+
+test "an account says of each item what find does" (seed: u64) {
+  set_time_limit(120s)
+  var rng = random.new(seed)
+  for known in drawn.timelines(seed) {
+    for folder in choices(known) {
+      since = if rng.below(2) == 0 { 0 } else { rng.between(0, known.snapshot_at) }
+      expect account_text(known, folder, since) == account_slowly(known, folder, since)
+    }
+  }
+}
+
+test "an excerpt has the same account of its folder, and of whatever was always inside it" (
+  seed: u64,
+) {
+  set_time_limit(120s)
+  var rng = random.new(seed)
+  for known in drawn.timelines(seed) {
+    for folder in choices(known) {
+      small = excerpt.of_folder(known, folder)
+      expect excerpt.has_all_events(small, folder)
+      for chosen in choices(known).filter(each => excerpt.has_all_events(small, each)) {
+        since = if rng.below(2) == 0 { 0 } else { rng.between(0, known.snapshot_at) }
+        expect account_text(small, chosen, since) == account_text(known, chosen, since)
       }
     }
   }
