@@ -112,3 +112,9 @@ assert paths_in(standalone) and set(standalone) <= set(lines)
 
 run("extract", "gaps", "/", "-s", "snapshot", "-o", "everything")
 assert run("events", "everything") == lines
+
+*rows, _ = run("account", "whole", "/", "-s", "snapshot")
+present = [row.split("\t")[4] for row in rows if row.startswith("inside\t")]
+assert present == sorted(path_of(item) for item in places)
+assert len(rows) == sum(data[25] == CREATED for data, _ in entries)
+assert run("account", "folder", "1@0") == run("account", "gaps", "1@0", "-s", "snapshot")
