@@ -1,7 +1,7 @@
 // What became of everything that a folder held.
 import ./contents
 import ./history { History }
-import ./items { Span, Time }
+import ./items { Number, Span, Time }
 import ./timeline { Timeline }
 
 pub type Outcome = inside | moved | deleted | lost
@@ -19,17 +19,29 @@ pub data Account { rows: List<Row>, gaps_that_count: Size }
 
 // A gap that's over before the account or the folder begins can't have hidden anything in it.
 fn gaps_that_count(known: Timeline, folder: History, since: Time) -> [Span] {
+  claim timeline.are_apart(result)
+  claim every gap in result { known.gaps.has(gap) and counts(known, folder, since, gap) }
+  claim every gap in known.gaps { result.has(gap) or not counts(known, folder, since, gap) }
+
+  proof timeline.gaps_are_apart(known)
   is_created = known.has_event(folder.span.first, :created, folder.item)
   start = if is_created { max(since, folder.span.first) } else { since }
   known.gaps[known.gaps.partition_point(gap => gap.last < start)..]
 }
 
 fn crosses_any(span: Span, gaps: [Span]) -> Bool {
+  proved require timeline.are_apart(gaps)
+  claim result == gaps.any(gap => overlap(span, gap))
+
   gaps.get(gaps.partition_point(gap => gap.last < span.first)) is some(gap)
     and gap.first <= span.last
 }
 
 fn row_of(known: Timeline, followed: History, at: Time, gaps: [Span]) -> Row {
+  proved require timeline.are_apart(gaps)
+  claim result.followed == followed and result.at == at and has_right_outcome(known, result)
+  claim result.crosses_gap == gaps.any(gap => overlap(followed.span, gap))
+
   end = followed.span.last
   (outcome, outcome_at) = match followed.fate(known) {
     :present => (if at == end { Outcome.inside } else { Outcome.moved }, end)
@@ -41,6 +53,41 @@ fn row_of(known: Timeline, followed: History, at: Time, gaps: [Span]) -> Row {
 }
 
 pub fn of_folder(known: Timeline, folder: History, since: Time) -> Account {
+  // Whatever was beneath the folder has a row, for that time or a later one.
+  claim every item: Number {
+    every at: Int {
+      if since <= at and contents.is_content(known, folder, item, at) {
+        any row in result.rows {
+          row.followed.item == item and row.followed.span.has(at) and at <= row.at
+        }
+      }
+    }
+  }
+
+  // Nothing has two.
+  claim every later in 0..result.rows.size {
+    every earlier in 0..later {
+      history.are_apart(result.rows[earlier].followed, result.rows[later].followed)
+    }
+  }
+
+  claim every row in result.rows {
+    is_due(known, folder, since, row) and has_right_outcome(known, row)
+  }
+
+  claim every row in result.rows {
+    row.crosses_gap == known.gaps.any(
+      gap => counts(known, folder, since, gap) and overlap(row.followed.span, gap)
+    )
+  }
+
+  claim (result.gaps_that_count > 0) == known.gaps.any(gap => counts(known, folder, since, gap))
+
+  // No gap can have hidden what became of an item, unless its outcome is marked.
+  claim every row in result.rows {
+    row.crosses_gap or every at in row.at..=row.followed.span.last { not known.is_in_gap(at) }
+  }
+
   gaps = gaps_that_count(known, folder, since)
   if since > folder.span.last { return Account { rows: [], gaps_that_count: gaps.size } }
 
@@ -48,4 +95,37 @@ pub fn of_folder(known: Timeline, folder: History, since: Time) -> Account {
   held = contents.last_beneath(known, History { item: folder.item, span: during })
   rows = held.map((followed, at) => row_of(known, followed, at, gaps))
   Account { rows, gaps_that_count: gaps.size }
+}
+
+// ## What the claims mean
+
+spec fn counts(known: Timeline, folder: History, since: Time, gap: Span) -> Bool {
+  precedes_creation =
+    gap.last < folder.span.first and known.has_event(folder.span.first, :created, folder.item)
+  not (gap.last < since or precedes_creation)
+}
+
+spec fn overlap(one: Span, other: Span) -> Bool {
+  one.first <= other.last and other.first <= one.last
+}
+
+// The row is for one item, at a time when it was beneath the folder.
+spec fn is_due(known: Timeline, folder: History, since: Time, row: Row) -> Bool {
+  history.is_whole(known, row.followed)
+    and row.followed.span.has(row.at)
+    and since <= row.at
+    and contents.is_watched(known, folder.span, row.at)
+    and (folder.item == items.root or contents.is_content(known, folder, row.followed.item, row.at))
+}
+
+spec fn has_right_outcome(known: Timeline, row: Row) -> Bool {
+  History { item, span } = row.followed
+  is_present = span.last >= known.snapshot_at
+  is_deleted = not is_present and known.has_event(span.last, :deleted, item)
+  match row.outcome {
+    :inside => is_present and row.outcome_at == span.last and row.at == span.last
+    :moved => is_present and row.outcome_at == span.last and row.at != span.last
+    :deleted => is_deleted and row.outcome_at == span.last
+    :lost => not is_present and not is_deleted
+  }
 }

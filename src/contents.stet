@@ -84,6 +84,7 @@ fn Flags.raise(edit self, known: Timeline, start: Number, at: Time) {
 
 // Returns the flagged items that are beneath the folder at this time, and clears their flags.
 fn Flags.collect(edit self, known: Timeline, folder: Number, at: Time) -> List<LifeKey> {
+  claim every (item, _) in result { is_anywhere_beneath(known, folder, item, at) }
   claim not @are_in(folder)
   claim every item: Number { (old self).are_in(item) or not @are_in(item) }
   claim every item: Number {
@@ -94,6 +95,11 @@ fn Flags.collect(edit self, known: Timeline, folder: Number, at: Time) -> List<L
 
   var reached = List<LifeKey>(), pending: List<Number> = [folder]
   while pending.pop() is some(parent) {
+    invariant every (item, _) in reached { is_within(known, folder, item, at, reached.size) }
+    invariant every item in pending {
+      item == folder or is_within(known, folder, item, at, reached.size)
+    }
+
     invariant pending.has(folder) or not @are_in(folder)
     invariant every item: Number { (old self).are_in(item) or not @are_in(item) }
     invariant every item: Number {
@@ -105,6 +111,12 @@ fn Flags.collect(edit self, known: Timeline, folder: Number, at: Time) -> List<L
 
     children = @children.swap_remove(parent) else continue
     for index, child in children {
+      invariant parent == folder or is_within(known, folder, parent, at, reached.size)
+      invariant every (item, _) in reached { is_within(known, folder, item, at, reached.size) }
+      invariant every item in pending {
+        item == folder or is_within(known, folder, item, at, reached.size)
+      }
+
       invariant pending.has(folder) or not @are_in(folder)
       invariant every item: Number {
         if (old self).lead_to(known, item, at) {
@@ -116,6 +128,7 @@ fn Flags.collect(edit self, known: Timeline, folder: Number, at: Time) -> List<L
 
       // One that has left since it was flagged has been flagged again, wherever it went.
       if known.held_stay(child, at) is some(stay) and stay.place.parent == parent {
+        proof children_are_beneath(known, folder, child, stay, at, reached.size)
         reached.push((child, stay.life))
         pending.push(child)
       }
@@ -234,6 +247,34 @@ pub spec fn is_beneath(known: Timeline, folder: Number, item: Number, at: Int, d
   depth > 0
     and is_held(known, item, stay, at)
     and (stay.place.parent == folder or is_beneath(known, folder, stay.place.parent, at, depth - 1))
+}
+
+pub spec fn is_anywhere_beneath(known: Timeline, folder: Number, item: Number, at: Int) -> Bool {
+  any depth: Int { is_beneath(known, folder, item, at, depth) }
+}
+
+spec fn is_within(known: Timeline, folder: Number, item: Number, at: Int, levels: Int) -> Bool {
+  any depth in 0..=levels { is_beneath(known, folder, item, at, depth) }
+}
+
+proof fn children_are_beneath(
+  known: Timeline,
+  folder: Number,
+  child: Number,
+  stay: Stay,
+  at: Int,
+  levels: Size,
+) {
+  require is_held(known, child, stay, at)
+  require stay.place.parent == folder or is_within(known, folder, stay.place.parent, at, levels)
+  claim is_within(known, folder, child, at, levels + 1)
+
+  prove stay.place.parent != folder or is_beneath(known, folder, child, at, 1)
+  prove every depth in 0..=levels {
+    if is_beneath(known, folder, stay.place.parent, at, depth) {
+      is_beneath(known, folder, child, at, depth + 1)
+    }
+  }
 }
 
 pub spec fn has_all_beneath(found: Set<LifeKey>, known: Timeline, folder: Number, at: Int) -> Bool {

@@ -4,20 +4,56 @@ part of contents
 // An item is about to leave a folder, or its history is about to end.
 data Departure { at: Time, leaving: History }
 
-// The last time in `during` that each stay of these histories is held by its parent, outside the
-// gaps. Latest first.
-fn departures(known: Timeline, histories: [History], during: Span) -> List<Departure> {
+// The last time in `during` that each stay of this history is held by its parent, outside the gaps.
+fn departures_of(known: Timeline, leaving: History, during: Span) -> List<Departure> {
+  claim every each in result { each.leaving == leaving and is_timely(known, during, each) }
+  claim has_departures(result, known, during, leaving)
+
+  History { item, span } = leaving
+  stays = known.stays_during(item, span)
   var found = List<Departure>()
-  for leaving in histories {
-    History { item, span } = leaving
-    for stay in known.stays_during(item, span) {
-      held = known.held_span(item, stay) else continue
-      first = max(held.first, max(span.first, during.first))
-      last = min(held.last, min(span.last, during.last))
-      if known.trimmed(first, last) is some(watched) {
-        found.push(Departure { at: watched.last, leaving })
+  for index, stay in stays {
+    invariant every each in found { each.leaving == leaving and is_timely(known, during, each) }
+    invariant every done in stays[..index] {
+      every at: Int {
+        if is_watched(known, during, at) and span.has(at) and is_held(known, item, done, at) {
+          any each in found { precedes(known, each, at) }
+        }
       }
     }
+
+    held = known.held_span(item, stay) else continue
+    first = max(held.first, max(span.first, during.first))
+    last = min(held.last, min(span.last, during.last))
+    if known.trimmed(first, last) is some(watched) {
+      found.push(Departure { at: watched.last, leaving })
+    }
+  }
+
+  found
+}
+
+// Latest first.
+fn departures(known: Timeline, histories: [History], during: Span) -> List<Departure> {
+  claim every later in 0..result.size {
+    every earlier in 0..later { result[earlier].at >= result[later].at }
+  }
+
+  claim every each in result {
+    histories.has(each.leaving) and is_timely(known, during, each)
+  }
+
+  claim every each in histories { has_departures(result, known, during, each) }
+
+  var found = List<Departure>()
+  for index, leaving in histories {
+    invariant every each in found {
+      histories.has(each.leaving) and is_timely(known, during, each)
+    }
+
+    invariant every done in histories[..index] { has_departures(found, known, during, done) }
+
+    found += departures_of(known, leaving, during)
   }
 
   found.sort_by_int(departure => -departure.at)
@@ -26,22 +62,53 @@ fn departures(known: Timeline, histories: [History], during: Span) -> List<Depar
 
 data BackwardSearch {
   found: Map<History, Time> = Map(),
-  waiting: Map<Number, History> = Map(),  // Those that the search has come to, but not found.
+  owners: Map<Number, History> = Map(),  // The history that the search last came to.
   flags: Flags = Flags {},
 }
 
 fn BackwardSearch.come_to(edit self, known: Timeline, departure: Departure) {
+  claim @found == old @found
+  claim every item, owner in @owners {
+    (old @owners).get(item) == owner or (owner == departure.leaving and owner.item == item)
+  }
+
+  claim @tracks(known, departure.leaving, departure.at)
+  claim every other: History {
+    if other.item != departure.leaving.item and (old self).tracks(known, other, departure.at) {
+      @tracks(known, other, departure.at)
+    }
+  }
+
   Departure { at, leaving } = departure
-  is_found = @found.has(leaving)
-  if not is_found { @waiting[leaving.item] = leaving }
-  if not is_found or @flags.are_in(leaving.item) { @flags.raise(known, leaving.item, at) }
+  @owners[leaving.item] = leaving
+  may_lead_to_more = not @found.has(leaving) or @flags.are_in(leaving.item)
+  if may_lead_to_more { @flags.raise(known, leaving.item, at) }
 }
 
 fn BackwardSearch.collect(edit self, known: Timeline, folder: Number, at: Time) {
-  for (item, _) in @flags.collect(known, folder, at) {
-    if @waiting.get(item) is some(reached) and reached.span.has(at) {
-      @found[reached] = at
-      _ = @waiting.swap_remove(item)
+  claim @owners == old @owners and not @flags.are_in(folder)
+  claim every each, time in old @found { @found.get(each) == time }
+  claim every each, time in @found {
+    (old @found).get(each) == time or (time == at and @is_reached(known, folder, each, at))
+  }
+
+  claim every each: History {
+    if each.span.has(at) and (old self).tracks(known, each, at) { @tracks(known, each, at) }
+  }
+
+  reached = @flags.collect(known, folder, at)
+  for index, (item, _) in reached {
+    invariant every each, time in old @found { @found.get(each) == time }
+    invariant every each, time in @found {
+      (old @found).get(each) == time or (time == at and @is_reached(known, folder, each, at))
+    }
+
+    invariant every (done, _) in reached[..index] {
+      if @owners.get(done) is some(owner) and owner.span.has(at) { @found.has(owner) }
+    }
+
+    if @owners.get(item) is some(owner) and owner.span.has(at) and not @found.has(owner) {
+      @found[owner] = at
     }
   }
 }
@@ -49,13 +116,50 @@ fn BackwardSearch.collect(edit self, known: Timeline, folder: Number, at: Time) 
 // The last time at which each of these histories was beneath the folder, if it ever was. They have
 // to include all that were, since the search only goes down through them.
 fn last_times(known: Timeline, folder: History, histories: [History]) -> Map<History, Time> {
+  proved require history.are_distinct(histories), has_all_histories(histories, known, folder)
+  claim every each, at in result { histories.has(each) and was_there(known, folder, each, at) }
+  claim every at: Int { has_all_at(result, known, folder, histories, at) }
+
   var search = BackwardSearch {}
   departed = departures(known, histories, folder.span)
+  spec var now = items.sequence_limit
   for index, departure in departed {
+    invariant now == (departed.get(index - 1)?.at else items.sequence_limit)
+    invariant not search.flags.are_in(folder.item) or departed.get(index)?.at == now
+    invariant every item, owner in search.owners { owner.item == item and histories.has(owner) }
+    invariant every each, at in search.found {
+      histories.has(each) and was_there(known, folder, each, at) and at >= now
+    }
+
+    invariant every done in departed[..index] {
+      if precedes(known, done, now) { search.tracks(known, done.leaving, now) }
+    }
+
+    invariant every time: Int {
+      time <= now or has_all_at(search.found, known, folder, histories, time)
+    }
+
+    prove every time in departure.at + 1..=now {
+      has_all_at(search.found, known, folder, histories, time)
+    } by {
+      none_is_missed(search, known, folder, histories, departed, index, now, time)
+    }
+
+    prove every done in departed[..index] {
+      if precedes(known, done, departure.at) { search.tracks(known, done.leaving, departure.at) }
+    } by {
+      tracking_goes_back(search, known, done, now, departure.at)
+    }
+
+    spec now = departure.at
     search.come_to(known, departure)
     if departed.get(index + 1)?.at != departure.at {
       search.collect(known, folder.item, departure.at)
     }
+  }
+
+  prove every time in 0..=now { has_all_at(search.found, known, folder, histories, time) } by {
+    none_is_missed(search, known, folder, histories, departed, departed.size, now, time)
   }
 
   search.found
@@ -63,10 +167,38 @@ fn last_times(known: Timeline, folder: History, histories: [History]) -> Map<His
 
 // Each item that was beneath the folder in `folder.span`, and the last time that it was.
 pub fn last_beneath(known: Timeline, folder: History) -> Map<History, Time> {
+  claim every each, at in result {
+    history.is_whole(known, each)
+      and each.span.has(at)
+      and is_watched(known, folder.span, at)
+      and (folder.item == items.root or is_content(known, folder, each.item, at))
+  }
+
+  claim every item: Number {
+    every at: Int {
+      if is_content(known, folder, item, at) {
+        any each, last in result { each.item == item and each.span.has(at) and at <= last }
+      }
+    }
+  }
+
+  claim are_distinct(result)
+
   if folder.item == items.root { return last_beneath_root(known, folder.span) }
 
   histories = history.of_lives(known, with_all_beneath(known, folder, []))
   var found = last_times(known, folder, histories)
+  prove are_distinct(found)
+  prove every item: Number {
+    every at: Int {
+      if is_content(known, folder, item, at) {
+        any each, last in found { each.item == item and each.span.has(at) and at <= last }
+      }
+    }
+  } by {
+    prove history.has_time(histories, item, at)
+    prove has_all_at(found, known, folder, histories, at)
+  }
 
   // Guesses from different times can put a folder inside itself.
   found.retain((each, _) => each.item != folder.item)
@@ -75,11 +207,215 @@ pub fn last_beneath(known: Timeline, folder: History) -> Map<History, Time> {
 
 // Everything is beneath the root, even if its trail is lost.
 fn last_beneath_root(known: Timeline, during: Span) -> Map<History, Time> {
+  claim every each, at in result {
+    history.is_whole(known, each) and each.span.has(at) and is_watched(known, during, at)
+  }
+
+  claim every item: Number {
+    every at: Int {
+      if is_watched(known, during, at) and known.stay_at(item, at) is not none {
+        any each, last in result { each.item == item and each.span.has(at) and at <= last }
+      }
+    }
+  }
+
+  claim are_distinct(result)
+
+  histories = history.of_lives(known, Set.of(known.all_lives()))
   var found = Map<History, Time>()
-  for each in history.of_lives(known, Set.of(known.all_lives())) {
+  for index, each in histories {
+    invariant every done, at in found {
+      histories.has(done) and done.span.has(at) and is_watched(known, during, at)
+    }
+
+    invariant every done in histories[..index] {
+      every at: Int {
+        if is_watched(known, during, at) and done.span.has(at) {
+          found.get(done) is some(last) and at <= last
+        }
+      }
+    }
+
     watched = known.trimmed(max(each.span.first, during.first), min(each.span.last, during.last))
     if watched is some(span) { found[each] = span.last }
   }
 
   found
+}
+
+// ## Each is found at its last time
+
+// Whatever had this number was beneath the folder at this time, which is in the folder's span.
+pub spec fn is_content(known: Timeline, folder: History, item: Number, at: Int) -> Bool {
+  is_watched(known, folder.span, at)
+    and if folder.item == items.root {
+      known.stay_at(item, at) is not none
+    } else {
+      item != folder.item and is_anywhere_beneath(known, folder.item, item, at)
+    }
+}
+
+pub spec fn are_distinct(found: Map<History, Time>) -> Bool {
+  every one, _ in found {
+    every other, _ in found { one == other or history.are_apart(one, other) }
+  }
+}
+
+spec fn was_there(known: Timeline, folder: History, each: History, at: Int) -> Bool {
+  is_watched(known, folder.span, at)
+    and each.span.has(at)
+    and is_anywhere_beneath(known, folder.item, each.item, at)
+}
+
+spec fn is_timely(known: Timeline, during: Span, departure: Departure) -> Bool {
+  is_watched(known, during, departure.at) and departure.leaving.span.has(departure.at)
+}
+
+// From this time until it departs, the item is held in one stay.
+spec fn precedes(known: Timeline, departure: Departure, at: Int) -> Bool {
+  item = departure.leaving.item
+  at <= departure.at
+    and departure.leaving.span.has(at)
+    and known.stay_at(item, at) is some(stay)
+    and is_held(known, item, stay, at)
+    and is_held(known, item, stay, departure.at)
+}
+
+spec fn has_departures(
+  departed: [Departure],
+  known: Timeline,
+  during: Span,
+  each: History,
+) -> Bool {
+  every at: Int {
+    if is_watched(known, during, at)
+        and each.span.has(at)
+        and known.stay_at(each.item, at) is some(stay)
+        and is_held(known, each.item, stay, at) {
+      any departure in departed { departure.leaving == each and precedes(known, departure, at) }
+    }
+  }
+}
+
+spec fn has_all_histories(histories: [History], known: Timeline, folder: History) -> Bool {
+  every item: Number {
+    every at: Int {
+      if is_watched(known, folder.span, at) and is_anywhere_beneath(known, folder.item, item, at) {
+        history.has_time(histories, item, at)
+      }
+    }
+  }
+}
+
+spec fn has_all_at(
+  found: Map<History, Time>,
+  known: Timeline,
+  folder: History,
+  histories: [History],
+  at: Int,
+) -> Bool {
+  every each in histories {
+    if was_there(known, folder, each, at) { found.get(each) is some(last) and at <= last }
+  }
+}
+
+// The history is flagged, or else it's found and has no flags of its own.
+spec fn BackwardSearch.tracks(self, known: Timeline, each: History, at: Int) -> Bool {
+  @owners.get(each.item) == each
+    and (@flags.lead_to(known, each.item, at)
+      or (@found.has(each) and not @flags.are_in(each.item)))
+}
+
+spec fn BackwardSearch.is_reached(
+  self,
+  known: Timeline,
+  folder: Number,
+  each: History,
+  at: Int,
+) -> Bool {
+  each.span.has(at) and any item, owner in @owners {
+    owner == each and is_anywhere_beneath(known, folder, item, at)
+  }
+}
+
+proof fn tracking_goes_back(
+  search: BackwardSearch,
+  known: Timeline,
+  done: Departure,
+  now: Int,
+  at: Int,
+) {
+  require at <= now <= done.at, done.leaving.span.has(done.at)
+  require if precedes(known, done, now) { search.tracks(known, done.leaving, now) }
+  claim if precedes(known, done, at) { search.tracks(known, done.leaving, at) }
+}
+
+proof fn flags_lead_to_each(
+  search: BackwardSearch,
+  known: Timeline,
+  folder: History,
+  histories: [History],
+  item: Number,
+  at: Int,
+  depth: Int,
+) {
+  require is_watched(known, folder.span, at), has_all_histories(histories, known, folder)
+  require not search.flags.are_in(folder.item)
+  require every each in histories {
+    if was_there(known, folder, each, at) { search.tracks(known, each, at) }
+  }
+
+  claim if is_beneath(known, folder.item, item, at, depth) {
+    not search.flags.lead_to(known, item, at) and not search.flags.are_in(item)
+  }
+
+  if depth > 0 and known.stay_at(item, at) is some(stay) {
+    flags_lead_to_each(search, known, folder, histories, stay.place.parent, at, depth - 1)
+  }
+}
+
+// The first `count` departures have been dealt with by `now`, and no other comes as late as `at`.
+proof fn none_is_missed(
+  search: BackwardSearch,
+  known: Timeline,
+  folder: History,
+  histories: [History],
+  departed: [Departure],
+  count: Size,
+  now: Int,
+  at: Int,
+) {
+  require count <= departed.size, at <= now, has_all_histories(histories, known, folder)
+  require not search.flags.are_in(folder.item), every _, time in search.found { time >= now }
+  require every each in histories { has_departures(departed, known, folder.span, each) }
+  require every earlier in departed[count..] { earlier.at < at }
+  require every done in departed[..count] {
+    now <= done.at
+      and done.leaving.span.has(done.at)
+      and if precedes(known, done, now) { search.tracks(known, done.leaving, now) }
+  }
+
+  claim has_all_at(search.found, known, folder, histories, at)
+
+  if not is_watched(known, folder.span, at) { return }
+
+  prove every done in departed[..count] {
+    if precedes(known, done, at) { search.tracks(known, done.leaving, at) }
+  } by {
+    tracking_goes_back(search, known, done, now, at)
+  }
+
+  prove every each in histories {
+    if was_there(known, folder, each, at) { search.tracks(known, each, at) }
+  }
+
+  prove every item: Number {
+    every depth: Int {
+      if is_beneath(known, folder.item, item, at, depth) {
+        not search.flags.lead_to(known, item, at)
+      }
+    }
+  } by {
+    flags_lead_to_each(search, known, folder, histories, item, at, depth)
+  }
 }

@@ -47,9 +47,13 @@ spec fn respects(known: Timeline, item: Number, span: Span, gap: Span) -> Bool {
     or (span.first < gap.first and gap.last < span.last and has_same_path(known, item, gap))
 }
 
+// It says nothing of a route that's too long to fit in memory.
 spec fn has_same_path(known: Timeline, item: Number, gap: Span) -> Bool {
   opaque
-  is_same_path(known.route(item, gap.first - 1), known.route(item, gap.last + 1))
+  if known.route(item, gap.first - 1) returns before
+      and known.route(item, gap.last + 1) returns after {
+    is_same_path(before, after)
+  }
 }
 
 pub spec fn is_one_item(known: Timeline, found: History) -> Bool {

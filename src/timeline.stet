@@ -97,8 +97,20 @@ pub fn Timeline.gap_at(self, at: Int) -> Span? {
   if gap.has(at) { gap } else { none }
 }
 
+pub spec fn Timeline.is_in_gap(self, at: Int) -> Bool { @gaps.any(gap => gap.has(at)) }
+
 // What's left of the times from `first` to `last`, once neither end is in a gap.
 pub fn Timeline.trimmed(self, first: Int, last: Int) -> Span? {
+  claim if result is some(span) {
+    first <= span.first
+      and span.last <= last
+      and not @is_in_gap(span.first)
+      and not @is_in_gap(span.last)
+  }
+
+  claim every at in first..=last { @is_in_gap(at) or (result is some(span) and span.has(at)) }
+
+  proof gaps_are_apart(self)
   from = if @gap_at(first) is some(gap) { gap.last + 1 } else { first }
   to = if @gap_at(last) is some(gap) { gap.first - 1 } else { last }
   if from <= to { Span { first: from, last: to } } else { none }
@@ -129,6 +141,13 @@ pub fn Timeline.life_stays(self, item: Number, life: Time) -> [Stay] {
 
 // The number's stays that overlap this span, oldest first.
 pub fn Timeline.stays_during(self, item: Number, span: Span) -> [Stay] {
+  claim every at in span.first..=span.last {
+    if @stay_at(item, at) is some(stay) { result.has(stay) }
+  }
+
+  claim every stay in result { @stays.get(item) is some(track) and track.has(stay) }
+
+  proof stays_are_sorted(self, item)
   stays = @stays.get(item) else return []
   first = stays.partition_point(stay => stay.span.last < span.first)
   stays[first..stays.partition_point(stay => stay.span.first <= span.last)]
@@ -417,6 +436,80 @@ pub proof fn routes_agree(
   }
 }
 
+// ## An item that's held all the way up has a whole route
+
+// The item's parent, if a route may climb to it.
+pub spec fn Timeline.holder(self, item: Number, at: Int) -> Number? {
+  stay = try @stay_at(item, at)
+  is_held = @held_span(item, stay) is some(held) and held.has(at)
+  if is_held or stay.place.parent == items.root { stay.place.parent } else { none }
+}
+
+// The root is just this many levels above the item.
+pub spec fn Timeline.has_depth(self, item: Number, at: Int, depth: Int) -> Bool {
+  if item == items.root { return depth == 0 }
+  depth > 0 and @holder(item, at) is some(parent) and @has_depth(parent, at, depth - 1)
+}
+
+proof fn depths_are_unique(known: Timeline, item: Number, at: Int, one: Int, other: Int) {
+  require known.has_depth(item, at, one), known.has_depth(item, at, other)
+  claim one == other
+
+  if item != items.root and known.holder(item, at) is some(parent) {
+    depths_are_unique(known, parent, at, one - 1, other - 1)
+  }
+}
+
+proof fn parts_have_depths(
+  known: Timeline,
+  item: Number,
+  at: Int,
+  depth: Int,
+  route: Route,
+  index: Size,
+) {
+  require known.has_depth(item, at, depth),
+    known.is_route(item, at, route),
+    index < route.parts.size
+  claim known.has_depth(route.parts[index].item, at, depth - index)
+
+  if index > 0 { parts_have_depths(known, item, at, depth, route, index - 1) }
+}
+
+pub proof fn held_routes_are_whole(
+  known: Timeline,
+  item: Number,
+  at: Int,
+  depth: Int,
+  route: Route,
+) {
+  require known.has_depth(item, at, depth), known.is_route(item, at, route)
+  claim route.top == items.root and route.parts.size == depth
+
+  size = route.parts.size
+  if size > 0 { parts_have_depths(known, item, at, depth, route, size - 1) }
+  prove known.has_depth(route.top, at, depth - size)
+  prove every index, part in route.parts { part.item != route.top } by {
+    parts_have_depths(known, item, at, depth, route, index)
+    if part.item == route.top {
+      depths_are_unique(known, route.top, at, depth - index, depth - size)
+    }
+  }
+
+  if size > 0 and route.top != items.root {
+    held_items_are_linked(known, route.parts[size - 1].item, route.top, at)
+  }
+}
+
+proof fn held_items_are_linked(known: Timeline, item: Number, parent: Number, at: Int) {
+  require known.holder(item, at) == parent,
+    parent != items.root,
+    known.stay_at(parent, at) is not none
+  claim known.stay_at(item, at) is some(stay) and known.stay_above(item, stay, at) is not none
+
+  stays_are_sorted(known, parent)
+}
+
 // ## The order that the binary searches rely on
 
 pub spec fn are_sorted(stays: [Stay]) -> Bool {
@@ -438,4 +531,11 @@ pub spec fn are_apart(spans: [Span]) -> Bool {
   }
 }
 
-pub proof fn gaps_are_apart(known: Timeline) { claim are_apart(known.gaps) }
+pub proof fn gaps_are_apart(known: Timeline) {
+  claim are_apart(known.gaps)
+
+  // No two gaps touch.
+  claim every later in 0..known.gaps.size {
+    every earlier in 0..later { known.gaps[earlier].last + 1 < known.gaps[later].first }
+  }
+}
