@@ -2,7 +2,10 @@
 import ./contents
 import ./history { History }
 import ./items { Number, Span, Time }
+import ./journal { Entry }
+import ./snapshot { Snapshot }
 import ./timeline { Timeline }
+import ./truth
 
 pub type Outcome = inside | moved | deleted | lost
 
@@ -83,6 +86,15 @@ pub fn of_folder(known: Timeline, folder: History, since: Time) -> Account {
 
   claim (result.gaps_that_count > 0) == known.gaps.any(gap => counts(known, folder, since, gap))
 
+  claim every row in result.rows {
+    if row.outcome is :inside | :moved
+        and row.outcome_at == known.snapshot_at
+        and folder.item != items.root {
+      (row.outcome == :inside)
+        == contents.is_content(known, folder, row.followed.item, known.snapshot_at)
+    }
+  }
+
   // No gap can have hidden what became of an item, unless its outcome is marked.
   claim every row in result.rows {
     row.crosses_gap or every at in row.at..=row.followed.span.last { not known.is_in_gap(at) }
@@ -95,6 +107,49 @@ pub fn of_folder(known: Timeline, folder: History, since: Time) -> Account {
   held = contents.last_beneath(known, History { item: folder.item, span: during })
   rows = held.map((followed, at) => row_of(known, followed, at, gaps))
   Account { rows, gaps_that_count: gaps.size }
+}
+
+// Rule 11 of NOTES.md. From a row's id to its unmarked outcome, no entry is missing and none gives
+// the number to another item. It then lasts until the snapshot, or an entry deletes it.
+pub proof fn unmarked_outcomes_are_true(
+  entries: List<Entry>,
+  latest: Snapshot,
+  folder: History,
+  since: Time,
+  row: Row,
+) {
+  require not row.crosses_gap, row.outcome != :lost
+  claim if timeline.build(entries, latest) returns (known, _) {
+    if of_folder(known, folder, since) returns held {
+      if held.rows.has(row) {
+        truth.has_one_owner(row.followed.item, row.at, row.outcome_at, entries)
+          and (every at in row.at..=row.outcome_at {
+            not truth.is_missing(entries, latest.last_entry + 1, at)
+          })
+          and if row.outcome == :deleted {
+            any entry in entries {
+              entry.item == row.followed.item
+                and entry.at == row.outcome_at
+                and entry.action == :deleted
+            }
+          } else {
+            row.outcome_at == latest.last_entry + 1
+          }
+      }
+    }
+  }
+
+  if timeline.build(entries, latest) returns (known, _)
+      and of_folder(known, folder, since) returns held
+      and held.rows.has(row) {
+    History { item, span } = row.followed
+    prove is_due(known, folder, since, row) and has_right_outcome(known, row)
+    prove known.is_in_one_life(item, span)
+    prove truth.has_one_owner(item, span.first, span.last, entries)
+    prove span.last <= known.snapshot_at
+    prove row.outcome != :deleted
+      or known.events.has(timeline.Event { at: span.last, action: :deleted, item })
+  }
 }
 
 // ## What the claims mean

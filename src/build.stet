@@ -142,6 +142,17 @@ fn stays_of(
 pub fn build(take entries: List<Entry>, take latest: Snapshot) -> (Timeline, List<Conflict>) {
   claim fails == (entries.last() is some(last) and last.at > latest.last_entry)
 
+  // No event is made up.
+  claim if succeeds {
+    result.0.snapshot_at == latest.last_entry + 1
+      and result.0.unlisted.is_empty()
+      and every event in result.0.events {
+        any entry in entries {
+          entry.at == event.at and entry.action == event.action and entry.item == event.item
+        }
+      }
+  }
+
   // The gaps are just the missing entries.
   claim if succeeds {
     every at: Int {
