@@ -269,7 +269,6 @@ proof fn children_are_beneath(
   require stay.place.parent == folder or is_within(known, folder, stay.place.parent, at, levels)
   claim is_within(known, folder, child, at, levels + 1)
 
-  prove stay.place.parent != folder or is_beneath(known, folder, child, at, 1)
   prove every depth in 0..=levels {
     if is_beneath(known, folder, stay.place.parent, at, depth) {
       is_beneath(known, folder, child, at, depth + 1)

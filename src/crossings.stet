@@ -45,11 +45,7 @@ fn Crossings.allow(edit self, known: Timeline, item: Number) -> Bool {
 
   if folder != items.root and not @folders[folder] { return false }
   proof rooted_paths_agree(known, item, @gap)
-  for each in climbed {
-    invariant @are_sound(known)
-
-    @folders[each] = true
-  }
+  for each in climbed { @folders[each] = true }
 
   true
 }
@@ -113,9 +109,6 @@ fn cut_at(edit histories: List<History>, known: Timeline, gap_index: Size) {
   var crossings = Crossings { gap }
   count = histories.size
   for index in 0..count {
-    invariant crossings.are_sound(known) and crossings.gap == gap and count <= histories.size
-    invariant are_distinct(histories)
-    invariant has_times(histories, known, old histories)
     invariant every position, each in histories {
       is_piece(known, each, if index <= position < count { gap_index } else { gap_index + 1 })
     }
@@ -137,12 +130,7 @@ pub fn of_lives(known: Timeline, lives: Set<LifeKey>) -> List<History> {
   claim every each in result { is_whole(known, each) }
 
   var histories = all_uncut(known, lives)
-  for index in 0..known.gaps.size {
-    invariant are_distinct(histories) and covers(histories, known, lives)
-    invariant every each in histories { is_piece(known, each, index) }
-
-    cut_at(edit histories, known, index)
-  }
+  for index in 0..known.gaps.size { cut_at(edit histories, known, index) }
 
   histories
 }

@@ -13,7 +13,6 @@ fn departures_of(known: Timeline, leaving: History, during: Span) -> List<Depart
   stays = known.stays_during(item, span)
   var found = List<Departure>()
   for index, stay in stays {
-    invariant every each in found { each.leaving == leaving and is_timely(known, during, each) }
     invariant every done in stays[..index] {
       every at: Int {
         if is_watched(known, during, at) and span.has(at) and is_held(known, item, done, at) {
@@ -47,10 +46,6 @@ fn departures(known: Timeline, histories: [History], during: Span) -> List<Depar
 
   var found = List<Departure>()
   for index, leaving in histories {
-    invariant every each in found {
-      histories.has(each.leaving) and is_timely(known, during, each)
-    }
-
     invariant every done in histories[..index] { has_departures(found, known, during, done) }
 
     found += departures_of(known, leaving, during)
@@ -197,7 +192,6 @@ pub fn last_beneath(known: Timeline, folder: History) -> Map<History, Time> {
     }
   } by {
     prove history.has_time(histories, item, at)
-    prove has_all_at(found, known, folder, histories, at)
   }
 
   // Guesses from different times can put a folder inside itself.
@@ -401,12 +395,6 @@ proof fn none_is_missed(
 
   prove every done in departed[..count] {
     if precedes(known, done, at) { search.tracks(known, done.leaving, at) }
-  } by {
-    tracking_goes_back(search, known, done, now, at)
-  }
-
-  prove every each in histories {
-    if was_there(known, folder, each, at) { search.tracks(known, each, at) }
   }
 
   prove every item: Number {

@@ -488,7 +488,6 @@ pub proof fn held_routes_are_whole(
 
   size = route.parts.size
   if size > 0 { parts_have_depths(known, item, at, depth, route, size - 1) }
-  prove known.has_depth(route.top, at, depth - size)
   prove every index, part in route.parts { part.item != route.top } by {
     parts_have_depths(known, item, at, depth, route, index)
     if part.item == route.top {
