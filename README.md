@@ -38,9 +38,33 @@ there, and was unmarked earlier in that history, the next line gives the last en
       trail lost after entry 10 at /A?/f?
       last certain at entry 1 as /A?/f
 
-**`extract`** writes a folder's standalone journal, which all three commands read with no snapshot.
+**`account`** says what became of everything that was ever beneath a folder, so that you know what to
+move back and what to restore. `--since ENTRY` leaves out the entries before that one.
+
+    $ tmp/pathfinder account examples/server.journal /Projects -s examples/snapshot.json
+    pathfinder: #1 is followed across a gap, in which it may have been replaced
+    pathfinder: 1 gap may hide other items
+    moved?	3@7	/Projects/Apollo	now	/Archive/Apollo 2026
+    deleted	5@7	/Projects/Apollo/budget.xls	10	/Archive/Apollo 2026/budget.xls
+    moved?	4@7	/Projects/Apollo/plan.txt	now	/Archive/Apollo 2026/plan.txt
+    inside	5@13	/Projects/Gemini	now	/Projects/Gemini
+    inside	6@13	/Projects/Gemini/notes.txt	now	/Projects/Gemini/notes.txt
+    5 items: 2 inside, 2 moved, 1 deleted, 0 lost; 2 doubtful
+
+A row has five fields, with tabs between them. The first is the outcome: the snapshot has the item
+`inside` the folder or has it `moved` elsewhere, or it was `deleted`, or its trail is `lost`. Then come
+its id and path at the last entry at which it was beneath the folder. The last two are `now` or the
+entry that deleted it, and its path then. For a lost trail, that entry is the last certain one if `find`
+gives one, and else the one after which it's lost. Rows are in order of the id's entry, then of the
+third field's bytes, then of the item's number.
+
+A gap counts unless it ends before `--since`, or before the entry that creates the folder. An outcome
+ends in `?` if the item is followed across such a gap, in which it may have been replaced. The gap may
+also hide a file altogether. A row is counted as doubtful if its first or third field has a `?`.
+
+**`extract`** writes a folder's standalone journal, which all four commands read with no snapshot.
 To just print those events, use `events --folder FOLDER`. From a standalone journal, you can only
-extract what was always inside its folder.
+extract or account for its folder, or what was always inside that.
 
     $ tmp/pathfinder extract examples/server.journal /Projects/Gemini -s examples/snapshot.json -o tmp/gemini.journal
     wrote 2 events to tmp/gemini.journal
@@ -51,6 +75,9 @@ extract what was always inside its folder.
 
 `find` there knows whatever was ever in the folder. If the server's journal had damaged bytes or
 contradictions, each command first says how many. `events` also repeats `extract`'s warnings about gaps.
+`account` gives the same rows as from the server's journal. But **an older file may lack rows,** for what
+left with a subfolder, and so may one that's extracted from it. There's no warning of that, so if in
+doubt, extract it again from the server's journal.
 
 **Before you hand on a standalone journal,** know that it reveals more than `events` prints. Whoever
 has the file can read:
@@ -72,6 +99,9 @@ has the file can read:
 Everything is held in memory. Two million entries, with paths some 55 folders deep, take about
 600 to 800 MB and 2 seconds to load, 20 seconds to print and 10 to 30 to extract from. Extracting
 the root takes 1 GB. With 10,000 gaps, `find` can take 10 seconds for a path that very many items had.
+`account` takes about 3 seconds for 200,000 rows from a million entries with ten gaps. Its time grows
+with the rows times the gaps: the root of those two million entries has 640,000 rows, and takes 1.3 GB
+and 17 seconds with ten gaps, or 80 with 200.
 
 ## What's proved
 The proofs about paths and histories start from the entries and the snapshot once they've been read,
@@ -98,6 +128,20 @@ entry for each change, and anything may have happened inside a gap.
   the item's own place ends as a guess and wasn't always one, and no later entry of that history is
   certain. Printing it for a lost trail is only tested.
 
+**Accounts**
+- Each item that had the folder above it, for certain or by a guess, at an entry from `--since` on or in
+  the snapshot, has a row whose id is for that time or a later one. No two rows share a number at any
+  time, and only a gap can split an item's life between rows.
+- Each row's id is for such an entry or the snapshot, and the places found for that moment lead up to
+  the folder, unless that's `/`. That the printed path shows this is only tested.
+- A row's history keeps the rules above. That it's just the history that `find` follows is only tested.
+- An outcome is marked just if the item's history crosses a gap that counts.
+- From a row's id to an unmarked `inside`, `moved` or `deleted`, no entry is missing, and none gives the
+  number to another item. For `deleted`, that entry deletes it. The other two last until the snapshot,
+  and for any folder but `/`, it's `inside` just if it's beneath the folder there.
+- A lost row's entry, the order of the rows, the totals and the number of gaps are only tested. So is
+  that a standalone journal gives the same account.
+
 **Standalone journals**
 - One has every gap, and every event from the folder's history that has the folder in its path. That
   it also has the moves above and both halves of a move, and no other event, is only tested.
@@ -119,6 +163,7 @@ entry for each change, and anything may have happened inside a gap.
 Most of the rest is tested against a model server that knows the true paths, reuses numbers and loses
 entries. That includes that paths are whole and unmarked when there's no gap, that nothing is guessed
 where the entries settle it, how a history ends, and the lead that `find` gives for a lost trail.
+Accounts are tested against that server's true identities, and against one `find` for each item.
 Finding contradictions is tested against a plain replay, on falsified journals and on all journals of
 three entries with two numbers and one name. Parsing, skipping damage, printing and exit codes are
 tested too.
