@@ -393,8 +393,16 @@ proof fn none_is_missed(
 
   if not is_watched(known, folder.span, at) { return }
 
+  // Nothing has departed since `now`, so whatever is held at `at` is still tracked.
   prove every done in departed[..count] {
     if precedes(known, done, at) { search.tracks(known, done.leaving, at) }
+  } by {
+    tracking_goes_back(search, known, done, now, at)
+  }
+
+  // That covers all that's beneath the folder.
+  prove every each in histories {
+    if was_there(known, folder, each, at) { search.tracks(known, each, at) }
   }
 
   prove every item: Number {
