@@ -4,9 +4,14 @@
 - **What do the journal and the snapshot look like?** SPEC.md gives no layout, so FORMATS.md invents
   one. Beyond the four facts that the spec lists, an entry has just a sequence number, without which
   no gap could be seen, and a checksum. It has no clock time, so "when" is always an entry's number.
+- **Should `account --relative` show a doubt about the folder's own path?** The ticket shortens that
+  path to `.`, and says nothing of marks. But `./salaries` for `/Public?/salaries` would pass off a guess
+  as certain, against rule 1. So it's `.?/salaries`, and a script has to cut off `.?/` as well as `./`.
+  A doubt that's only above the folder gives `.?` too, since the totals count that row as doubtful.
 
 ## Rules that must always hold
-1. A part of a path that isn't marked is what it really was at the time of that entry.
+1. A part of a path that isn't marked is what it really was at the time of that entry. A `.` that
+   stands for a folder's path is marked if anything in that path is.
 2. A reused number never links a new file to an old file's history, unless a gap hides the reuse. A
    history crosses a gap if the same number has the same full path on both sides, even by a guess, and
    the command then warns that it may have been replaced. So if a gap hides that /Payroll's number went
@@ -26,6 +31,8 @@
 11. An unmarked `inside`, `moved` or `deleted` is what really became of the item with that id.
 12. A standalone journal gives the same account of its folder as the journal that it came from. An
     older file may lack rows.
+13. An account has the same items in the same order, with the same outcomes and ids, with `--relative`
+    or without.
 
 ## Other rules
 - Everything above a doubtful folder is marked too, since the folder may have been somewhere else.
@@ -78,5 +85,9 @@
   certain entry may come before it. One that's past the snapshot is refused before the folder is chosen.
 - A gap after the folder was deleted still counts. So does one before its history, unless that begins
   with the entry that creates it.
+- `--relative` shortens a path only at a time in the folder's history, even one before `--since`. At any
+  other time its number may be another folder's, so the path stays in full.
+- With `--relative`, a path that begins `#NUMBER?` above the folder begins `.?`. In the account of `/` it
+  stays as it is, since the way down to that number isn't known.
 - In a printed name, `?`, `\` and control characters are escaped, as in `\u{3f}`. A path on the
   command line is written without escapes or marks, and has to match exactly, including case.
