@@ -38,6 +38,7 @@ data Extract {
 data Account {
   snapshot: cli.File?,  // the later snapshot, unless the journal is a standalone one
   since: Time = 0,      // leave out the entries before this one
+  relative: Bool,       // shorten the folder's own path to . (or to .? if it's doubtful)
 }
 
 Command is cli.Cli
@@ -194,9 +195,12 @@ fn print_account(journal_file: cli.File, folder: Str, options: Account) -> Exit 
     fail Failure { exit: :failed, message }
   }
 
-  held = account.of_folder(known, choose_whole(known, folder), options.since)
+  chosen = choose_whole(known, folder)
+  held = account.of_folder(known, chosen, options.since)
   if report.hiding_warning(held) is some(warning) { tell(warning) }
-  io.with_stdout(add => report.print_account(known, held, line => add(line)))
+
+  base: History? = if options.relative { chosen } else { none }
+  io.with_stdout(add => report.print_account(known, held, base, line => add(line)))
   exit_after(known)
 }
 

@@ -2,7 +2,7 @@
 import ./account { Account, Outcome, Row }
 import ./conflicts { Conflict }
 import ./history { History, Match }
-import ./items { Number, Span }
+import ./items { Number, Span, Time }
 import ./timeline { Event, Flaws, Part, Route, Timeline }
 
 const plain = ascii_set_where(c => c is ' '..='~' and c is not '?' | '/' | '\\')
@@ -44,20 +44,39 @@ pub fn path_text(route: Route) -> Text {
   if route.parts.is_empty() and route.is_whole() { return "/" }
 
   var text = if route.is_whole() { "" } else { "#{route.top}?" }
-  spec start = outline(text)
-  prove start == (if route.is_whole() { "" } else { "?" }).bytes
-  for part in reverse route.parts {
+  add_parts(edit text, route.parts)
+  text
+}
+
+fn add_parts(edit text: Text, parts: [Part]) {
+  claim outline(text) == outline(old text) + outlines(parts)
+
+  for part in reverse parts {
     text.push('/')
     add_name(edit text, part.stay.place.name)
     if part.is_doubtful { text.push('?') }
   }
-
-  text
 }
 
 spec fn outlines(parts: [Part]) -> [u8] {
   lowest = parts.first() else return []
   outlines(parts[1..]) + outline_of(lowest)
+}
+
+// How many of the route's parts are below this folder, if it leads up to the folder.
+fn depth_below(route: Route, folder: Number) -> Size? {
+  if folder == items.root and route.is_whole() { return route.parts.size }
+  route.parts.find_where(part => part.item == folder)
+}
+
+// The folder's own path is shortened to ".", which takes over any mark that it had. A route that
+// doesn't lead up to the folder keeps its full path.
+fn relative_text(route: Route, folder: Number) -> Text {
+  depth = depth_below(route, folder) else return path_text(route)
+  is_sure = route.is_whole() and not route.parts[depth..].any(part => part.is_doubtful)
+  var text = if is_sure { "." } else { ".?" }
+  add_parts(edit text, route.parts[..depth])
+  text
 }
 
 fn event_line(known: Timeline, event: Event) -> Text {
@@ -113,22 +132,32 @@ pub fn match_text(known: Timeline, found: Match) -> Text {
   text
 }
 
-// A row, and its item's path when it was last beneath the folder.
+// The item's path, from `base` down if it was beneath that folder at this time.
+fn path_from(known: Timeline, base: History?, item: Number, at: Time) -> Text {
+  route = known.route(item, at)
+
+  // Outside the folder's history, its number may be another folder's.
+  if base is some(folder) and folder.span.has(at) { return relative_text(route, folder.item) }
+  path_text(route)
+}
+
+// A row, and its item's full path when it was last beneath the folder.
 data Line { row: read Row, path: Text }
 
 fn Line.is_doubtful(self) -> Bool { @row.crosses_gap or @path.has('?') }
 
-fn Line.text(self, known: Timeline) -> Text {
+fn Line.text(self, known: Timeline, base: History?) -> Text {
   Row { followed, at, outcome, outcome_at, crosses_gap } = @row
   mark = if crosses_gap { "?" } else { "" }
   when = if outcome is :inside | :moved { "now" } else { "{outcome_at}" }
+  path = if base is none { @path } else { path_from(known, base, followed.item, at) }
   path_then = if outcome_at == at {
-    @path
+    path
   } else {
-    path_text(known.route(followed.item, outcome_at))
+    path_from(known, base, followed.item, outcome_at)
   }
 
-  "{outcome.name}{mark}\t{followed.item}@{at}\t{@path}\t{when}\t{path_then}\n"
+  "{outcome.name}{mark}\t{followed.item}@{at}\t{path}\t{when}\t{path_then}\n"
 }
 
 fn totals_line(lines: [Line]) -> Text {
@@ -140,15 +169,16 @@ fn totals_line(lines: [Line]) -> Text {
   "{lines.size.with_noun("item")}: {counts.join(", ")}; {doubtful.with_commas()} doubtful\n"
 }
 
-// Prints a line for each row, and then the totals.
-pub fn print_account<E>(known: Timeline, held: Account, print: fn(Str) fails E) {
+// Prints a line for each row, and then the totals. Paths are given from `base` down, if there is
+// one, but the order and the totals always go by the full paths.
+pub fn print_account<E>(known: Timeline, held: Account, base: History?, print: fn(Str) fails E) {
   var lines = List<Line>()
   for row in held.rows {
     lines.push(Line { row, path: path_text(known.route(row.followed.item, row.at)) })
   }
 
   lines.sort_by(line => (line.row.at, line.path[..], line.row.followed.item))
-  for line in lines { print(line.text(known)) }
+  for line in lines { print(line.text(known, base)) }
   print(totals_line(lines))
 }
 

@@ -82,7 +82,7 @@ test "whatever is lost, a lost trail says when its name was last unmarked, which
 fn account_text(known: Timeline, folder: History, since: Int) -> Text {
   held = account.of_folder(known, folder, since)
   var text = ""
-  print_account(known, held, line => text.add(line))
+  print_account(known, held, none, line => text.add(line))
   text + (hiding_warning(held) else "")
 }
 
