@@ -79,10 +79,10 @@ test "whatever is lost, a lost trail says when its name was last unmarked, which
   }
 }
 
-fn account_text(known: Timeline, folder: History, since: Int) -> Text {
+fn account_text(known: Timeline, folder: History, since: Int, base: History? = none) -> Text {
   held = account.of_folder(known, folder, since)
   var text = ""
-  print_account(known, held, none, line => text.add(line))
+  print_account(known, held, base, line => text.add(line))
   text + (hiding_warning(held) else "")
 }
 
@@ -164,6 +164,76 @@ test "an excerpt has the same account of its folder, and of whatever was always 
       for chosen in choices(known).filter(each => excerpt.has_all_events(small, each)) {
         since = if rng.below(2) == 0 { 0 } else { rng.between(0, known.snapshot_at) }
         expect account_text(small, chosen, since) == account_text(known, chosen, since)
+        expect account_text(small, chosen, since, base: chosen)
+          == account_text(known, chosen, since, base: chosen)
+      }
+    }
+  }
+}
+
+// The fields of each line of an account.
+fn account_fields(known: Timeline, held: Account, base: History?) -> List<List<Text>> {
+  var lines = List<List<Text>>()
+  print_account(known, held, base, line => {
+    lines.push(line.trim_end().split('\t').map(field => "{field}"))
+  })
+
+  lines
+}
+
+// A full path as one would shorten it by hand, by cutting it after the folder's name.
+fn shortened(known: Timeline, folder: History, item: Number, at: Int, full: Str) -> Text {
+  if not is_beneath(known, item, at, folder) { return full }
+  if folder.item == 0 {
+    return if full.starts_with("/") { ".{full}" } else { full }
+  }
+
+  names = full.split('/').list()
+  depth = known.route(item, at).parts.find_where(part => part.item == folder.item)
+    else panic("it's beneath the folder")
+  own = names[..names.size - depth].join("/")
+  "{if own.has('?') { ".?" } else { "." }}{full[own.size..]}"
+}
+
+test "--relative changes nothing in an account but the folder's own path" (seed: u64) {
+  set_time_limit(120s)
+  var rng = random.new(seed)
+  for known in drawn.timelines(seed) {
+    for folder in choices(known) {
+      since = if rng.below(2) == 0 { 0 } else { rng.between(0, known.snapshot_at) }
+      held = account.of_folder(known, folder, since)
+      var expected = account_fields(known, held, none)
+      for edit fields in expected[..held.rows.size] {
+        (number, some(entry)) = fields[1].cut('@') else panic("an id has an @")
+        item = number.to_u64() else panic("an id begins with a number")
+        at = entry.to_int() else panic("an id ends with an entry")
+        then_at = fields[3].to_int() else known.snapshot_at
+        fields[2] = shortened(known, folder, item, at, fields[2])
+        fields[4] = shortened(known, folder, item, then_at, fields[4])
+        expect fields[2].starts_with(".") or folder.item == 0
+      }
+
+      expect account_fields(known, held, folder) == expected
+    }
+  }
+}
+
+test "whatever is lost, an unmarked relative path leads from the folder to the item" (seed: u64) {
+  set_time_limit(120s)
+  for Trial { server, lost } in model.trials(seed) {
+    (known, _) = timeline.build(server.journal(lost), server.snapshot())
+    for folder in choices(known) {
+      for row in account.of_folder(known, folder, 0).rows {
+        for at in [row.at, row.outcome_at] {
+          path = path_from(known, folder, row.followed.item, at)
+          if path.has('?') { continue }
+
+          upward = model.path_in(server.tree_at(at), row.followed.item)
+          depth = upward.find_where(each => each.number == folder.item and folder.span.has(at))
+          start = if depth is none and folder.item != 0 { "" } else { "." }
+          names = upward[..(depth else upward.size)].reversed().map(each => "/{each.name}")
+          expect path == start + names.join("")
+        }
       }
     }
   }
