@@ -59,12 +59,21 @@ fn add_parts(edit text: Text, parts: [Part]) {
 }
 
 spec fn outlines(parts: [Part]) -> [u8] {
+  claim result.has('?') == parts.any(part => part.is_doubtful)
+
   lowest = parts.first() else return []
   outlines(parts[1..]) + outline_of(lowest)
 }
 
 // How many of the route's parts are below this folder, if it leads up to the folder.
 fn depth_below(route: Route, folder: Number) -> Size? {
+  claim if result is some(depth) {
+    (route.parts.get(depth)?.item else route.top) == folder and depth <= route.parts.size
+  } else {
+    not route.parts.any(part => part.item == folder)
+      and not (folder == items.root and route.is_whole())
+  }
+
   if folder == items.root and route.is_whole() { return route.parts.size }
   route.parts.find_where(part => part.item == folder)
 }
@@ -72,11 +81,27 @@ fn depth_below(route: Route, folder: Number) -> Size? {
 // The folder's own path is shortened to ".", which takes over any mark that it had. A route that
 // doesn't lead up to the folder keeps its full path.
 fn relative_text(route: Route, folder: Number) -> Text {
+  // Below the folder, just the doubtful parts are marked, whatever the names are.
+  claim if depth_below(route, folder) is some(depth) {
+    outline(result) == own_mark(route, depth) + outlines(route.parts[..depth])
+  }
+
+  // Shortening never makes a doubtful path look certain, or a certain one doubtful.
+  claim route.parts.is_empty()
+    or outline(result).has('?')
+      == (not route.is_whole() or route.parts.any(part => part.is_doubtful))
+
   depth = depth_below(route, folder) else return path_text(route)
   is_sure = route.is_whole() and not route.parts[depth..].any(part => part.is_doubtful)
   var text = if is_sure { "." } else { ".?" }
   add_parts(edit text, route.parts[..depth])
   text
+}
+
+spec fn own_mark(route: Route, depth: Int) -> [u8] {
+  is_marked = route.top != items.root
+    or any index in depth..route.parts.size { route.parts[index].is_doubtful }
+  if is_marked { "?".bytes } else { [] }
 }
 
 fn event_line(known: Timeline, event: Event) -> Text {
