@@ -83,6 +83,10 @@ for line in lines:
     _, item_id, path, _, path_now = line.split("\t")
     assert item_id.endswith(f"@{last_inside}") and path_now == path.replace("Apollo", "Archive")
 
+relative, relative_seconds = run("account", "journal", f"{top_path}/Apollo", "-s", "snapshot", "--relative")
+assert relative_seconds < 8 * seconds_to_print, "--relative shouldn't make an account much slower"
+assert (relative.stdout, relative.stderr) == (account.stdout.replace(f"{top_path}/Apollo", "."), account.stderr)
+
 run("extract", "journal", f"{top_path}/Apollo", "-s", "snapshot", "-o", "apollo")
 standalone, _ = run("account", "apollo", f"{top_path}/Apollo")
 assert (standalone.stdout, standalone.stderr) == (account.stdout, account.stderr)
