@@ -62,6 +62,24 @@ A gap counts unless it ends before `--since`, or before the entry that creates t
 ends in `?` if the item is followed across such a gap, in which it may have been replaced. The gap may
 also hide a file altogether. A row is counted as doubtful if its first or third field has a `?`.
 
+To restore a folder into a new place, add `--relative`. It shortens the folder's own path to `.`,
+wherever the folder was at the time. A place outside the folder keeps its full path. The other fields,
+the order, the totals and the warnings stay the same.
+
+    $ tmp/pathfinder account examples/server.journal /Projects -s examples/snapshot.json --relative
+    pathfinder: #1 is followed across a gap, in which it may have been replaced
+    pathfinder: 1 gap may hide other items
+    moved?	3@7	./Apollo	now	/Archive/Apollo 2026
+    deleted	5@7	./Apollo/budget.xls	10	/Archive/Apollo 2026/budget.xls
+    moved?	4@7	./Apollo/plan.txt	now	/Archive/Apollo 2026/plan.txt
+    inside	5@13	./Gemini	now	./Gemini
+    inside	6@13	./Gemini/notes.txt	now	./Gemini/notes.txt
+    5 items: 2 inside, 2 moved, 1 deleted, 0 lost; 2 doubtful
+
+If anything in the folder's own path is doubtful, the `.` takes the mark: `/Public?/salaries` becomes
+`.?/salaries`, since that file may have been in another folder. In the account of `/`, a path that begins
+`#7?/` stays as it is.
+
 **`extract`** writes a folder's standalone journal, which all four commands read with no snapshot.
 To just print those events, use `events --folder FOLDER`. From a standalone journal, you can only
 extract or account for its folder, or what was always inside that.
@@ -141,6 +159,9 @@ entry for each change, and anything may have happened inside a gap.
   and for any folder but `/`, it's `inside` just if it's beneath the folder there.
 - A lost row's entry, the order of the rows, the totals and the number of gaps are only tested. So is
   that a standalone journal gives the same account.
+- A path that `--relative` shortens has a `?` just if the full path has one. Below the folder, just the
+  doubtful parts are marked, and the `.` is marked just if anything that it stands for is. Which paths
+  are shortened, their names, and that the rest of the account stays the same are only tested.
 
 **Standalone journals**
 - One has every gap, and every event from the folder's history that has the folder in its path. That
