@@ -124,7 +124,8 @@ and 17 seconds with ten gaps, or 80 with 200.
 ## What's proved
 The proofs about paths and histories start from the entries and the snapshot once they've been read,
 and cover the calls that don't crash. src/truth.stet says what they assume of the server: it writes an
-entry for each change, and anything may have happened inside a gap.
+entry for each change, and anything may have happened inside a gap. An item's *history* is the run of
+entries, and perhaps the snapshot, through which the program follows it as one item.
 
 **Paths**
 - The gaps are just the entries that are missing between the first one and the snapshot.
@@ -142,21 +143,28 @@ entry for each change, and anything may have happened inside a gap.
   has a warning just if it crosses one. Printing that is only tested.
 - Neither rule can see a number that was reused inside a gap, and a guessed path counts as the same.
   So a history that has the warning may join two items.
+- That a history doesn't stop too soon is only tested: that it goes on through moves and renames, and
+  across a gap if the path is the same.
 - At a history's last certain entry, the number really had that name and parent. There's one just if
   the item's own place ends as a guess and wasn't always one, and no later entry of that history is
   certain. Printing it for a lost trail is only tested.
 
 **Accounts**
-- Each item that had the folder above it, for certain or by a guess, at an entry from `--since` on or in
-  the snapshot, has a row whose id is for that time or a later one. No two rows share a number at any
-  time, and only a gap can split an item's life between rows.
-- Each row's id is for such an entry or the snapshot, and the places found for that moment lead up to
-  the folder, unless that's `/`. That the printed path shows this is only tested.
+
+An account covers just its folder's history, from `--since` on. If a gap cuts that history short, what
+the folder held beyond the gap has no row. If the history crosses a gap, even an unmarked row may be
+from another folder that had the same number. A warning may be the only sign of either.
+- Each item that was beneath the folder in that time, for certain or by a guess, has a row. Its id is
+  for the last entry at which it was there, or for the snapshot.
+- No two rows have the same number at the same time. That an item gets just one row is only tested,
+  and a gap or a contradiction can give it more.
+- A row's item was beneath the folder at the time of its id, for certain or by a guess. That the
+  printed path shows this is only tested.
 - A row's history keeps the rules above. That it's just the history that `find` follows is only tested.
 - An outcome is marked just if the item's history crosses a gap that counts.
 - From a row's id to an unmarked `inside`, `moved` or `deleted`, no entry is missing, and none gives the
-  number to another item. For `deleted`, that entry deletes it. The other two last until the snapshot,
-  and for any folder but `/`, it's `inside` just if it's beneath the folder there.
+  number to another item. For `deleted`, the entry in the row deletes it. The other two last until the
+  snapshot, and for any folder but `/`, it's `inside` just if it's beneath the folder there.
 - A lost row's entry, the order of the rows, the totals and the number of gaps are only tested. So is
   that a standalone journal gives the same account.
 - A path that `--relative` shortens has a `?` just if the full path has one. Below the folder, just the
@@ -164,8 +172,8 @@ entry for each change, and anything may have happened inside a gap.
   are shortened, their names, and that the rest of the account stays the same are only tested.
 
 **Standalone journals**
-- One has every gap, and every event from the folder's history that has the folder in its path. That
-  it also has the moves above and both halves of a move, and no other event, is only tested.
+- One has every gap, and every event from the folder's history that has the folder in its path. That it
+  also has the moves of the folders above and both halves of a move, and no other event, is only tested.
   So is telling whether a standalone journal has all the events of an item that's chosen from it.
 - Its events, and every other place that it knows, have the same paths and marks as in the journal
   that it came from. That `find` follows an item just as far there is only tested.
