@@ -49,3 +49,75 @@ All of these follow README.md or NOTES.md, but could hurt a user.
 - **A standalone journal may give away another folder's file names.** Entries `1 changed #2 in #1 salaries`,
   `6 created #3 in #1 memo`, and a snapshot at 6 with `#1 in #0 Public` and #3. /Public's file has
   `/Public?/salaries`, though #1 may have been /Payroll then. Should `extract` be able to leave guesses out?
+
+## 2027-01-08, a second review, at fed76ab
+The code is as it was for the review above, so that one's bugs are still open.
+
+**Tried,** all through the built program, and chosen for what the first review left out:
+- About 34,000 random journals from a new model server, a quarter of them with falsified entries. In
+  these, I compared:
+  - a subfolder's events and account, from its parent's standalone journal and from one that's extracted
+    from that, with the server's;
+  - `find` by path with `find` by id, with the standalone journal's answer and, given no gap, with the truth;
+  - `account --since` with the whole account;
+  - entries that are torn, zeroed or have a flipped bit with the same entries left out.
+
+  There was no difference. Nothing crashed, even on an altered standalone journal with a mended checksum.
+- Six `extract`s to one file at once, a limit on the file's size, a dangling link or a name that's 255 bytes
+  or isn't UTF-8 as `--out`, a closed or full standard error, and a standalone journal appended to a
+  server's. Also a snapshot with a byte order mark, extra fields or a repeated one.
+- Large input: 5 million items, a tree that's 500,000 deep, 100 MB of damage, a bulk copy that's lost
+  in a gap, and one path that 100,000 files had in turn.
+
+### Bugs
+1. **`account /` reports a file that's safe in the snapshot as `lost`, and again for each earlier gap.**
+   - Input: `1 changed #1 in #0 log`, the same at 3 and at 5, and `6 created #2 in #0 New`. The snapshot, at 7,
+     has those two and `#3 in #2 f`. So a folder was made, and the entry that put a file in it was lost.
+     Run `account JOURNAL / -s SNAPSHOT`.
+   - Right: three rows, and none `lost`. The journal and the snapshot know of three items, and the snapshot
+     has them all. No entry mentions #3, and `find /New/f` says just `now at /New/f`. NOTES.md lets a trail that
+     breaks at a gap have a row on each side, but these rows put f in #2 before the entry that creates #2,
+     and repeat one guess. No owner would want the number of lost items to multiply by the number of gaps.
+   - Seen: two more rows, and the totals `5 items: 3 inside, 0 moved, 0 deleted, 2 lost; 5 doubtful`.
+
+         lost	3@1	#2?/f?	1	#2?/f?
+         lost	3@3	#2?/f?	3	#2?/f?
+
+   - At a real size, it buries the answer. Put `log`'s entry at each odd number to 399, create /New at 400, and
+     take the snapshot at 100400, with 100,000 files in /New. That's 200 gaps, and the last hides a bulk copy.
+     The totals are `20,000,002 items: 100,002 inside, 0 moved, 0 deleted, 19,900,000 lost`, after 842 MB of
+     rows and 2.9 GB of memory. README.md gives 1.3 GB for a far larger journal.
+   - A folder that's renamed in a gap does the same to its files: each is `lost` once for every run of
+     entries from the folder's last entry to its next sighting.
+   - `account /New` has the right rows, but its memory grows in the same way: 510 MB there, and 2.3 GB and
+     154 s with 1,000 gaps, of which just one counts. Try that too when mending the first review's bug 1.
+2. **`find` takes minutes for a path that many files had, if the journal has many gaps.**
+   - Input: a scanner's inbox. 100,000 files, each with a new number, are created in turn as
+     /Share/Office/Post/In/scan.pdf, and then moved to /Share/Office/Post/Done under names of their own,
+     where the snapshot has them. One sequence number is skipped after every tenth file, so there are
+     300,000 entries and 10,000 gaps. Run `find JOURNAL /Share/Office/Post/In/scan.pdf -s SNAPSHOT`.
+   - Right: seconds. README.md says "With 10,000 gaps, `find` can take 10 seconds for a path that very many
+     items had", and `events` prints this whole journal in 0.5 s.
+   - Seen: 223 s, and 29 s with 1,000 gaps. For /Mail/in/scan.pdf it's 104 s, against 0.2 s with no gap.
+3. **Minor: a name with a character from U+10FE80 to U+10FEFF can't be given in a path.** These are for
+   private use, so few will meet this.
+   - Input: `1 changed #1 in #0 X` and a snapshot at 1 with that item, where X is U+10FE80. Run `find` on /X.
+   - Right: `1@1`, since FORMATS.md allows the name, and the path matches exactly.
+   - Seen: `nothing is known as /\x{f4}\x{8f}\x{ba}\x{80}`, and exit code 3. The id `1@1` does find it.
+
+### For the owner to decide
+- **A subfolder that's renamed in a gap can take surviving entries out of its parent's journal.** Entries
+  `1 changed #2 in #1 Old`, `3 created #3 in #2 f`, `4 deleted #3 in #2 f`, and a snapshot at 5 with `#1 in #0 A`
+  and `#2 in #1 New`. #2 is in /A whenever it's seen, but `extract /A` leaves out entries 3 and 4, and
+  `account /A` has no row for f. The warnings speak only of gaps, and not of entries that were read but
+  couldn't be placed. This follows NOTES.md. Should those entries be kept, or at least counted?
+- **One lost entry in a rename makes all that the folder held `lost`.** Entries `1 created #1 in #0 A`,
+  `2 created #2 in #1 f`, `3 moved-from #1 in #0 A`, and a snapshot at 4 with `#1 in #0 B` and #2. Entry 4 can only
+  be the other half of that move, yet `account /A` calls f `lost`, with `0 doubtful`. One flipped bit is
+  enough for this. Should a gap of one entry beside half of a move be filled in?
+- **A snapshot between the halves of a move must have the old place.** With `1 moved-from #1 in #0 A`, and a
+  snapshot at 1 with `#1 in #0 B` and `#2 in #1 f`, it's a contradiction, with exit code 1. `account /A` then
+  calls f `moved`, unmarked, though it never left #1. NOTES.md allows a journal to end there, and FORMATS.md
+  doesn't say which place the snapshot has. Should both be accepted?
+- **Damage to the first 8 bytes refuses the whole of a server's journal,** as `this isn't a change journal`,
+  though every entry has its own checksum, and damage anywhere else is skipped. Should it be read anyway?
