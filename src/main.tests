@@ -1064,3 +1064,40 @@ test "--relative shortens a last certain path from before --since" with scenario
       == "lost\t2@5\t.?/f?\t1\t.?/f\n1 item: 0 inside, 0 moved, 0 deleted, 1 lost; 1 doubtful\n"
   })
 }
+
+test "a file that's safe in the snapshot isn't also lost, once for each earlier gap"
+    with scenarios {
+  expected = CommandResult {
+    stdout: "inside?\t2@8\t/New\tnow\t/New\ninside?\t3@8\t/New/f\tnow\t/New/f\n"
+      + "inside?\t1@8\t/log\tnow\t/log\n"
+      + "3 items: 3 inside, 0 moved, 0 deleted, 0 lost; 3 doubtful\n",
+    stderr: "pathfinder: 3 gaps may hide other items\n",
+  }
+
+  with_example(() => {
+    entries = [1, 3, 5].map(at => entry(at, :changed, 1, 0, "log"))
+    write_server(entries + [entry(6, :created, 2, 0, "New")], 7, [
+      (1, 0, "log"),
+      (2, 0, "New"),
+      (3, 2, "f"),
+    ])
+    expect run_command("account j / -s s") == expected
+    expect run_command("extract j / -s s -o x").exit_code == 0
+    expect run_command("account x /") == expected
+    expect run_command("find j 3@1 -s s").stdout.starts_with("3@1 #2?/f?\n  trail lost")
+  })
+}
+
+test "a folder that's renamed in a gap loses only what was seen in it before" with scenarios {
+  with_example(() => {
+    entries = [
+      entry(1, :changed, 1, 0, "Old"),
+      entry(2, :changed, 2, 1, "Sub"),
+      entry(3, :changed, 3, 2, "seen"),
+    ]
+    write_server(entries, 5, [(1, 0, "New"), (2, 1, "Sub"), (3, 2, "seen"), (4, 2, "unseen")])
+    expect run_command("account j /Old -s s").stdout
+      == "lost\t2@3\t/Old/Sub\t3\t/Old/Sub\nlost\t3@3\t/Old/Sub/seen\t3\t/Old/Sub/seen\n"
+        + "2 items: 0 inside, 0 moved, 0 deleted, 2 lost; 0 doubtful\n"
+  })
+}
