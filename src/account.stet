@@ -67,6 +67,9 @@ pub fn of_folder(known: Timeline, folder: History, since: Time) -> Account {
     }
   }
 
+  // No row is for a trail that's only a guess.
+  claim every row in result.rows { not history.is_only_guess(known, row.followed) }
+
   // Nothing has two.
   claim every later in 0..result.rows.size {
     every earlier in 0..later {

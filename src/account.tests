@@ -90,3 +90,25 @@ test "whatever is lost, an unmarked outcome is what really became of the item" (
     }
   }
 }
+
+test "the root has a row for each item that's in an entry or the snapshot, and for no other" (
+  seed: u64,
+) {
+  var rng = random.new(seed)
+  for trial in model.trials(seed) {
+    whole = trial.true_or_falsified_journal(edit rng)
+    entries = whole[rng.below(whole.size / 2 + 1)..]
+    latest = trial.server.snapshot()
+    (known, _) = timeline.build(entries, latest)
+    seen = entries.map(entry => (entry.item, entry.at))
+      + latest.items.map(listed => (listed.number, latest.time()))
+
+    rows = of_folder(known, history.of_root(known.snapshot_at), 0).rows
+    for (item, at) in seen { expect rows.count(row => follows(row, item, at)) == 1 }
+    for row in rows { expect seen.any(((item, at)) => follows(row, item, at)) }
+  }
+}
+
+fn follows(row: Row, item: Number, at: Int) -> Bool {
+  row.followed.item == item and row.followed.span.has(at)
+}

@@ -180,8 +180,15 @@ pub fn History.fate(self, known: Timeline) -> Fate {
   :lost(lead(known, @item, (known.gap_at(@span.last + 1)?.last else @span.last) + 1))
 }
 
-spec fn is_sure(known: Timeline, item: Number, time: Int) -> Bool {
+pub spec fn is_sure(known: Timeline, item: Number, time: Int) -> Bool {
   known.stay_at(item, time) is some(stay) and not stay.is_guess
+}
+
+// The item's own name is marked from start to end.
+pub spec fn is_only_guess(known: Timeline, found: History) -> Bool {
+  every time in found.span.first..=found.span.last {
+    known.is_in_gap(time) or not is_sure(known, found.item, time)
+  }
 }
 
 // If the history ends in a guess, the last time in it when the item's own place wasn't one.
