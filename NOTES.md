@@ -33,6 +33,8 @@
     older file may lack rows.
 13. An account has the same items in the same order, with the same outcomes and ids, with `--relative`
     or without.
+14. No account has a row for a trail that's only a guess. Without `--since`, the account of `/` has a row
+    for every item that an entry is about or the snapshot lists.
 
 ## Other rules
 - Everything above a doubtful folder is marked too, since the folder may have been somewhere else.
@@ -77,8 +79,9 @@
 - So if an item wasn't always inside that folder, `events --folder` warns that some of its events may
   be missing, and `extract` and `account` refuse it, with exit code 2. A standalone journal that's too
   old to say which folder it's for gets the same answers for every item.
-- An account has a row for each history, so an item whose trail breaks at a gap may have one on each
-  side. A file may be chosen too. The folder gets no row, even if it would have been inside itself.
+- An account has a row for each history that's more than a guess, so an item whose trail breaks at a gap
+  may have one on each side. Its name may have been unmarked only outside the folder, or before `--since`.
+- A file may be chosen for an account too. The folder gets no row, even if it would have been inside itself.
 - An account goes by the paths that `find` prints. So where a contradiction makes a path begin
   `#NUMBER?`, the item isn't beneath any folder above that but `/`, even in the snapshot.
 - `--since` doesn't affect which folder is chosen, or the warnings about it, and a lost trail's last

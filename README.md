@@ -62,6 +62,9 @@ A gap counts unless it ends before `--since`, or before the entry that creates t
 ends in `?` if the item is followed across such a gap, in which it may have been replaced. The gap may
 also hide a file altogether. A row is counted as doubtful if its first or third field has a `?`.
 
+A trail on which the item's own name is marked from start to end is only a guess, and gets no row.
+`find` still follows it.
+
 To restore a folder into a new place, add `--relative`. It shortens the folder's own path to `.`,
 wherever the folder was at the time. A place outside the folder keeps its full path. The other fields,
 the order, the totals and the warnings stay the same.

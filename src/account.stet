@@ -56,10 +56,13 @@ fn row_of(known: Timeline, followed: History, at: Time, gaps: [Span]) -> Row {
 }
 
 pub fn of_folder(known: Timeline, folder: History, since: Time) -> Account {
-  // Whatever was beneath the folder has a row, for that time or a later one.
+  // Whatever was beneath the folder has a row, for that time or a later one, unless its whole trail
+  // is a guess.
   claim every item: Number {
     every at: Int {
-      if since <= at and contents.is_content(known, folder, item, at) {
+      if since <= at
+          and contents.is_content(known, folder, item, at)
+          and history.is_ever_sure(known, item, at) {
         any row in result.rows {
           row.followed.item == item and row.followed.span.has(at) and at <= row.at
         }

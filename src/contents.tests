@@ -9,6 +9,8 @@ fn last_beneath_slowly(known: Timeline, folder: History) -> Map<History, Time> {
   for at in drawn.times(known).filter(time => folder.span.has(time)) {
     for item, _ in known.stays {
       followed = history.at(known, item, at) else continue
+      if drawn.is_only_guess(known, followed) { continue }
+
       above = known.route(item, at).parts[1..]
       if folder.item == items.root or above.any(part => part.item == folder.item) {
         found[followed] = at

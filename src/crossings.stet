@@ -221,6 +221,22 @@ proof fn cuts_leave_pieces(
   timeline.gaps_are_apart(known)
 }
 
+// The two times are in one life, and no gap between them changes anything on the item's path.
+spec fn is_one_trail(known: Timeline, item: Number, one: Int, other: Int) -> Bool {
+  known.stay_at(item, one) is some(stay)
+    and known.stay_at(item, other)?.life == stay.life
+    and every gap in known.gaps {
+      if min(one, other) < gap.first and gap.last < max(one, other) { is_rooted(known, item, gap) }
+    }
+}
+
+// The item's own name is unmarked somewhere on the trail that it's on at this time.
+pub spec fn is_ever_sure(known: Timeline, item: Number, at: Int) -> Bool {
+  any time: Int {
+    is_sure(known, item, time) and not known.is_in_gap(time) and is_one_trail(known, item, at, time)
+  }
+}
+
 // ## A history only crosses a gap with the same full path
 
 spec fn Crossings.are_sound(self, known: Timeline) -> Bool {

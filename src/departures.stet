@@ -160,13 +160,41 @@ fn last_times(known: Timeline, folder: History, histories: [History]) -> Map<His
   search.found
 }
 
-// Each item that was beneath the folder in `folder.span`, and the last time that it was.
+// Each item that was beneath the folder in `folder.span`, and the last time that it was. A trail
+// that's only a guess is left out, though what it held may be in.
 pub fn last_beneath(known: Timeline, folder: History) -> Map<History, Time> {
   claim every each, at in result {
     history.is_whole(known, each)
+      and not history.is_only_guess(known, each)
       and each.span.has(at)
       and is_watched(known, folder.span, at)
       and (folder.item == items.root or is_content(known, folder, each.item, at))
+  }
+
+  claim every item: Number {
+    every at: Int {
+      if is_content(known, folder, item, at) and history.is_ever_sure(known, item, at) {
+        any each, last in result { each.item == item and each.span.has(at) and at <= last }
+      }
+    }
+  }
+
+  claim are_distinct(result)
+
+  var found = if folder.item == items.root {
+    last_beneath_root(known, folder.span)
+  } else {
+    last_beneath_folder(known, folder)
+  }
+
+  found.retain((each, _) => each.first_certain(known) is not none)
+  found
+}
+
+fn last_beneath_folder(known: Timeline, folder: History) -> Map<History, Time> {
+  require folder.item != items.root
+  claim every each, at in result {
+    history.is_whole(known, each) and each.span.has(at) and is_content(known, folder, each.item, at)
   }
 
   claim every item: Number {
@@ -178,8 +206,6 @@ pub fn last_beneath(known: Timeline, folder: History) -> Map<History, Time> {
   }
 
   claim are_distinct(result)
-
-  if folder.item == items.root { return last_beneath_root(known, folder.span) }
 
   histories = history.of_lives(known, with_all_beneath(known, folder, []))
   var found = last_times(known, folder, histories)

@@ -26,3 +26,7 @@ pub fn histories(known: Timeline) -> Set<History> {
 
   found
 }
+
+pub fn is_only_guess(known: Timeline, found: History) -> Bool {
+  times(known).all(at => not found.span.has(at) or known.route(found.item, at).parts[0].is_doubtful)
+}

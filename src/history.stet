@@ -191,6 +191,22 @@ pub spec fn is_only_guess(known: Timeline, found: History) -> Bool {
   }
 }
 
+// The first time in the history when the item's own place isn't a guess.
+pub fn History.first_certain(self, known: Timeline) -> Time? {
+  claim (result is none) == is_only_guess(known, self)
+  claim if result is some(time) {
+    @span.has(time) and not known.is_in_gap(time) and is_sure(known, @item, time)
+  }
+
+  for stay in known.stays_during(@item, @span) {
+    if stay.is_guess { continue }
+    sure = known.trimmed(max(stay.span.first, @span.first), min(stay.span.last, @span.last))
+    if sure is some(span) { return span.first }
+  }
+
+  none
+}
+
 // If the history ends in a guess, the last time in it when the item's own place wasn't one.
 pub fn History.last_certain(self, known: Timeline) -> Time? {
   claim if result is some(time) {

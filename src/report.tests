@@ -119,7 +119,8 @@ fn account_slowly(known: Timeline, folder: History, since: Int) -> Text {
   var rows = List<(Int, Text, Number, List<Text>)>()
   for followed in drawn.histories(known) {
     History { item, span } = followed
-    paths = drawn.times(known).filter(at => span.has(at)).map(at => path_text(known.route(item, at)))
+    paths =
+      drawn.times(known).filter(at => span.has(at)).map(at => path_text(known.route(item, at)))
     if paths.all(path => path.ends_with("?")) { continue }
 
     times = drawn.times(known).filter(at => at >= since and span.has(at))
