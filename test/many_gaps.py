@@ -1,0 +1,90 @@
+#!/usr/bin/env python3
+"""Checks that a large answer takes about as long with thousands of gaps as with ten."""
+import json
+import os
+import struct
+import subprocess
+import zlib
+
+CREATED, CHANGED, MOVED_FROM, MOVED_TO, DELETED = range(1, 6)
+
+
+def encode(sequence, action, item, parent, name):
+    body = struct.pack("<BQQQBH", 0xFE, sequence, item, parent, action, len(name)) + name.encode()
+    return body + struct.pack("<I", zlib.crc32(body))
+
+
+def save(name, entries, last_entry, rows):
+    with open(f"{name}.journal", "wb") as file:
+        file.write(b"CHGJRNL1" + b"".join(encode(*entry) for entry in entries))
+
+    items = [{"number": number, "parent": parent, "name": name} for number, parent, name in rows]
+    with open(f"{name}.json", "w") as file:
+        file.write(json.dumps({"last_entry": last_entry, "items": items}))
+
+
+def run(name, command, *arguments):
+    """Returns the lines of the output, and the processor time that it took."""
+    line = [os.environ["PROGRAM"], command, f"{name}.journal", *arguments, "-s", f"{name}.json"]
+    before = os.times()
+    done = subprocess.run(line, capture_output=True, text=True, check=True, timeout=60)
+    after = os.times()
+    seconds = after.children_user + after.children_system - before.children_user - before.children_system
+    print(f"{seconds:.2f} s:", *line[1:])
+    return done.stdout.splitlines(), seconds
+
+
+def run_both(*arguments):
+    """Returns the output with many gaps, once it's known to have come about as fast as with few."""
+    _, few_seconds = run("few", *arguments)
+    lines, seconds = run("many", *arguments)
+    assert seconds < 4 * few_seconds + 1, "gaps shouldn't multiply the time"
+    return lines
+
+
+def files_in(folder, file_count, subfolder_count):
+    first = 10**6
+    subfolders = [(first + index, folder, f"sub{index}") for index in range(subfolder_count)]
+    parents = [number for number, _, _ in subfolders] or [folder]
+    return subfolders + [(n, parents[n % len(parents)], f"f{n}") for n in range(10, 10 + file_count)]
+
+
+def quiet_share(gap_count, contents):
+    """Nothing moves, so each file is followed across every gap."""
+    entries = [(at, CHANGED, *contents[-1]) for at in range(1, 2 * gap_count + 2, 2)]
+    return entries, entries[-1][0], [(1, 0, "Share")] + contents
+
+
+def restless_share(gap_count, contents):
+    """The same, but the folder above is renamed and back between each gap and the next."""
+    trip = [(MOVED_FROM, "Top"), (MOVED_TO, "Away"), (MOVED_FROM, "Away"), (MOVED_TO, "Top")]
+    entries = [
+        (5 * count + step, action, 2, 0, name)
+        for count in range(gap_count + 1)
+        for step, (action, name) in enumerate(trip, start=1)
+    ]
+    return entries, entries[-1][0], [(2, 0, "Top"), (1, 2, "Share")] + contents
+
+
+def hidden_copy(gap_count, contents):
+    """The last gap hides a bulk copy, so each file is a guess that every earlier gap cuts."""
+    entries = [(at, CHANGED, 2, 0, "log") for at in range(1, 2 * gap_count, 2)]
+    entries.append((2 * gap_count, CREATED, 1, 0, "New"))
+    return entries, 2 * gap_count + len(contents), [(2, 0, "log"), (1, 0, "New")] + contents
+
+
+def check_accounts(server, gap_count, folder, contents):
+    save("few", *server(10, contents))
+    entries, last_entry, rows = server(gap_count, contents)
+    save("many", entries, last_entry, rows)
+    for chosen, count in [(folder, len(contents)), ("/", len(rows))]:
+        for since in ["0", "20"]:
+            totals = run_both("account", chosen, "--since", since)[-1]
+            assert totals == f"{count:,} items: {count:,} inside, 0 moved, 0 deleted, 0 lost; {count:,} doubtful"
+
+
+for subfolder_count in [0, 20_000]:
+    check_accounts(quiet_share, 10_000, "/Share", files_in(1, 200_000, subfolder_count))
+    check_accounts(hidden_copy, 1_000, "/New", files_in(1, 100_000, subfolder_count))
+
+check_accounts(restless_share, 10_000, "/Top/Share", files_in(1, 100_000, 20_000))
