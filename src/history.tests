@@ -204,6 +204,16 @@ test "histories that are found together are those that are found one by one" (se
   }
 }
 
+// An account holds all of these in memory, and searches through each.
+test "however many gaps there are, a life has few more histories than certain stays" (seed: u64) {
+  for known in drawn.with_ragged(seed) {
+    for (item, life) in Set.of(known.all_lives()) {
+      certain = known.life_stays(item, life).count(stay => not stay.is_guess)
+      expect of_lives(known, Set.of([(item, life)])).size <= 2 * certain + 1
+    }
+  }
+}
+
 test "histories that are found together stop at a gap if their folders run in a circle" {
   known = timeline_of(
     [1, 5].flat_map(first => [

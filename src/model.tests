@@ -139,6 +139,19 @@ pub fn trials(seed: u64) -> List<Trial> {
   drawn
 }
 
+// A run with a gap every few entries. Most of them hide nothing, so that trails go on across many.
+pub fn ragged_trial(edit rng: random.Rng) -> Trial {
+  server = run(List.filled_by(rng.between(20, 60), index => {
+    if index % 2 == 0 { draw_change(edit rng) } else { :change(u8(rng.below(256))) }
+  }))
+
+  lost = server.records.filter(record => {
+    rng.below(if record.entry.action == :changed { 2 } else { 20 }) == 0
+  })
+
+  Trial { server, lost: lost.map(record => u8(record.entry.at - 1)) }
+}
+
 // The times of the entries that are left, and the snapshot's.
 pub fn Server.times(self, lost: [u8]) -> List<Int> {
   @kept(lost).map(record => Int(record.entry.at)) + [@records.size + 1]
