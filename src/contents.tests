@@ -24,7 +24,7 @@ fn last_beneath_slowly(known: Timeline, folder: History) -> Map<History, Time> {
 test "each item that was beneath a folder is found, at the last time that it was" (seed: u64) {
   set_time_limit(120s)
   var rng = random.new(seed)
-  for known in drawn.timelines(seed) {
+  for known in drawn.with_ragged(seed) {
     for whole in drawn.histories(known).keys() + [history.of_root(known.snapshot_at)] {
       var later = whole
       later.span.first = rng.between(whole.span.first, whole.span.last)

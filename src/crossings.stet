@@ -1,59 +1,180 @@
 // Finds the histories of many items at once. To ask `at` for each would climb to the root twice for
-// every item and gap, so this climbs from a folder only once for each gap.
+// every item and gap. So this takes a whole run of gaps in one step, and remembers the runs that
+// each folder crosses.
 part of history
 
-// The item's parent, if the item is in the same life and place on both sides of the gap, and a
-// route may climb from it on both.
-fn steady_parent(known: Timeline, item: Number, gap: Span) -> Number? {
-  claim if result is some(parent) { is_steady(known, item, parent, gap) }
+// Gaps that come one after another, by their indexes.
+data Run { first: Size, last: Size } where first <= last
 
+fn Run.has(self, index: Int) -> Bool { @first <= index <= @last }
+
+// On both sides of each gap in the run, the item has one life and one place, and a route may climb
+// from it to this parent.
+data Step { item: Number, parent: Number, run: Run }
+
+// The step whose run has the gap at this index, if there is one.
+fn step_up(known: Timeline, item: Number, index: Size) -> Step? {
+  require index < known.gaps.size
+  claim if result is some(step) {
+    step.item == item and step.run.has(index) and step.is_sound(known)
+  } else {
+    every parent: Number { not is_steady(known, item, parent, known.gaps[index]) }
+  }
+
+  proof timeline.gaps_are_apart(known)
+  gap = known.gaps[index]
   before = try known.stay_at(item, gap.first - 1)
   after = try known.stay_at(item, gap.last + 1)
   if before.life != after.life or before.place != after.place { return none }
 
   parent = before.place.parent
-  if parent == items.root { return parent }
-  is_held = (try known.held_span(item, before)).has(gap.first - 1)
-    and (try known.held_span(item, after)).has(gap.last + 1)
-  if is_held { parent } else { none }
-}
-
-// Whether each folder that's been climbed from crosses one gap.
-data Crossings { gap: Span, folders: Map<Number, Bool> = Map() }
-
-// The same answer as `crosses`.
-fn Crossings.allow(edit self, known: Timeline, item: Number) -> Bool {
-  proved require @are_sound(known)
-  claim @are_sound(known) and @gap == old @gap
-  claim if result { has_same_path(known, item, @gap) }
-
-  var climbed = List<Number>()
-  var folder = steady_parent(known, item, @gap) else return false
-  proof steady_children_are_rooted(known, item, folder, @gap)
-  while folder != items.root and not @folders.has(folder) {
-    invariant @are_sound(known)
-    invariant if is_rooted(known, folder, @gap) {
-      is_rooted(known, item, @gap) and every each in climbed { is_rooted(known, each, @gap) }
-    }
-
-    @folders[folder] = false  // Until the root is reached, which a circle never does.
-    climbed.push(folder)
-    parent = steady_parent(known, folder, @gap) else return false
-    proof steady_children_are_rooted(known, folder, parent, @gap)
-    folder = parent
+  held = try known.span_in_parent(item, before)
+  if not held.has(gap.first - 1) { return none }
+  if held.has(gap.last + 1) {
+    first = known.gaps.partition_point(each => each.first <= held.first)
+    last = known.gaps.partition_point(each => each.last < held.last) - 1
+    return Step { item, parent, run: Run { first, last } }
   }
 
-  if folder != items.root and not @folders[folder] { return false }
-  proof rooted_paths_agree(known, item, @gap)
-  for each in climbed { @folders[each] = true }
+  if not (try known.span_in_parent(item, after)).has(gap.last + 1) { return none }
+  Step { item, parent, run: Run { first: index, last: index } }
+}
 
-  true
+// The runs that each folder has been found to cross, oldest first.
+data Crossings { folders: Map<Number, List<Run>> = Map() }
+
+fn Crossings.recall(self, known: Timeline, folder: Number, index: Size) -> Run? {
+  proved require @are_sound(known), index < known.gaps.size
+  claim if result is some(run) { run.has(index) and is_rooted_over(known, folder, run) }
+  claim result is not none or folder != items.root
+
+  if folder == items.root { return Run { first: 0, last: known.gaps.size - 1 } }
+  runs = try @folders.get(folder)
+  run = try runs.get(runs.partition_point(each => each.last < index))
+  if run.has(index) { run } else { none }
+}
+
+// Returns the run, joined to those that it touches.
+fn Crossings.remember(edit self, known: Timeline, folder: Number, run: Run) -> Run {
+  proved require @are_sound(known), is_rooted_over(known, folder, run)
+  claim @are_sound(known) and is_rooted_over(known, folder, result)
+  claim result.first <= run.first and run.last <= result.last
+
+  edit runs = @folders.get_or_insert(folder, [])
+  position = runs.partition_point(each => each.last + 1 < run.first)
+  var joined = run
+  while runs.get(position) is some(next)
+      and next.first <= joined.last + 1
+      and joined.first <= next.last + 1 {
+    joined = Run { first: min(joined.first, next.first), last: max(joined.last, next.last) }
+    _ = runs.remove(position)
+  }
+
+  runs.insert(position, joined)
+  joined
+}
+
+// If `crosses` allows the gap at this index, a run around it that it allows too.
+fn Crossings.run_at(edit self, known: Timeline, item: Number, index: Size) -> Run? {
+  proved require @are_sound(known), index < known.gaps.size
+  claim @are_sound(known)
+  claim if result is some(run) {
+    run.has(index) and is_rooted_over(known, item, run)
+  } else {
+    not is_rooted(known, item, known.gaps[index])
+  }
+
+  var climbed = List<Step>(), top = item
+
+  // Guesses from different times can put a folder inside itself.
+  var visited = Set<Number>()
+  var above = @recall(known, top, index)
+  while above is none {
+    invariant is_climb(known, item, top, climbed, index)
+    invariant every number in visited { climbed.any(step => step.item == number) }
+    invariant if above is some(run) {
+      run.has(index) and is_rooted_over(known, top, run)
+    } else {
+      top != items.root
+    }
+
+    proof rooted_climbs_go_on(known, item, top, climbed, index)
+    if visited.has(top) { return none }
+    step = try step_up(known, top, index)
+    climbed.push(step)
+    visited.add(top)
+    top = step.parent
+    above = @recall(known, top, index)
+  }
+
+  var run = try above
+  for position, step in reverse climbed {
+    invariant @are_sound(known) and run.has(index)
+    invariant is_rooted_over(known, climbed.get(position)?.item else top, run)
+
+    run = Run { first: max(run.first, step.run.first), last: min(run.last, step.run.last) }
+    prove every other, each in known.gaps {
+      if run.has(other) { is_rooted(known, step.item, each) }
+    } by {
+      if run.has(other) {
+        steady_children_are_rooted(known, step.item, step.parent, each)
+      }
+    }
+
+    if step.item != item { run = @remember(known, step.item, run) }
+  }
+
+  run
+}
+
+// The history that `at` finds for this time, which is in a piece of one life.
+fn Crossings.follow(edit self, known: Timeline, piece: History, time: Time) -> History {
+  proved require @are_sound(known), is_piece(known, piece)
+  proved require piece.span.has(time), not known.is_in_gap(time)
+  claim @are_sound(known)
+  claim is_whole(known, result) and is_within(result, piece) and result.span.has(time)
+
+  proof timeline.gaps_are_apart(known)
+  item = piece.item
+  split = known.gaps.partition_point(gap => gap.last < time)
+  var span = piece.span, earlier = split - 1, later = split
+  while known.gaps.get(earlier) is some(gap) and span.first < gap.first {
+    invariant @are_sound(known) and span == piece.span and earlier < split
+    invariant every index in earlier + 1..split { is_rooted(known, item, known.gaps[index]) }
+
+    run = @run_at(known, item, earlier) else {
+      span.first = gap.last + 1
+      break
+    }
+
+    earlier = run.first - 1
+  }
+
+  spec start = span.first
+  while known.gaps.get(later) is some(gap) and gap.last < span.last {
+    invariant @are_sound(known) and span.first == start and span.last == piece.span.last
+    invariant split <= later
+    invariant every index in split..later { is_rooted(known, item, known.gaps[index]) }
+
+    run = @run_at(known, item, later) else {
+      span.last = gap.first - 1
+      break
+    }
+
+    later = run.last + 1
+  }
+
+  prove every gap in known.gaps { respects(known, item, span, gap) } by {
+    if is_rooted(known, item, gap) { rooted_paths_agree(known, item, gap) }
+  }
+
+  History { item, span }
 }
 
 // One life as a history, before any gap has cut it in two.
 fn uncut(known: Timeline, item: Number, life: Time) -> History? {
   claim if result is some(whole) {
-    whole.item == item and is_of_life(known, whole, life) and is_piece(known, whole, 0)
+    whole.item == item and is_of_life(known, whole, life) and is_piece(known, whole)
   }
 
   claim every at: Int {
@@ -70,13 +191,13 @@ fn uncut(known: Timeline, item: Number, life: Time) -> History? {
 
 fn all_uncut(known: Timeline, lives: Set<LifeKey>) -> List<History> {
   claim are_distinct(result) and covers(result, known, lives)
-  claim every each in result { is_piece(known, each, 0) }
+  claim every each in result { is_piece(known, each) }
 
   var histories = List<History>()
   for (item, life) in lives {
     invariant are_distinct(histories)
     invariant every each in histories {
-      is_piece(known, each, 0) and any done: Time {
+      is_piece(known, each) and any done: Time {
         not _rest.has((each.item, done)) and is_of_life(known, each, done)
       }
     }
@@ -98,39 +219,37 @@ fn all_uncut(known: Timeline, lives: Set<LifeKey>) -> List<History> {
   histories
 }
 
-// Cuts in two each history that reaches across the gap at this index, but doesn't cross it.
-fn cut_at(edit histories: List<History>, known: Timeline, gap_index: Size) {
-  proved require gap_index < known.gaps.size, are_distinct(histories)
-  proved require every each in histories { is_piece(known, each, gap_index) }
-  claim are_distinct(histories) and has_times(histories, known, old histories)
-  claim every each in histories { is_piece(known, each, gap_index + 1) }
+// Cuts out each history that's more than a guess. What's left between them stays in one piece.
+fn Crossings.cut(edit self, known: Timeline, life: History) -> List<History> {
+  proved require @are_sound(known), is_piece(known, life)
+  claim @are_sound(known)
+  claim are_distinct(result) and has_times(result, known, [life])
+  claim every each in result { is_within(each, life) and is_cut(known, each) }
 
-  gap = known.gaps[gap_index]
-  var crossings = Crossings { gap }
-  count = histories.size
-  for index in 0..count {
-    invariant every position, each in histories {
-      is_piece(known, each, if index <= position < count { gap_index } else { gap_index + 1 })
+  item = life.item
+  var pieces = List<History>(), rest = life
+  while rest.first_certain(known) is some(time) {
+    found = @follow(known, rest, time)
+    if known.trimmed(rest.span.first, found.span.first - 1) is some(span) {
+      pieces.push(History { item, span })
     }
 
-    History { item, span } = histories[index]
-    if span.first < gap.first and gap.last < span.last and not crossings.allow(known, item) {
-      earlier = History { item, span: Span { first: span.first, last: gap.first - 1 } }
-      later = History { item, span: Span { first: gap.last + 1, last: span.last } }
-      proof cuts_leave_pieces(known, histories[index], gap_index, earlier, later)
-      histories[index] = earlier
-      histories.push(later)
-    }
+    pieces.push(found)
+    rest.span = known.trimmed(found.span.last + 1, rest.span.last) else return pieces
   }
+
+  pieces.push(rest)
+  pieces
 }
 
-// Every history that `at` finds in these lives, once each.
+// Every history that `at` finds in these lives, once each. But those that are only a guess are
+// joined where they're next to each other, since there may be one for every gap.
 pub fn of_lives(known: Timeline, lives: Set<LifeKey>) -> List<History> {
   claim are_distinct(result) and covers(result, known, lives)
-  claim every each in result { is_whole(known, each) }
+  claim every each in result { is_cut(known, each) }
 
-  var histories = all_uncut(known, lives)
-  for index in 0..known.gaps.size { cut_at(edit histories, known, index) }
+  var histories = List<History>(), crossings = Crossings {}
+  for life in all_uncut(known, lives) { histories += crossings.cut(known, life) }
 
   histories
 }
@@ -189,36 +308,49 @@ spec fn is_uncut_at(known: Timeline, found: History, beyond: Int) -> Bool {
   }
 }
 
-// A part of one life that has been cut, where it had to be, at this many gaps.
-spec fn is_piece(known: Timeline, found: History, gap_count: Int) -> Bool {
+spec fn is_within(inner: History, outer: History) -> Bool {
+  inner.item == outer.item
+    and outer.span.first <= inner.span.first
+    and inner.span.last <= outer.span.last
+}
+
+// No trail of this number leads from before this time to it, or beyond it.
+spec fn is_break(known: Timeline, item: Number, at: Int) -> Bool {
+  every earlier: Int {
+    every later: Int {
+      if earlier < at <= later and not known.is_in_gap(earlier) and not known.is_in_gap(later) {
+        not is_one_trail(known, item, earlier, later)
+      }
+    }
+  }
+}
+
+// A part of one life that has been cut only where it had to be.
+spec fn is_piece(known: Timeline, found: History) -> Bool {
   History { item, span } = found
   known.is_in_one_life(item, span)
     and not known.is_in_gap(span.first)
     and not known.is_in_gap(span.last)
     and is_uncut_at(known, found, span.first - 1)
     and is_uncut_at(known, found, span.last + 1)
-    and every index, gap in known.gaps { index >= gap_count or respects(known, item, span, gap) }
+    and is_break(known, item, span.first)
+    and is_break(known, item, span.last + 1)
 }
 
-// It's one item, and all of that item's life as far as a gap.
+// It's one item, and all of that item's life as far as a gap that it can't cross.
 pub spec fn is_whole(known: Timeline, found: History) -> Bool {
-  is_one_item(known, found) and is_piece(known, found, known.gaps.size)
+  is_one_item(known, found) and is_piece(known, found)
 }
 
-proof fn cuts_leave_pieces(
-  known: Timeline,
-  found: History,
-  index: Size,
-  earlier: History,
-  later: History,
-) {
-  require index < known.gaps.size, is_piece(known, found, index)
-  require earlier.item == found.item, later.item == found.item
-  require earlier.span.first == found.span.first, earlier.span.last == known.gaps[index].first - 1
-  require later.span.first == known.gaps[index].last + 1, later.span.last == found.span.last
-  claim is_piece(known, earlier, index + 1) and is_piece(known, later, index + 1)
-
-  timeline.gaps_are_apart(known)
+// It's a whole history, or else nothing in it is ever more than a guess.
+pub spec fn is_cut(known: Timeline, found: History) -> Bool {
+  if is_only_guess(known, found) {
+    every at in found.span.first..=found.span.last {
+      known.is_in_gap(at) or not is_ever_sure(known, found.item, at)
+    }
+  } else {
+    is_whole(known, found)
+  }
 }
 
 // The two times are in one life, and no gap between them changes anything on the item's path.
@@ -240,13 +372,38 @@ pub spec fn is_ever_sure(known: Timeline, item: Number, at: Int) -> Bool {
 // ## A history only crosses a gap with the same full path
 
 spec fn Crossings.are_sound(self, known: Timeline) -> Bool {
-  every folder, is_crossed in @folders { not is_crossed or is_rooted(known, folder, @gap) }
+  every folder, runs in @folders {
+    every run in runs { is_rooted_over(known, folder, run) }
+  }
+}
+
+spec fn Step.is_sound(self, known: Timeline) -> Bool {
+  every index, gap in known.gaps {
+    if @run.has(index) { is_steady(known, @item, @parent, gap) }
+  }
+}
+
+// The steps lead from the item up to `top`, at the gap that has this index.
+spec fn is_climb(known: Timeline, item: Number, top: Number, steps: [Step], index: Int) -> Bool {
+  item == (steps.first()?.item else top) and every position, step in steps {
+    step.item != items.root
+      and step.parent == (steps.get(position + 1)?.item else top)
+      and step.run.has(index)
+      and step.is_sound(known)
+  }
+}
+
+spec fn is_rooted_over(known: Timeline, item: Number, run: Run) -> Bool {
+  every index, gap in known.gaps {
+    if run.has(index) { is_rooted(known, item, gap) }
+  }
 }
 
 spec fn is_steady(known: Timeline, item: Number, parent: Number, gap: Span) -> Bool {
   known.holder(item, gap.first - 1) == parent
     and known.holder(item, gap.last + 1) == parent
     and known.stay_at(item, gap.first - 1)?.place == known.stay_at(item, gap.last + 1)?.place
+    and known.stay_at(item, gap.first - 1)?.life == known.stay_at(item, gap.last + 1)?.life
 }
 
 // The item is steady, and so is each of this many folders up to the root.
@@ -345,6 +502,60 @@ proof fn rooted_paths_agree(known: Timeline, item: Number, gap: Span) {
       if is_rooted_at(known, item, gap, depth.levels) { is_same_path(before, after) }
     } by {
       rooted_routes_agree(known, item, gap, depth.levels, before, after)
+    }
+  }
+}
+
+// ## A history only stops at a gap that it can't cross
+
+proof fn steps_have_depths(
+  known: Timeline,
+  item: Number,
+  top: Number,
+  steps: [Step],
+  index: Size,
+  depth: Int,
+  count: Size,
+) {
+  require index < known.gaps.size, is_climb(known, item, top, steps, index), count <= steps.size
+  require is_rooted_at(known, item, known.gaps[index], depth)
+  claim is_rooted_at(known, steps.get(count)?.item else top, known.gaps[index], depth - count)
+
+  if count > 0 {
+    steps_have_depths(known, item, top, steps, index, depth, count - 1)
+  }
+}
+
+// From an item that crosses the gap, a climb meets no folder twice, and none that isn't steady.
+proof fn rooted_climbs_go_on(
+  known: Timeline,
+  item: Number,
+  top: Number,
+  steps: [Step],
+  index: Size,
+) {
+  require index < known.gaps.size, is_climb(known, item, top, steps, index)
+  claim if is_rooted(known, item, known.gaps[index]) and top != items.root {
+    (every step in steps { step.item != top })
+      and any parent: Number { is_steady(known, top, parent, known.gaps[index]) }
+  }
+
+  gap = known.gaps[index]
+  prove every depth: Depth {
+    if is_rooted_at(known, item, gap, depth.levels) and top != items.root {
+      (every step in steps { step.item != top })
+        and any parent: Number { is_steady(known, top, parent, gap) }
+    }
+  } by {
+    levels = depth.levels
+    steps_have_depths(known, item, top, steps, index, levels, steps.size)
+    rooted_items_have_depths(known, top, gap, levels - steps.size)
+    prove every count, step in steps { step.item != top } by {
+      steps_have_depths(known, item, top, steps, index, levels, count)
+      rooted_items_have_depths(known, step.item, gap, levels - count)
+      if step.item == top {
+        timeline.depths_are_unique(known, top, gap.first - 1, levels - count, levels - steps.size)
+      }
     }
   }
 }

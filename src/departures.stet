@@ -194,7 +194,7 @@ pub fn last_beneath(known: Timeline, folder: History) -> Map<History, Time> {
 fn last_beneath_folder(known: Timeline, folder: History) -> Map<History, Time> {
   require folder.item != items.root
   claim every each, at in result {
-    history.is_whole(known, each) and each.span.has(at) and is_content(known, folder, each.item, at)
+    history.is_cut(known, each) and each.span.has(at) and is_content(known, folder, each.item, at)
   }
 
   claim every item: Number {
@@ -228,7 +228,7 @@ fn last_beneath_folder(known: Timeline, folder: History) -> Map<History, Time> {
 // Everything is beneath the root, even if its trail is lost.
 fn last_beneath_root(known: Timeline, during: Span) -> Map<History, Time> {
   claim every each, at in result {
-    history.is_whole(known, each) and each.span.has(at) and is_watched(known, during, at)
+    history.is_cut(known, each) and each.span.has(at) and is_watched(known, during, at)
   }
 
   claim every item: Number {

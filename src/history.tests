@@ -1,3 +1,4 @@
+import random
 import ./drawn
 import ./journal { Entry }
 import ./model { Change, Item, Name, Trial }
@@ -196,11 +197,34 @@ test "whatever is lost, a lost trail leads to the item's next sighting" (seed: u
   }
 }
 
+// Those that are only a guess are joined, until another history of the life comes between.
+fn histories_one_by_one(known: Timeline) -> List<History> {
+  var found = List<History>()
+  for next in drawn.histories(known) {
+    if edit found.last() is some(last)
+        and last.item == next.item
+        and known.life_span(last.item, last.span.last) == known.life_span(next.item, next.span.last)
+        and drawn.is_only_guess(known, last)
+        and drawn.is_only_guess(known, next) {
+      last.span.last = next.span.last
+    } else {
+      found.push(next)
+    }
+  }
+
+  found
+}
+
 test "histories that are found together are those that are found one by one" (seed: u64) {
-  for known in drawn.timelines(seed) {
-    together = of_lives(known, Set.of(known.all_lives()))
-    one_by_one = drawn.histories(known)
-    expect Set.of(together) == one_by_one and together.size == one_by_one.size
+  set_time_limit(120s)
+  var rng = random.new(seed)
+  for known in drawn.with_ragged(seed) {
+    // What's remembered of a folder depends on which items came first.
+    var lives = known.all_lives()
+    rng.shuffle(edit lives)
+    together = of_lives(known, Set.of(lives))
+    one_by_one = histories_one_by_one(known)
+    expect Set.of(together) == Set.of(one_by_one) and together.size == one_by_one.size
   }
 }
 

@@ -260,6 +260,11 @@ pub fn Timeline.held_span(self, item: Number, stay: Stay) -> Span? {
   if first <= last { Span { first, last } } else { none }
 }
 
+// The same, but the root holds whatever names it, though it has no stay of its own.
+pub fn Timeline.span_in_parent(self, item: Number, stay: Stay) -> Span? {
+  if stay.place.parent == items.root { stay.span } else { @held_span(item, stay) }
+}
+
 // The item's stay at this time, if a route may climb from it.
 pub fn Timeline.held_stay(self, item: Number, at: Int) -> read Stay? {
   stay = try @stay_at(item, at)
@@ -451,7 +456,7 @@ pub spec fn Timeline.has_depth(self, item: Number, at: Int, depth: Int) -> Bool 
   depth > 0 and @holder(item, at) is some(parent) and @has_depth(parent, at, depth - 1)
 }
 
-proof fn depths_are_unique(known: Timeline, item: Number, at: Int, one: Int, other: Int) {
+pub proof fn depths_are_unique(known: Timeline, item: Number, at: Int, one: Int, other: Int) {
   require known.has_depth(item, at, one), known.has_depth(item, at, other)
   claim one == other
 
