@@ -66,6 +66,9 @@ fn Crossings.remember(edit self, known: Timeline, folder: Number, run: Run) -> R
   while runs.get(position) is some(next)
       and next.first <= joined.last + 1
       and joined.first <= next.last + 1 {
+    invariant @are_sound(known) and is_rooted_over(known, folder, joined)
+    invariant joined.first <= run.first and run.last <= joined.last
+
     joined = Run { first: min(joined.first, next.first), last: max(joined.last, next.last) }
     _ = runs.remove(position)
   }
@@ -132,7 +135,7 @@ fn Crossings.follow(edit self, known: Timeline, piece: History, time: Time) -> H
   proved require @are_sound(known), is_piece(known, piece)
   proved require piece.span.has(time), not known.is_in_gap(time)
   claim @are_sound(known)
-  claim is_whole(known, result) and is_within(result, piece) and result.span.has(time)
+  claim is_whole(known, result) and is_cut_from(known, result, piece) and result.span.has(time)
 
   proof timeline.gaps_are_apart(known)
   item = piece.item
@@ -140,7 +143,9 @@ fn Crossings.follow(edit self, known: Timeline, piece: History, time: Time) -> H
   var span = piece.span, earlier = split - 1, later = split
   while known.gaps.get(earlier) is some(gap) and span.first < gap.first {
     invariant @are_sound(known) and span == piece.span and earlier < split
-    invariant every index in earlier + 1..split { is_rooted(known, item, known.gaps[index]) }
+    invariant every index, done in known.gaps {
+      if earlier < index < split { is_rooted(known, item, done) }
+    }
 
     run = @run_at(known, item, earlier) else {
       span.first = gap.last + 1
@@ -154,7 +159,9 @@ fn Crossings.follow(edit self, known: Timeline, piece: History, time: Time) -> H
   while known.gaps.get(later) is some(gap) and gap.last < span.last {
     invariant @are_sound(known) and span.first == start and span.last == piece.span.last
     invariant split <= later
-    invariant every index in split..later { is_rooted(known, item, known.gaps[index]) }
+    invariant every index, done in known.gaps {
+      if split <= index < later { is_rooted(known, item, done) }
+    }
 
     run = @run_at(known, item, later) else {
       span.last = gap.first - 1
@@ -229,15 +236,30 @@ fn Crossings.cut(edit self, known: Timeline, life: History) -> List<History> {
   item = life.item
   var pieces = List<History>(), rest = life
   while rest.first_certain(known) is some(time) {
+    invariant @are_sound(known) and is_piece(known, rest) and is_within(rest, life)
+    invariant are_distinct(pieces)
+    invariant every each in pieces {
+      is_within(each, life) and is_cut(known, each) and each.span.last < rest.span.first
+    }
+
+    invariant every at in life.span.first..rest.span.first {
+      known.is_in_gap(at) or has_time(pieces, item, at)
+    }
+
     found = @follow(known, rest, time)
     if known.trimmed(rest.span.first, found.span.first - 1) is some(span) {
+      proof remains_are_pieces(known, rest, found, History { item, span })
+      proof pieces_are_cut(known, History { item, span })
       pieces.push(History { item, span })
     }
 
     pieces.push(found)
-    rest.span = known.trimmed(found.span.last + 1, rest.span.last) else return pieces
+    span = known.trimmed(found.span.last + 1, rest.span.last) else return pieces
+    proof remains_are_pieces(known, rest, found, History { item, span })
+    rest.span = span
   }
 
+  proof pieces_are_cut(known, rest)
   pieces.push(rest)
   pieces
 }
@@ -249,7 +271,16 @@ pub fn of_lives(known: Timeline, lives: Set<LifeKey>) -> List<History> {
   claim every each in result { is_cut(known, each) }
 
   var histories = List<History>(), crossings = Crossings {}
-  for life in all_uncut(known, lives) { histories += crossings.cut(known, life) }
+  uncut_lives = all_uncut(known, lives)
+  for index, life in uncut_lives {
+    invariant crossings.are_sound(known) and are_distinct(histories)
+    invariant has_times(histories, known, uncut_lives[..index])
+    invariant every each in histories {
+      is_cut(known, each) and any done in 0..index { is_within(each, uncut_lives[done]) }
+    }
+
+    histories += crossings.cut(known, life)
+  }
 
   histories
 }
@@ -314,6 +345,13 @@ spec fn is_within(inner: History, outer: History) -> Bool {
     and inner.span.last <= outer.span.last
 }
 
+// Each end of `inner` is one of `outer`'s, or is at a gap.
+spec fn is_cut_from(known: Timeline, inner: History, outer: History) -> Bool {
+  is_within(inner, outer)
+    and (inner.span.first == outer.span.first or known.is_in_gap(inner.span.first - 1))
+    and (inner.span.last == outer.span.last or known.is_in_gap(inner.span.last + 1))
+}
+
 // No trail of this number leads from before this time to it, or beyond it.
 spec fn is_break(known: Timeline, item: Number, at: Int) -> Bool {
   every earlier: Int {
@@ -351,6 +389,30 @@ pub spec fn is_cut(known: Timeline, found: History) -> Bool {
   } else {
     is_whole(known, found)
   }
+}
+
+// All that's outside the gaps from `first` to `last` is in the span, and nothing else is.
+spec fn is_trimmed(known: Timeline, span: Span, first: Int, last: Int) -> Bool {
+  first <= span.first
+    and span.last <= last
+    and not known.is_in_gap(span.first)
+    and not known.is_in_gap(span.last)
+    and every at in first..=last { known.is_in_gap(at) or span.has(at) }
+}
+
+// What's left before or after one piece of another is a piece too.
+proof fn remains_are_pieces(known: Timeline, outer: History, inner: History, left: History) {
+  require is_piece(known, outer), is_piece(known, inner), is_cut_from(known, inner, outer)
+  require left.item == outer.item
+  require is_trimmed(known, left.span, outer.span.first, inner.span.first - 1)
+    or is_trimmed(known, left.span, inner.span.last + 1, outer.span.last)
+  claim is_piece(known, left)
+}
+
+// No trail leaves a piece, so if the piece is only a guess then so is each trail in it.
+proof fn pieces_are_cut(known: Timeline, piece: History) {
+  require is_piece(known, piece), is_only_guess(known, piece)
+  claim is_cut(known, piece)
 }
 
 // The two times are in one life, and no gap between them changes anything on the item's path.

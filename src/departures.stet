@@ -179,6 +179,12 @@ pub fn last_beneath(known: Timeline, folder: History) -> Map<History, Time> {
     }
   }
 
+  claim every each, last in result {
+    every at: Int {
+      if each.span.has(at) and is_content(known, folder, each.item, at) { at <= last }
+    }
+  }
+
   claim are_distinct(result)
 
   var found = if folder.item == items.root {

@@ -198,6 +198,12 @@ pub fn History.first_certain(self, known: Timeline) -> Time? {
     @span.has(time) and not known.is_in_gap(time) and is_sure(known, @item, time)
   }
 
+  claim if result is some(time) {
+    every earlier in @span.first..time {
+      known.is_in_gap(earlier) or not is_sure(known, @item, earlier)
+    }
+  }
+
   for stay in known.stays_during(@item, @span) {
     if stay.is_guess { continue }
     sure = known.trimmed(max(stay.span.first, @span.first), min(stay.span.last, @span.last))

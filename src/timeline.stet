@@ -146,6 +146,7 @@ pub fn Timeline.stays_during(self, item: Number, span: Span) -> [Stay] {
   }
 
   claim every stay in result { @stays.get(item) is some(track) and track.has(stay) }
+  claim are_sorted(result)
 
   proof stays_are_sorted(self, item)
   stays = @stays.get(item) else return []
