@@ -73,6 +73,30 @@ def hidden_copy(gap_count, contents):
     return entries, 2 * gap_count + len(contents), [(2, 0, "log"), (1, 0, "New")] + contents
 
 
+POST = [(1, 0, "Share"), (2, 1, "Office"), (3, 2, "Post"), (4, 3, "In"), (5, 3, "Done")]
+SCAN_COUNT = 100_000
+
+
+def scanner(gap_count):
+    """Each file is created under one name, and then followed across every later gap."""
+    entries, done, at = [], [], 1
+    for count in range(1, SCAN_COUNT + 1):
+        scan, filed = (10 + count, 4, "scan.pdf"), (10 + count, 5, f"scan-{count}.pdf")
+        entries += [(at, CREATED, *scan), (at + 1, MOVED_FROM, *scan), (at + 2, MOVED_TO, *filed)]
+        done.append(filed)
+        at += 4 if count % (SCAN_COUNT // gap_count) == 0 else 3
+
+    return entries, at - 1, POST + done
+
+
+def check_find(server):
+    save("few", *server(10))
+    save("many", *server(10_000))
+    lines = run_both("find", "/Share/Office/Post/In/scan.pdf")
+    assert len({line.split("@")[0] for line in lines if not line.startswith(" ")}) == SCAN_COUNT
+    return lines
+
+
 def check_accounts(server, gap_count, folder, contents):
     save("few", *server(10, contents))
     entries, last_entry, rows = server(gap_count, contents)
@@ -88,3 +112,6 @@ for subfolder_count in [0, 20_000]:
     check_accounts(hidden_copy, 1_000, "/New", files_in(1, 100_000, subfolder_count))
 
 check_accounts(restless_share, 10_000, "/Top/Share", files_in(1, 100_000, 20_000))
+
+fates = check_find(scanner)[1::2]
+assert fates == [f"  now at /Share/Office/Post/Done/scan-{count}.pdf" for count in range(1, SCAN_COUNT + 1)]
