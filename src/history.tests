@@ -250,3 +250,37 @@ test "histories that are found together stop at a gap if their folders run in a 
   expect at(known, 3, 3)?.span == Span { first: 1, last: 3 }
   expect Set.of(of_lives(known, Set.of(known.all_lives()))) == drawn.histories(known)
 }
+
+// Looks at the route of every item at every time. A match is at the last time that the item had the
+// path in other stays than just before.
+fn with_path_slowly(known: Timeline, names: [Str]) -> List<Match> {
+  var found = Map<History, Time>()
+  times = drawn.times(known)
+  for item, _ in known.stays {
+    for index, time in times {
+      route = known.route(item, time)
+      if not route.is_whole() or names_on(route) != names { continue }
+      if index > 0 and known.route(item, times[index - 1]) == route { continue }
+
+      found[at(known, item, time) else panic("an item that has a path has a history")] = time
+    }
+  }
+
+  found.map((history, time) => Match { history, at: time }).sorted_by(each => each.at)
+}
+
+fn names_on(route: Route) -> List<Str> {
+  route.parts.reversed().map(part => part.stay.place.name[..])
+}
+
+test "a path finds each history that had it, with marks or without, and no other" (seed: u64) {
+  set_time_limit(120s)
+  for known in drawn.with_ragged(seed) {
+    for names in Set.of(known.events.map(event => {
+      names_on(known.route(event.item, event.at)).map(name => "{name}")
+    })) {
+      path = names.map(name => name[..])
+      expect with_path(known, path) == with_path_slowly(known, path)
+    }
+  }
+}

@@ -89,6 +89,22 @@ def scanner(gap_count):
     return entries, at - 1, POST + done
 
 
+def lossy_scanner(gap_count):
+    """Each file is deleted at once, in a busy folder. A gap hides either its start or its end, and
+    it's then guessed to have the path for all the rest of the journal."""
+    entries = []
+    for count in range(1, SCAN_COUNT + 1):
+        at, scan = 3 * count, (10 + count, 4, "scan.pdf")
+        kept = [(at, CREATED, *scan), (at + 1, DELETED, *scan), (at + 2, CHANGED, *POST[3])]
+        gap, rest = divmod(count, SCAN_COUNT // gap_count)
+        if rest == 0:
+            del kept[gap % 2]
+
+        entries += kept
+
+    return entries, entries[-1][0], POST
+
+
 def check_find(server):
     save("few", *server(10))
     save("many", *server(10_000))
@@ -115,3 +131,4 @@ check_accounts(restless_share, 10_000, "/Top/Share", files_in(1, 100_000, 20_000
 
 fates = check_find(scanner)[1::2]
 assert fates == [f"  now at /Share/Office/Post/Done/scan-{count}.pdf" for count in range(1, SCAN_COUNT + 1)]
+check_find(lossy_scanner)
