@@ -226,6 +226,16 @@ fn all_uncut(known: Timeline, lives: Set<LifeKey>) -> List<History> {
   histories
 }
 
+// The same answer as `at`, for any item but the root.
+fn Crossings.history_at(edit self, known: Timeline, item: Number, time: Time) -> History? {
+  proved require @are_sound(known)
+  claim @are_sound(known)
+  claim if result is some(found) { is_one_item(known, found) and found.span.has(time) }
+
+  if known.gap_at(time) is not none { return none }
+  @follow(known, try uncut(known, item, (try known.stay_at(item, time)).life), time)
+}
+
 // Cuts out each history that's more than a guess. What's left between them stays in one piece.
 fn Crossings.cut(edit self, known: Timeline, life: History) -> List<History> {
   proved require @are_sound(known), is_piece(known, life)

@@ -1,5 +1,5 @@
 // Finds the items that have had a path, and what became of each.
-part crossings
+part crossings, matches
 
 import ./items { Number, Span, Time }
 import ./journal { Entry }
@@ -110,64 +110,6 @@ pub proof fn histories_have_one_owner(entries: List<Entry>, latest: Snapshot, fo
       truth.has_one_owner(found.item, found.span.first, found.span.last, entries)
     }
   }
-}
-
-// An item, and a time at which it had the path that was asked for.
-pub data Match { history: History, at: Time }
-
-// The stays that may have had this path, going by their names and numbers but not their times.
-fn candidates(known: Timeline, names: [Str]) -> List<(Number, Span)> {
-  var by_name = Map<Text, List<(Number, Number, Span)>>()
-  for name in names { by_name[name] = [] }
-  for item, stays in known.stays {
-    for stay in stays {
-      edit named = by_name.get(stay.place.name) else continue
-      named.push((item, stay.place.parent, stay.span))
-    }
-  }
-
-  var level: List<(Number, Span)> = [
-    (items.root, Span { first: known.snapshot_at, last: known.snapshot_at }),
-  ]
-  for name in names {
-    folders = Set.of(level.map(((folder, _)) => folder))
-    level = []
-    for (item, parent, span) in by_name.get(name) else panic("every name was added") {
-      if folders.has(parent) { level.push((item, span)) }
-    }
-  }
-
-  level
-}
-
-// Every item that ever had the path with these names, in the order of their matches' times.
-pub fn with_path(known: Timeline, names: [Str]) -> List<Match> {
-  claim every each in result {
-    is_one_item(known, each.history) and each.history.span.has(each.at)
-  }
-
-  upward = names.reversed()
-  var found = List<Match>()
-  for (item, span) in candidates(known, names) {
-    for time in known.path_times(item, span) {
-      route = known.route(item, time)
-      if not route.is_whole() or route.parts.map(part => part.stay.place.name[..]) != upward {
-        continue
-      }
-
-      if edit found.last() is some(last)
-          and last.history.item == item
-          and last.history.span.has(time) {
-        last.at = time
-      } else {
-        history = at(known, item, time) else panic("an item that has a path has a history")
-        found.push(Match { history, at: time })
-      }
-    }
-  }
-
-  found.sort_by_int(each => each.at)
-  found
 }
 
 // How a history ends. After `lost`, the lead may be to the same item or to another.
