@@ -1101,3 +1101,58 @@ test "a folder that's renamed in a gap loses only what was seen in it before" wi
         + "2 items: 0 inside, 0 moved, 0 deleted, 2 lost; 0 doubtful\n"
   })
 }
+
+fn nothing_before(entry: Int) -> Text {
+  "pathfinder: the journal has nothing before entry {entry}\n"
+}
+
+test "--since says that the journal starts later, as the last warning" with scenarios {
+  with_example(() => {
+    write_server([entry(500, :deleted, 2, 1, "f")], 500, [(1, 0, "A")])
+    whole = prints(
+      "deleted\t2@500\t/A/f\t500\t/A/f\n1 item: 0 inside, 0 moved, 1 deleted, 0 lost; 0 doubtful"
+    )
+    for since in [1, 100, 499] {
+      expect run_command("account j /A -s s --since {since}")
+        == CommandResult { ..whole, stderr: nothing_before(500) }
+    }
+
+    for since in [0, 500] {
+      expect run_command("account j /A -s s --since {since}") == whole
+    }
+
+    write_server([entry(1500, :deleted, 2, 1, "f")], 1501, [(1, 0, "A")])
+    expect run_command("account j /A -s s --since 100").stderr
+      .ends_with("pathfinder: 1 gap may hide other items\n{nothing_before(1500)}")
+  })
+}
+
+test "with no entry, the journal starts at the snapshot, and so do those that are cut from it"
+    with scenarios {
+  (sub, f) = ("inside\t2@501\t/A/Sub\tnow\t/A/Sub\n", "inside\t3@501\t/A/Sub/f\tnow\t/A/Sub/f\n")
+  rest = "0 moved, 0 deleted, 0 lost; 0 doubtful"
+  stderr = nothing_before(501)
+  late = CommandResult { stdout: "{sub}{f}2 items: 2 inside, {rest}\n", stderr }
+  with_example(() => {
+    write_server([], 500, [(1, 0, "A"), (2, 1, "Sub"), (3, 2, "f"), (4, 0, "log")])
+    expect run_command("account j /A -s s --since 100") == late
+    expect run_command("account j /A -s s --since 500 --relative")
+      == CommandResult { stdout: late.stdout.replace("/A", "."), stderr }
+    expect run_command("account j / -s s --since 501") == prints(
+      "inside\t1@501\t/A\tnow\t/A\n{sub}{f}inside\t4@501\t/log\tnow\t/log\n4 items: 4 inside, {rest}"
+    )
+
+    expect run_command("extract j /A -s s -o x") == prints("wrote 0 events to x")
+    expect run_command("account x /A --since 100") == late
+    expect run_command("extract x /A/Sub -o y") == prints("wrote 0 events to y")
+    expect run_command("account y /A/Sub --since 1")
+      == CommandResult { stdout: "{f}1 item: 1 inside, {rest}\n", stderr }
+
+    write_file("j", "CHGJRNL1garbage")
+    expect run_command("account j /A -s s --since 100") == CommandResult {
+      exit_code: 1,
+      stdout: late.stdout,
+      stderr: "pathfinder: skipped 7 damaged bytes at offset 8\n{stderr}",
+    }
+  })
+}
