@@ -1156,3 +1156,33 @@ test "with no entry, the journal starts at the snapshot, and so do those that ar
     }
   })
 }
+
+test "whatever is lost, an account warns if any entry since --since is missing" (seed: u64)
+    with scenarios {
+  set_time_limit(120s)
+  var rng = random.new(seed)
+  Trial { server, lost } = model.trials(seed)[0]
+  kept = server.journal(lost)
+  entries = kept[rng.below(kept.size + 1)..]
+  end = server.snapshot().time()
+  start = entries.first()?.at else end
+  folder = rng.choice(entries).map(chosen => "{chosen.item}@{chosen.at}") else "/"
+  with_example(() => {
+    write_file("j", journal_file(entries))
+    write_file("s", json.encode(server.snapshot()))
+    expect run_command("extract j {folder} -s s -o first").exit_code == 0
+    expect run_command("extract first {folder} -o second").exit_code == 0
+    for since in [0, start - 1, start, rng.between(1, end)] {
+      if since > 0 {
+        is_missing = (end - since) != entries.count(each => each.at >= since)
+        expect (run_command("account j / -s s --since {since}").stderr != "") == is_missing
+      }
+
+      source = run_command("account j {folder} -s s --since {since}")
+      expect source.stderr.ends_with(nothing_before(start)) == (0 < since < start)
+      for name in ["first", "second"] {
+        expect run_command("account {name} {folder} --since {since}") == source
+      }
+    }
+  })
+}
