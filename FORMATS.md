@@ -39,4 +39,5 @@ The 8 bytes `FOLDJRN1`, the CRC-32 of the rest, and then a `Timeline` of src/tim
 binary encoding. It says which folder it's for, and holds that folder's events, the gaps, and the
 whole life of each item that has one of those events or was ever beneath the folder, and of each
 folder that has held one: where it was over time, and how it began and ended. It also counts the
-damaged bytes and the contradictions in the server's journal. Only this program is meant to read it.
+damaged bytes and the contradictions in the server's journal, and says at which entry that starts. Only
+this program is meant to read it.

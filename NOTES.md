@@ -23,14 +23,14 @@
    the server's journal.
 6. No existing file is ever changed, since it may be evidence.
 7. A standalone journal never looks sounder than the journal that it came from. The exception is a file
-   that's too old to have the counts of flaws, or to say which folder it's for.
+   that's too old to have the counts of flaws, or to say which folder it's for or where the journal starts.
 8. It can find whatever was ever in its folder, with the same paths and marks.
 9. At a lost trail's last certain entry, the number really had that name and parent.
 10. If no gap counts and the input is sound, a folder's account has exactly one row for each item that
     was beneath it during its history, from `--since` on, and none for anything else.
 11. An unmarked `inside`, `moved` or `deleted` is what really became of the item with that id.
-12. A standalone journal gives the same account of its folder as the journal that it came from. An
-    older file may lack rows.
+12. A standalone journal gives its folder's account with the same rows and warnings as the journal that
+    it came from. An older file may lack rows, or the warning that the journal starts after `--since`.
 13. An account has the same items in the same order, with the same outcomes and ids, with `--relative`
     or without.
 14. No account has a row for a trail that's only a guess. Without `--since`, the account of `/` has a row
@@ -86,6 +86,8 @@
   `#NUMBER?`, the item isn't beneath any folder above that but `/`, even in the snapshot.
 - `--since` doesn't affect which folder is chosen, or the warnings about it, and a lost trail's last
   certain entry may come before it. One that's past the snapshot is refused before the folder is chosen.
+- The warning that the journal starts after `--since` comes even for a folder that was created later. It
+  changes no row, total or exit code, and its number has no commas.
 - A gap after the folder was deleted still counts. So does one before its history, unless that begins
   with the entry that creates it.
 - `--relative` shortens a path only at a time in the folder's history, even one before `--since`. At any

@@ -65,6 +65,10 @@ also hide a file altogether. A row is counted as doubtful if its first or third 
 A trail on which the item's own name is marked from start to end is only a guess, and gets no row.
 `find` still follows it.
 
+If `--since` is above 0 and below the first entry that can be read, the last warning is, for example,
+`the journal has nothing before entry 500`. With no entry at all, it names the one that the snapshot
+counts as.
+
 To restore a folder into a new place, add `--relative`. It shortens the folder's own path to `.`,
 wherever the folder was at the time. A place outside the folder keeps its full path. The other fields,
 the order, the totals and the warnings stay the same.
@@ -96,9 +100,9 @@ extract or account for its folder, or what was always inside that.
 
 `find` there knows whatever was ever in the folder. If the server's journal had damaged bytes or
 contradictions, each command first says how many. `events` also repeats `extract`'s warnings about gaps.
-`account` gives the same rows as from the server's journal. But **an older file may lack rows,** for what
-left with a subfolder, and so may one that's extracted from it. There's no warning of that, so if in
-doubt, extract it again from the server's journal.
+`account` gives the same rows and warnings as from the server's journal. But **an older file may lack
+rows,** for what left with a subfolder, or the warning that the journal starts after `--since`, and so may
+one that's extracted from it. Nothing says so, so if in doubt, extract it again from the server's journal.
 
 **Before you hand on a standalone journal,** know that it reveals more than `events` prints. Whoever
 has the file can read:
@@ -108,7 +112,7 @@ has the file can read:
   and the entries at which they were created, moved and deleted.
 - The same for each outside folder that ever held one of them, or held such a folder. If folders are
   often moved, that can be thousands.
-- All the gaps in the server's journal, and its counts of damaged bytes and contradictions.
+- Where the server's journal starts, all its gaps, and its counts of damaged bytes and contradictions.
 
 | Exit code | Meaning |
 |-|-|

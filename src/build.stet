@@ -153,6 +153,10 @@ pub fn build(take entries: List<Entry>, take latest: Snapshot) -> (Timeline, Lis
       }
   }
 
+  claim if succeeds {
+    result.0.start == (entries.first()?.at else latest.last_entry + 1)
+  }
+
   // The gaps are just the missing entries.
   claim if succeeds {
     every at: Int {
@@ -186,9 +190,10 @@ pub fn build(take entries: List<Entry>, take latest: Snapshot) -> (Timeline, Lis
   events = entries.map(entry => Event { at: entry.at, action: entry.action, item: entry.item })
   stretches = stretches_of(entries, snapshot_at)
   gaps = gaps_between(stretches)
+  start = stretches[0].first
   final_stretch = stretches[stretches.size - 1]
   sightings = sightings_of(entries, latest, stretches)
-  (stays, unexplained) = stays_of(sightings, stretches[0].first, final_stretch)
+  (stays, unexplained) = stays_of(sightings, start, final_stretch)
   prove every item, track in stays {
     every stay in track {
       if not stay.is_guess { is_certain(item, stay, old entries, old latest) }
@@ -203,7 +208,7 @@ pub fn build(take entries: List<Entry>, take latest: Snapshot) -> (Timeline, Lis
 
   (orphaned, orphan_conflicts) = conflicts.orphans(stays, sightings, final_stretch)
   folder = history.of_root(snapshot_at)
-  known = Timeline { events, gaps, stays, snapshot_at, orphaned, folder }
+  known = Timeline { events, gaps, stays, snapshot_at, orphaned, folder, start }
   var found =
     unexplained + orphan_conflicts + conflicts.half_moves(known.events) + conflicts.circles(known)
   found.sort_by_int(conflict => conflict.at)

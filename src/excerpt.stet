@@ -205,7 +205,7 @@ fn kept_orphans(known: Timeline, kept: Set<LifeKey>) -> Map<StayKey, Time> {
 
 pub fn of_folder(known: Timeline, folder: History) -> Timeline {
   claim has_events(result.events, known, folder) and result.gaps == known.gaps
-  claim result.flaws == known.flaws and result.folder == folder
+  claim result.flaws == known.flaws and result.start == known.start and result.folder == folder
   claim timeline.agrees(result, known)
   claim every event in result.events {
     result.stay_at(event.item, event.at) == known.stay_at(event.item, event.at)
@@ -230,6 +230,7 @@ pub fn of_folder(known: Timeline, folder: History) -> Timeline {
     orphaned: kept_orphans(known, kept),
     folder,
     flaws: known.flaws,  // These can't be narrowed to the folder, since any path may rest on them.
+    start: known.start,  // The folder's own first event may be much later.
   }
 
   small.unlisted = unlisted_ends(known, small)

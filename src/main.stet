@@ -198,6 +198,7 @@ fn print_account(journal_file: cli.File, folder: Str, options: Account) -> Exit 
   chosen = choose_whole(known, folder)
   held = account.of_folder(known, chosen, options.since)
   if report.hiding_warning(held) is some(warning) { tell(warning) }
+  if report.start_warning(known, options.since) is some(warning) { tell(warning) }
 
   base: History? = if options.relative { chosen } else { none }
   io.with_stdout(add => report.print_account(known, held, base, line => add(line)))

@@ -1186,3 +1186,18 @@ test "whatever is lost, an account warns if any entry since --since is missing" 
     }
   })
 }
+
+// A version that counted flaws extracted this from the same input as `uncounted`.
+const startless: [u8] = embed "../examples/startless.journal"
+
+test "a standalone journal that doesn't say where the server's starts can still be read"
+    with scenarios {
+  with_example(() => {
+    write_file("old", startless)
+    expect run_command("extract old /Projects/Apollo -o new").exit_code == 1
+    source = run_command("account j /Projects/Apollo -s s --since 1")
+    stderr = "pathfinder: the server's journal had 7 damaged bytes\n{source.stderr}"
+    expect run_command("account {each("old", "new")} /Projects/Apollo --since 1")
+      == CommandResult { ..source, exit_code: 1, stderr }
+  })
+}

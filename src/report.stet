@@ -212,6 +212,12 @@ pub fn hiding_warning(held: Account) -> Text? {
   "{held.gaps_that_count.with_noun("gap")} may hide other items"
 }
 
+// What came before the journal's start isn't a gap, so nothing else says that it's missing.
+pub fn start_warning(known: Timeline, since: Time) -> Text? {
+  if not 0 < since < known.start { return none }
+  "the journal has nothing before entry {known.start}"
+}
+
 // A history that crosses a gap rests on an assumption, which the user has to be told of.
 pub fn crossing_warning(known: Timeline, followed: History) -> Text? {
   claim if history.is_one_item(known, followed) and followed.item != items.root {

@@ -41,6 +41,8 @@ pub data Timeline {
   orphaned: Map<StayKey, Time> = Map(),  // From this time on, the journal contradicts its parent.
   folder: History? = none,  // Whose events these are. The earliest standalone journals don't say.
   flaws: Flaws = Flaws {},  // Older standalone journals don't say, and so count as having none.
+  // The server's first entry, or else the snapshot. Older ones don't say that either.
+  start: Time = 0,
 }
   where every index in 1..events.size { events[index - 1].at < events[index].at },
     every index in 1..gaps.size { gaps[index - 1].last + 1 < gaps[index].first },
