@@ -36,3 +36,16 @@ expect_text err 'no such file or folder'
 
 expect_exit 0 "$PROGRAM" --help
 expect_text out usage
+
+# Runs the program with no room for its standard output.
+expect_full() {
+  expect_exit 2 sh -c '"$0" "$@" > /dev/full' "$PROGRAM" "$@"
+  [ "$(tail -n 1 err)" = 'pathfinder: standard output: the disk is full' ] || { cat err; exit 1; }
+}
+
+expect_full events server.journal -s snapshot.json
+expect_full find server.journal /Projects -s snapshot.json
+expect_full account server.journal /Projects -s snapshot.json
+expect_full extract server.journal /Projects/Apollo -s snapshot.json -o kept.journal
+cmp apollo.journal kept.journal
+expect_full --help
