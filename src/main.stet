@@ -218,6 +218,9 @@ fn main() -> u8 {
   // No existing file is changed: `save_new` only writes under a name that's free.
   claim never uses files except [files.read, io.save_new]
 
+  // `with_stdout` fails if its output is lost, where a plain print would exit with 101.
+  claim never uses Stdout except [io.with_stdout, cli.read, cli.report]
+
   command = cli.read<Command>("pathfinder") catch e { return cli.report(e) }
   exit = run(command) catch e {
     failure = match e {
