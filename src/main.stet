@@ -184,7 +184,8 @@ fn extract(journal_file: cli.File, folder: Str, options: Extract) -> Exit {
   known = load(journal_file, options.snapshot)
   saved = excerpt.of_folder(known, choose_whole(known, folder))
   io.save_new(options.out.path(), standalone.encode(saved))
-  Console.print("wrote {saved.events.size.with_noun("event", "events")} to {options.out}")
+  count = saved.events.size.with_noun("event", "events")
+  io.with_stdout(add => add("wrote {count} to {options.out}\n"))
   exit_after(saved)
 }
 
@@ -205,7 +206,13 @@ fn print_account(journal_file: cli.File, folder: Str, options: Account) -> Exit 
   exit_after(known)
 }
 
-fn run(command: Command) -> Exit {
+fn run() -> Exit {
+  command = cli.read<Command>("pathfinder", prints_help: false) catch e {
+    if e.reason != :help { fail e }
+    io.with_stdout(add => for line in e.help { add("{line}\n") })
+    return :ok
+  }
+
   match command {
     :events(journal_file, options) => print_events(journal_file, options)
     :find(journal_file, path, options) => find(journal_file, path, options)
@@ -221,9 +228,9 @@ fn main() -> u8 {
   // `with_stdout` fails if its output is lost, where a plain print would exit with 101.
   claim never uses Stdout except [io.with_stdout, cli.read, cli.report]
 
-  command = cli.read<Command>("pathfinder") catch e { return cli.report(e) }
-  exit = run(command) catch e {
+  exit = run() catch e {
     failure = match e {
+      cli.Error(wrong) => return cli.report(wrong)
       Failure(failure) => failure
       io.Error(reason) => Failure { exit: :failed, message: "{reason.unquoted()}" }
     }
