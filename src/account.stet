@@ -158,6 +158,28 @@ pub proof fn unmarked_outcomes_are_true(
   }
 }
 
+// Rule 14 of NOTES.md. Leaving out the guesses loses nothing that the server wrote down.
+pub proof fn whatever_was_seen_has_a_row(
+  entries: List<Entry>,
+  latest: Snapshot,
+  item: Number,
+  at: Time,
+) {
+  require entries.any(entry => entry.item == item and entry.at == at)
+    or (at == latest.last_entry + 1 and latest.items.any(listed => listed.number == item))
+  claim if timeline.build(entries, latest) returns (known, _) {
+    if of_folder(known, history.of_root(known.snapshot_at), 0) returns held {
+      any row in held.rows { row.followed.item == item and row.followed.span.has(at) }
+    }
+  }
+
+  if timeline.build(entries, latest) returns (known, _) {
+    prove history.is_sure(known, item, at) and not known.is_in_gap(at)
+    prove history.is_ever_sure(known, item, at)
+    prove contents.is_content(known, history.of_root(known.snapshot_at), item, at)
+  }
+}
+
 // ## What the claims mean
 
 spec fn counts(known: Timeline, folder: History, since: Time, gap: Span) -> Bool {

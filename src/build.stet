@@ -69,7 +69,7 @@ fn sightings_of(
 ) -> Map<Number, List<Sighting>> {
   require stretches.size > 0 and stretches[stretches.size - 1].last == latest.time()
 
-  // No sighting is made up, and no entry is left out.
+  // No sighting is made up, and no entry or row of the snapshot is left out.
   claim every item, own in result {
     every sighting in own {
       stretches.has(sighting.stretch) and is_genuine(item, sighting, entries, latest)
@@ -79,6 +79,8 @@ fn sightings_of(
   claim every entry in entries {
     result.get(entry.item) is some(own) and is_sighted(entry, own)
   }
+
+  claim every listed in latest.items { is_sighted_at(result, listed.number, latest.time()) }
 
   var sightings = Map<Number, List<Sighting>>()
   for index, entry in take entries {
@@ -98,7 +100,11 @@ fn sightings_of(
   }
 
   stretch = stretches[stretches.size - 1]
-  for listed in latest.items {
+  for index, listed in latest.items {
+    invariant every done in latest.items[..index] {
+      is_sighted_at(sightings, done.number, stretch.last)
+    }
+
     invariant every number, own in sightings {
       every each in own {
         stretches.has(each.stretch) and is_genuine(number, each, old entries, latest)
@@ -178,6 +184,14 @@ pub fn build(take entries: List<Entry>, take latest: Snapshot) -> (Timeline, Lis
     }
   }
 
+  // So is each row of the snapshot.
+  claim if succeeds {
+    every listed in latest.items {
+      result.0.stays.get(listed.number) is some(track)
+        and any stay in track { not stay.is_guess and stay.span.has(latest.last_entry + 1) }
+    }
+  }
+
   claim if succeeds {
     every item, track in result.0.stays { keeps_owners_apart(item, track, entries) }
   }
@@ -252,6 +266,10 @@ spec fn is_genuine(item: Number, sighting: Sighting, entries: [Entry], latest: S
 
 spec fn is_sighted(entry: Entry, own: [Sighting]) -> Bool {
   any sighting in own { sighting.at == entry.at and sighting.action == entry.action }
+}
+
+spec fn is_sighted_at(sightings: Map<Number, List<Sighting>>, item: Number, at: Int) -> Bool {
+  sightings.get(item) is some(own) and any sighting in own { sighting.at == at }
 }
 
 // These are all of the item's sightings, and their stretches have no entry missing.
