@@ -1,13 +1,7 @@
 # Notes
 
 ## Open questions
-- **What do the journal and the snapshot look like?** SPEC.md gives no layout, so FORMATS.md invents
-  one. Beyond the four facts that the spec lists, an entry has just a sequence number, without which
-  no gap could be seen, and a checksum. It has no clock time, so "when" is always an entry's number.
-- **Should `account --relative` show a doubt about the folder's own path?** The ticket shortens that
-  path to `.`, and says nothing of marks. But `./salaries` for `/Public?/salaries` would pass off a guess
-  as certain, against rule 1. So it's `.?/salaries`, and a script has to cut off `.?/` as well as `./`.
-  A doubt that's only above the folder gives `.?` too, since the totals count that row as doubtful.
+None.
 
 ## Rules that must always hold
 1. A part of a path that isn't marked is what it really was at the time of that entry. A `.` that
@@ -37,6 +31,8 @@
     for every item that an entry is about or the snapshot lists.
 
 ## Other rules
+- The journal and the snapshot have the layouts in FORMATS.md. An entry has no clock time, so "when" is
+  always an entry's number.
 - Everything above a doubtful folder is marked too, since the folder may have been somewhere else.
 - A folder that has no entry before a gap is guessed to have been where it's next seen, though never
   while its number is known to be unused. One that isn't seen again is guessed to have stayed until
@@ -92,6 +88,8 @@
   with the entry that creates it.
 - `--relative` shortens a path only at a time in the folder's history, even one before `--since`. At any
   other time its number may be another folder's, so the path stays in full.
+- With `--relative`, a doubt that's only above the folder gives `.?` too, and the totals count that row as
+  doubtful. So a script has to cut off `.?/` as well as `./`.
 - With `--relative`, a path that begins `#NUMBER?` above the folder begins `.?`. In the account of `/` it
   stays as it is, since the way down to that number isn't known.
 - In a printed name, `?`, `\` and control characters are escaped, as in `\u{3f}`. A path on the
