@@ -118,15 +118,19 @@ has the file can read:
 |-|-|
 | 0 | Done, with or without gaps |
 | 1 | Done, but the server's journal has damaged bytes, or contradicts itself or the snapshot |
-| 2 | A wrong command line, or a file that can't be used |
+| 2 | A wrong command line, a file that can't be used, or output that can't be written |
 | 3 | Nothing had that path, or several items did and one is needed |
+
+If `extract` can't print its last line, the file that it wrote stays.
 
 Everything is held in memory. Two million entries, with paths some 55 folders deep, take about
 600 to 800 MB and 2 seconds to load, 20 seconds to print and 10 to 30 to extract from. Extracting
-the root takes 1 GB. With 10,000 gaps, `find` can take 10 seconds for a path that very many items had.
-`account` takes about 3 seconds for 200,000 rows from a million entries with ten gaps. Its time grows
-with the rows times the gaps: the root of those two million entries has 640,000 rows, and takes 1.3 GB
-and 17 seconds with ten gaps, or 80 with 200.
+the root takes 1 GB. With 10,000 gaps, `find` takes under a second for a path that 100,000 files had.
+
+`account` takes about a second and 120 MB for 200,000 files, with ten gaps or 10,000. Its time grows with
+the rows and their depth: the root of those two million entries has 640,000 rows, and takes 1.3 GB and
+20 seconds with ten gaps or 200. With 10,000, so many trails are lost that it has 1,700,000 rows, and
+takes 2.7 GB and 80 seconds.
 
 ## What's proved
 The proofs about paths and histories start from the entries and the snapshot once they've been read,
@@ -150,8 +154,8 @@ entries, and perhaps the snapshot, through which the program follows it as one i
   has a warning just if it crosses one. Printing that is only tested.
 - Neither rule can see a number that was reused inside a gap, and a guessed path counts as the same.
   So a history that has the warning may join two items.
-- That a history doesn't stop too soon is only tested: that it goes on through moves and renames, and
-  across a gap if the path is the same.
+- That `find` doesn't stop a history too soon is only tested: that it goes on through moves and renames,
+  and across a gap if the path is the same.
 - At a history's last certain entry, the number really had that name and parent. There's one just if
   the item's own place ends as a guess and wasn't always one, and no later entry of that history is
   certain. Printing it for a lost trail is only tested.
@@ -161,8 +165,11 @@ entries, and perhaps the snapshot, through which the program follows it as one i
 An account covers just its folder's history, from `--since` on. If a gap cuts that history short, what
 the folder held beyond the gap has no row. If the history crosses a gap, even an unmarked row may be
 from another folder that had the same number. A warning may be the only sign of either.
-- Each item that was beneath the folder in that time, for certain or by a guess, has a row. Its id is
-  for the last entry at which it was there, or for the snapshot.
+- Each item that was beneath the folder in that time, for certain or by a guess, has a row, unless its
+  own name is marked all along its trail. Its id is for the last entry at which it was there, or for the
+  snapshot.
+- No row is for a trail on which the item's own name is marked from start to end.
+- Without `--since`, the account of `/` has a row for every item that an entry is about or the snapshot lists.
 - No two rows have the same number at the same time. That an item gets just one row is only tested,
   and a gap or a contradiction can give it more.
 - A row's item was beneath the folder at the time of its id, for certain or by a guess. That the
@@ -172,8 +179,8 @@ from another folder that had the same number. A warning may be the only sign of 
 - From a row's id to an unmarked `inside`, `moved` or `deleted`, no entry is missing, and none gives the
   number to another item. For `deleted`, the entry in the row deletes it. The other two last until the
   snapshot, and for any folder but `/`, it's `inside` just if it's beneath the folder there.
-- A lost row's entry, the order of the rows, the totals and the number of gaps are only tested. So is
-  that a standalone journal gives the same account.
+- A lost row's entry, the order of the rows, the totals and the number of gaps are only tested. So are
+  the warning that the journal starts after `--since`, and that a standalone journal gives the same account.
 - A path that `--relative` shortens has a `?` just if the full path has one. Below the folder, just the
   doubtful parts are marked, and the `.` is marked just if anything that it stands for is. Which paths
   are shortened, their names, and that the rest of the account stays the same are only tested.
@@ -187,8 +194,8 @@ from another folder that had the same number. A warning may be the only sign of 
 - It knows every item that had the folder above it, for certain or by a guess, at any entry of the
   folder's history or in the snapshot. That `find` gets to each by its path, and that nothing else is
   named but those and the folders that held them, is only tested.
-- It keeps its source's counts of damage and contradictions, and says which folder it's for. Counting
-  them, printing them and repeating the warnings about gaps are only tested.
+- It keeps its source's start and its counts of damage and contradictions, and says which folder it's for.
+  Counting them, printing them and repeating the warnings about gaps are only tested.
 - It reads back exactly as it was written.
 
 **Files**
@@ -202,6 +209,6 @@ where the entries settle it, how a history ends, and the lead that `find` gives 
 Accounts are tested against that server's true identities, and against one `find` for each item.
 Finding contradictions is tested against a plain replay, on falsified journals and on all journals of
 three entries with two numbers and one name. Parsing, skipping damage, printing and exit codes are
-tested too.
+tested too, and so is that thousands of gaps don't multiply the time of `find` or `account`.
 
 That entries, gaps and places are in order of time is checked on every run.
