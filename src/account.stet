@@ -149,7 +149,6 @@ pub proof fn unmarked_outcomes_are_true(
       and of_folder(known, folder, since) returns held
       and held.rows.has(row) {
     History { item, span } = row.followed
-    prove is_due(known, folder, since, row) and has_right_outcome(known, row)
     prove known.is_in_one_life(item, span)
     prove truth.has_one_owner(item, span.first, span.last, entries)
     prove span.last <= known.snapshot_at

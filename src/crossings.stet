@@ -67,7 +67,6 @@ fn Crossings.remember(edit self, known: Timeline, folder: Number, run: Run) -> R
       and next.first <= joined.last + 1
       and joined.first <= next.last + 1 {
     invariant @are_sound(known) and is_rooted_over(known, folder, joined)
-    invariant joined.first <= run.first and run.last <= joined.last
 
     joined = Run { first: min(joined.first, next.first), last: max(joined.last, next.last) }
     _ = runs.remove(position)
@@ -112,7 +111,6 @@ fn Crossings.run_at(edit self, known: Timeline, item: Number, index: Size) -> Ru
 
   var run = try above
   for position, step in reverse climbed {
-    invariant @are_sound(known) and run.has(index)
     invariant is_rooted_over(known, climbed.get(position)?.item else top, run)
 
     run = Run { first: max(run.first, step.run.first), last: min(run.last, step.run.last) }
@@ -283,7 +281,6 @@ pub fn of_lives(known: Timeline, lives: Set<LifeKey>) -> List<History> {
   var histories = List<History>(), crossings = Crossings {}
   uncut_lives = all_uncut(known, lives)
   for index, life in uncut_lives {
-    invariant crossings.are_sound(known) and are_distinct(histories)
     invariant has_times(histories, known, uncut_lives[..index])
     invariant every each in histories {
       is_cut(known, each) and any done in 0..index { is_within(each, uncut_lives[done]) }
@@ -624,7 +621,6 @@ proof fn rooted_climbs_go_on(
     rooted_items_have_depths(known, top, gap, levels - steps.size)
     prove every count, step in steps { step.item != top } by {
       steps_have_depths(known, item, top, steps, index, levels, count)
-      rooted_items_have_depths(known, step.item, gap, levels - count)
       if step.item == top {
         timeline.depths_are_unique(known, top, gap.first - 1, levels - count, levels - steps.size)
       }

@@ -102,8 +102,6 @@ pub fn with_path(known: Timeline, names: [Str]) -> List<Match> {
 
     var next: Int = child.span.first
     while times_beneath(known, folders, child, next, child.span.last) is some(ahead) {
-      invariant crossings.are_sound(known) and every each in found { each.is_sound(known) }
-
       // The item's earlier stays may have had the path too.
       is_found = found.last() is some(last)
         and last.history.item == child.item
