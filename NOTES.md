@@ -1,8 +1,5 @@
 # Notes
 
-## Open questions
-None.
-
 ## Rules that must always hold
 1. A part of a path that isn't marked is what it really was at the time of that entry. A `.` that
    stands for a folder's path is marked if anything in that path is.
@@ -16,23 +13,41 @@ None.
 5. A folder's standalone journal shows all of its events, with the paths and marks that they had in
    the server's journal.
 6. No existing file is ever changed, since it may be evidence.
-7. A standalone journal never looks sounder than the journal that it came from. The exception is a file
-   that's too old to have the counts of flaws, or to say which folder it's for or where the journal starts.
-8. It can find whatever was ever in its folder, with the same paths and marks.
+7. A standalone journal never looks sounder than the journal that it came from.
+8. A standalone journal can find whatever was ever in its folder, with the same paths and marks.
 9. At a lost trail's last certain entry, the number really had that name and parent.
 10. If no gap counts and the input is sound, a folder's account has exactly one row for each item that
     was beneath it during its history, from `--since` on, and none for anything else.
 11. An unmarked `inside`, `moved` or `deleted` is what really became of the item with that id.
 12. A standalone journal gives its folder's account with the same rows and warnings as the journal that
-    it came from. An older file may lack rows, or the warning that the journal starts after `--since`.
+    it came from.
 13. An account has the same items in the same order, with the same outcomes and ids, with `--relative`
     or without.
 14. No account has a row for a trail that's only a guess. Without `--since`, the account of `/` has a row
     for every item that an entry is about or the snapshot lists.
 
+The one exception, to rules 7, 8 and 12, is a standalone journal from an older version of the program,
+or one that's extracted from such a file. It still opens, but besides what README.md says that it may lack:
+- If it has no counts of flaws, it passes as having none.
+- If it doesn't say which folder it's for, `events` doesn't repeat `extract`'s warnings, and each of its
+  items is treated as one that wasn't always inside the folder.
+
 ## Other rules
-- The journal and the snapshot have the layouts in FORMATS.md. An entry has no clock time, so "when" is
-  always an entry's number.
+### Input
+- A journal may begin or end between the halves of a move.
+- Two items may have the same name in one folder. That isn't a contradiction.
+- In a name in the snapshot, half of a surrogate pair, such as `\ud800`, is read as U+FFFD.
+- Damaged bytes in the server's journal are skipped, and the entries that they held become a gap.
+  There's no gap before the first entry that can be read.
+- These contradictions are reported: a change of place or owner that no entry or gap explains, half of a
+  move, a folder inside itself, and an item in a folder that doesn't exist or is being created or deleted.
+  That item's path begins `#NUMBER?` until it leaves or a gap comes, even if the number is reused.
+- These are refused: entries out of order, a snapshot that's older than the journal or isn't a tree,
+  and a standalone journal with any damage.
+
+### Paths and guesses
+- In a printed name, `?`, `\` and control characters are escaped, as in `\u{3f}`. A path on the
+  command line is written without escapes or marks, and has to match exactly, including case.
 - Everything above a doubtful folder is marked too, since the folder may have been somewhere else.
 - A folder that has no entry before a gap is guessed to have been where it's next seen, though never
   while its number is known to be unused. One that isn't seen again is guessed to have stayed until
@@ -46,51 +61,29 @@ None.
   or moved into place, even though its path is the same.
 - Where `find` loses a trail, it gives a lead: the number's next entry or its row in the snapshot,
   unless that entry creates it. Failing that, the lead is a guess just past the gap, if there is one.
-- Damaged bytes in the server's journal are skipped, and the entries that they held become a gap.
-  There's no gap before the first entry that can be read, since a journal may start at any number.
-- A journal may begin or end between the halves of a move.
-- In a name in the snapshot, half of a surrogate pair, such as `\ud800`, is read as U+FFFD.
-- These contradictions are reported, with exit code 1: a change of place or owner that no entry or gap
-  explains, half of a move, a folder inside itself, and an item in a folder that doesn't exist or is
-  being created or deleted. That item's path begins `#NUMBER?` until it leaves or a gap comes, even if
-  the number is reused. A standalone journal keeps those marks.
-- Each command that reads a standalone journal first says how many damaged bytes and then how many
-  contradictions the whole of the server's journal had, if any, and exits with 1 in place of 0. Counts
-  are written as in "1,200". A journal that's extracted from it keeps them. An older file has none.
-  A standalone journal that's given with `--snapshot` is refused before it's read, so without them.
-- Without `--folder`, `events` on a standalone journal then gives the warnings about following its
-  folder that `extract` gave, if the file says which folder it's for. They change no exit code.
-- Two items may have the same name in one folder. That isn't a contradiction.
-- These are refused: entries out of order, a snapshot that's older than the journal or isn't a tree,
-  and a standalone journal with any damage.
+
+### Standalone journals
 - A folder's events are its own, those of whatever was beneath it at the time, both halves of a move
-  in or out, and the moves of the folders above it. Every gap is kept. A file or `/` may be chosen too.
-- A standalone journal knows every item that was beneath its folder at any entry or in the snapshot,
-  for certain or by a guess, even one with no event there. A file that's created in a subfolder after
-  that has left isn't one. An older file may lack those that left with their subfolder, and so may one
-  that's extracted from it.
-- It has every path that its items ever had, even outside the folder, and so names the folders that
-  held them. `find` answers for these as from the server's journal, but may lack the lead to a number's
-  next owner, and then falls back on a guess. What they did outside the folder isn't among its events.
-- So if an item wasn't always inside that folder, `events --folder` warns that some of its events may
-  be missing, and `extract` and `account` refuse it, with exit code 2. A standalone journal that's too
-  old to say which folder it's for gets the same answers for every item.
+  in or out, and the moves of the folders above it. What its items did outside it isn't among them.
+  A file or `/` may be chosen in place of a folder, here and for an account.
+- An item counts as having been in the folder even if it has no event there. A file that's created in a
+  subfolder after that has left doesn't count.
+- `find` answers as from the server's journal, but may lack the lead to a number's next owner, and then
+  falls back on a guess.
+- If an item wasn't always inside the folder, `events --folder` warns that some of its events may be
+  missing, and `extract` and `account` refuse it with exit code 2.
+- The counts of flaws are for the whole of the server's journal, and pass to each journal that's extracted
+  in turn. Damaged bytes come before contradictions, and a count is written as in "1,200". A standalone
+  journal that's given with `--snapshot` is refused before it's read, so without them.
+- After those counts, `events` repeats `extract`'s warnings, unless it's given `--folder`.
+
+### Accounts
 - An account has a row for each history that's more than a guess, so an item whose trail breaks at a gap
   may have one on each side. Its name may have been unmarked only outside the folder, or before `--since`.
-- A file may be chosen for an account too. The folder gets no row, even if it would have been inside itself.
+- The folder gets no row, even if it would have been inside itself.
 - An account goes by the paths that `find` prints. So where a contradiction makes a path begin
   `#NUMBER?`, the item isn't beneath any folder above that but `/`, even in the snapshot.
-- `--since` doesn't affect which folder is chosen, or the warnings about it, and a lost trail's last
-  certain entry may come before it. One that's past the snapshot is refused before the folder is chosen.
-- The warning that the journal starts after `--since` comes even for a folder that was created later. It
-  changes no row, total or exit code, and its number has no commas.
-- A gap after the folder was deleted still counts. So does one before its history, unless that begins
-  with the entry that creates it.
+- A `--since` that's past the snapshot is refused first. The folder is then chosen, and warned about, from
+  the whole journal, and a lost trail's last certain entry may come before `--since` too.
 - `--relative` shortens a path only at a time in the folder's history, even one before `--since`. At any
   other time its number may be another folder's, so the path stays in full.
-- With `--relative`, a doubt that's only above the folder gives `.?` too, and the totals count that row as
-  doubtful. So a script has to cut off `.?/` as well as `./`.
-- With `--relative`, a path that begins `#NUMBER?` above the folder begins `.?`. In the account of `/` it
-  stays as it is, since the way down to that number isn't known.
-- In a printed name, `?`, `\` and control characters are escaped, as in `\u{3f}`. A path on the
-  command line is written without escapes or marks, and has to match exactly, including case.
