@@ -1201,3 +1201,60 @@ test "a standalone journal that doesn't say where the server's starts can still 
       == CommandResult { ..source, exit_code: 1, stderr }
   })
 }
+
+test "a path is given without escapes, and has to match exactly" with scenarios {
+  why = `/Projects/why\u{3f}`
+  resume = `/Projects/a\u{5c}b/Résumé`
+  with_example(() => {
+    write_server([], 5, [
+      (1, 0, "Projects"),
+      (2, 1, `a\b`),
+      (3, 1, "why?"),
+      (4, 1, "why?"),
+      (5, 2, "Résumé"),
+    ])
+    expect run_command("find j '/Projects/why?' -s s")
+      == prints("3@6 {why}\n  now at {why}\n4@6 {why}\n  now at {why}")
+    expect run_command("find j 5@6 -s s") == prints("5@6 {resume}\n  now at {resume}")
+    expect run_command("find j /projects -s s") == refuses(3, "nothing is known as /projects")
+    expect run_command("find j Projects -s s") == refuses(
+      2,
+      "expected a path such as /Projects/Apollo or an id such as 3@7, but got Projects",
+    )
+  })
+}
+
+test "extract doesn't replace the snapshot" with scenarios {
+  with_example(() => {
+    write_server([], 5, [(1, 0, "Projects")])
+    before = read_file_bytes("s")
+    expect run_command("extract j /Projects -s s -o s") == refuses(2, "s: it already exists")
+    expect read_file_bytes("s") == before
+  })
+}
+
+test "a snapshot whose folders run in a circle is refused" with scenarios {
+  with_example(() => {
+    write_server([], 5, [(1, 2, "a"), (2, 1, "b")])
+    expect run_command("events j -s s") == refuses(
+      2,
+      "s: item 1 isn't beneath the root: a folder above it is missing, or is inside itself",
+    )
+  })
+}
+
+test "a server's journal is refused if its first 8 bytes are damaged" with scenarios {
+  with_example(() => {
+    write_server([], 5, [(1, 0, "Projects")])
+    write_file("j", "XHGJRNL1")
+    expect run_command("events j -s s") == refuses(2, "j: this isn't a change journal")
+  })
+}
+
+test "a damaged standalone journal is refused" with scenarios {
+  with_example(() => {
+    write_file("x", "FOLDJRN1garbage")
+    expect run_command("account x /Projects")
+      == refuses(2, "x: this standalone journal is damaged, so extract it again")
+  })
+}
