@@ -8,7 +8,7 @@ fn last_beneath_slowly(known: Timeline, folder: History) -> Map<History, Time> {
   var found = Map<History, Time>()
   for at in drawn.times(known).filter(time => folder.span.has(time)) {
     for item, _ in known.stays {
-      followed = history.at(known, item, at) else continue
+      followed = drawn.history_slowly(known, item, at) else continue
       if drawn.is_only_guess(known, followed) { continue }
 
       above = known.route(item, at).parts[1..]

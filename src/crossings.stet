@@ -1,6 +1,6 @@
-// Finds the histories of many items at once. To ask `at` for each would climb to the root twice for
-// every item and gap. So this takes a whole run of gaps in one step, and remembers the runs that
-// each folder crosses.
+// Finds which gaps an item's history crosses. To compare its paths at each would climb to the root
+// twice for every item and gap. So this takes a whole run of gaps in one step, and remembers the
+// runs that each folder crosses.
 part of history
 
 // Gaps that come one after another, by their indexes.
@@ -76,7 +76,7 @@ fn Crossings.remember(edit self, known: Timeline, folder: Number, run: Run) -> R
   joined
 }
 
-// If `crosses` allows the gap at this index, a run around it that it allows too.
+// If the item crosses the gap at this index, a run around it that it crosses too.
 fn Crossings.run_at(edit self, known: Timeline, item: Number, index: Size) -> Run? {
   proved require @are_sound(known), index < known.gaps.size
   claim @are_sound(known)
@@ -128,7 +128,7 @@ fn Crossings.run_at(edit self, known: Timeline, item: Number, index: Size) -> Ru
   run
 }
 
-// The history that `at` finds for this time, which is in a piece of one life.
+// The history at this time, which is in a piece of one life.
 fn Crossings.follow(edit self, known: Timeline, piece: History, time: Time) -> History {
   proved require @are_sound(known), is_piece(known, piece)
   proved require piece.span.has(time), not known.is_in_gap(time)
@@ -224,11 +224,16 @@ fn all_uncut(known: Timeline, lives: Set<LifeKey>) -> List<History> {
   histories
 }
 
-// The same answer as `at`, for any item but the root.
+// The history of the item that had this number at this time, unless that's the root.
 fn Crossings.history_at(edit self, known: Timeline, item: Number, time: Time) -> History? {
   proved require @are_sound(known)
   claim @are_sound(known)
-  claim if result is some(found) { is_one_item(known, found) and found.span.has(time) }
+  claim (result is none) == (known.is_in_gap(time) or known.stay_at(item, time) is none)
+  claim if result is some(found) {
+    found.item == item and found.span.has(time) and is_whole(known, found)
+  }
+
+  claim if known.gaps.is_empty() { result?.span == known.life_span(item, time) }
 
   if known.gap_at(time) is not none { return none }
   @follow(known, try uncut(known, item, (try known.stay_at(item, time)).life), time)
@@ -272,7 +277,7 @@ fn Crossings.cut(edit self, known: Timeline, life: History) -> List<History> {
   pieces
 }
 
-// Every history that `at` finds in these lives, once each. But those that are only a guess are
+// Every history in these lives, once each. But those that are only a guess are
 // joined where they're next to each other, since there may be one for every gap.
 pub fn of_lives(known: Timeline, lives: Set<LifeKey>) -> List<History> {
   claim are_distinct(result) and covers(result, known, lives)

@@ -1,4 +1,12 @@
-// Finds the items that have had a path, and what became of each.
+// Follows one item through time, and says what became of it.
+//
+// An item's history is its life, as far as the first gap on each side that it can't cross. A gap
+// can hide a deletion and the reuse of its number, or of a whole tree's numbers. So a history only
+// crosses one if the full path is the same on both sides, and nothing on it begins a new life.
+//
+// `Crossings.follow` applies that rule for every command: through `at` for an id, `with_path` for a
+// path and `of_lives` for an account. The tests judge it by a plain version,
+// `drawn.history_slowly`.
 part crossings, matches
 
 import ./items { Number, Span, Time }
@@ -12,21 +20,6 @@ pub data History { item: Number, span: Span }
 
 pub fn of_root(snapshot_at: Time) -> History {
   History { item: items.root, span: Span { first: 0, last: snapshot_at } }
-}
-
-// A gap can hide a deletion and the reuse of its number, or of a whole tree's numbers. So a history
-// only crosses one if the full path is the same on both sides, and nothing on it begins a new life.
-fn crosses(known: Timeline, item: Number, gap: Span) -> Bool {
-  claim if result { has_same_path(known, item, gap) }
-
-  before = known.route(item, gap.first - 1)
-  after = known.route(item, gap.last + 1)
-  before.is_whole()
-    and before.parts.size == after.parts.size
-    and every index, part in before.parts {
-      part.stay.place == after.parts[index].stay.place
-        and part.stay.life == after.parts[index].stay.life
-    }
 }
 
 // Whether both routes reach the root, through the same numbers and names.
@@ -78,28 +71,11 @@ pub fn at(known: Timeline, item: Number, time: Int) -> History? {
     result?.span == known.life_span(item, time)
   }
 
-  proof timeline.gaps_are_apart(known)
   if known.gap_at(time) is not none or not 0 <= time <= known.snapshot_at { return none }
   if item == items.root { return of_root(known.snapshot_at) }
 
-  var span = try known.life_span(item, time)
-  split = known.gaps.partition_point(gap => gap.last < time)
-  spec life = span
-  for index, gap in reverse known.gaps[..split] {
-    invariant every done in index..split { respects(known, item, span, known.gaps[done]) }
-
-    if gap.last < span.first { break }
-    if gap.first <= span.first or not crosses(known, item, gap) { span.first = gap.last + 1 }
-  }
-
-  for gap in known.gaps[split..] {
-    invariant life.first <= span.first <= time <= span.last <= life.last
-
-    if gap.first > span.last { break }
-    if gap.last >= span.last or not crosses(known, item, gap) { span.last = gap.first - 1 }
-  }
-
-  History { item, span }
+  var crossings = Crossings {}
+  crossings.history_at(known, item, time)
 }
 
 // Rule 2 of NOTES.md, from the entries to the history that a command follows.

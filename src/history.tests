@@ -129,7 +129,7 @@ test "whatever is lost, each unmarked path finds the item that had it" (seed: u6
       path = report.path_text(known.route(item, time))
       if path.has('?') { continue }
       found = with_path(known, path[1..].split('/').list())
-      expect found.count(each => each.history == at(known, item, time)) == 1
+      expect found.count(each => each.history == drawn.history_slowly(known, item, time)) == 1
     }
   }
 }
@@ -192,6 +192,17 @@ test "whatever is lost, a lost trail leads to the item's next sighting" (seed: u
         expect found.span.last < time <= seen_at
         expect at(known, item, time) == at(known, item, seen_at)
         expect not known.route(item, time).parts[0].is_doubtful
+      }
+    }
+  }
+}
+
+test "an id has the history that comparing its paths at each gap gives" (seed: u64) {
+  set_time_limit(120s)
+  for known in drawn.with_ragged(seed) {
+    for item in [items.root] + known.stays.keys() {
+      for time in -1..=known.snapshot_at + 1 {
+        expect at(known, item, time) == drawn.history_slowly(known, item, time)
       }
     }
   }
@@ -262,7 +273,8 @@ fn with_path_slowly(known: Timeline, names: [Str]) -> List<Match> {
       if not route.is_whole() or names_on(route) != names { continue }
       if index > 0 and known.route(item, times[index - 1]) == route { continue }
 
-      found[at(known, item, time) else panic("an item that has a path has a history")] = time
+      followed = drawn.history_slowly(known, item, time) else panic("it has a path but no history")
+      found[followed] = time
     }
   }
 
