@@ -2,7 +2,7 @@
 // part of the path, so it needn't look at an item's route again after every gap.
 part of history
 
-// An item, and a time at which it had the path that was asked for.
+// An item, and a time at which it had the path that was asked for. `find` prints them as its id.
 pub data Match { history: History, at: Time }
 
 pub spec fn Match.is_sound(self, known: Timeline) -> Bool {
@@ -15,6 +15,7 @@ type Holders = Map<Number, List<Span>>
 // A stay with one of the path's names, and when a route may climb from it to its parent.
 data Candidate { item: Number, parent: Number, span: Span }
 
+// Under each name, a number's candidates are side by side, oldest first.
 fn candidates(known: Timeline, names: [Str]) -> Map<Text, List<Candidate>> {
   var by_name = Map<Text, List<Candidate>>()
   for name in names { by_name[name] = [] }
@@ -59,31 +60,50 @@ fn holders_beneath(known: Timeline, folders: Holders, named: [Candidate]) -> Hol
   holders
 }
 
-// From the first to the last time in `first..=last` that the candidate was in one of the folders.
-fn times_beneath(
-  known: Timeline,
-  folders: Holders,
-  child: Candidate,
-  first: Int,
-  last: Int,
-) -> Span? {
-  claim if result is some(span) { first <= span.first and span.last <= last }
+// From the first to the last time in the window that the candidate was in one of the folders.
+fn times_beneath(known: Timeline, folders: Holders, child: Candidate, window: Span) -> Span? {
+  claim if result is some(span) { window.first <= span.first and span.last <= window.last }
 
-  window = try known.trimmed(max(first, child.span.first), min(last, child.span.last))
-  spans = spans_of_parent(folders, child, window)
+  both = try known.trimmed(max(window.first, child.span.first), min(window.last, child.span.last))
+  spans = spans_of_parent(folders, child, both)
   Span {
-    first: max(window.first, (try spans.first()).first),
-    last: min(window.last, (try spans.last()).last),
+    first: max(both.first, (try spans.first()).first),
+    last: min(both.last, (try spans.last()).last),
   }
 }
 
-// The last time in the span at which the item, or a folder above it, began a stay.
-fn last_arrival(known: Timeline, item: Number, span: Span) -> Time {
-  claim span.has(result)
+// Those of one number's candidates that overlap the window.
+fn overlapping(own: [Candidate], window: Span) -> [Candidate] {
+  first = own.partition_point(each => each.span.last < window.first)
+  own[first..own.partition_point(each => each.span.first <= window.last)]
+}
 
-  var first = span.first
-  for part in known.route(item, span.last).parts { first = max(first, part.stay.span.first) }
-  (known.trimmed(first, span.last) else panic("the span doesn't end in a gap")).first
+// The first time, from `start` on, at which one number's candidates had the path.
+fn next_time_with_path(known: Timeline, folders: Holders, own: [Candidate], start: Int) -> Time? {
+  window = try known.trimmed(start, known.snapshot_at)
+  for child in overlapping(own, window) {
+    if times_beneath(known, folders, child, window) is some(span) { return span.first }
+  }
+
+  none
+}
+
+// The time in the id that `find` prints. It's when the history last came to have the path, or when
+// a part of that path last began or ceased to be a guess.
+fn id_time(known: Timeline, folders: Holders, own: [Candidate], found: History) -> Time {
+  claim found.span.has(result)
+
+  for child in reverse overlapping(own, found.span) {
+    span = times_beneath(known, folders, child, found.span) else continue
+    var first = span.first
+    for part in known.route(found.item, span.last).parts {
+      first = max(first, part.stay.span.first)
+    }
+
+    return (known.trimmed(first, span.last) else panic("the span doesn't end in a gap")).first
+  }
+
+  panic("the history had the path")
 }
 
 // Every item that ever had the path with these names, in the order of their matches' times.
@@ -97,26 +117,15 @@ pub fn with_path(known: Timeline, names: [Str]) -> List<Match> {
   for name in names[..names.size - 1] { folders = holders_beneath(known, folders, by_name[name]) }
 
   var found = List<Match>(), crossings = Crossings {}
-  for child in by_name[own_name] {
+  for own in by_name[own_name].chunks_by(child => child.item) {
     invariant crossings.are_sound(known) and every each in found { each.is_sound(known) }
 
-    var next: Int = child.span.first
-    while times_beneath(known, folders, child, next, child.span.last) is some(ahead) {
-      // The item's earlier stays may have had the path too.
-      is_found = found.last() is some(last)
-        and last.history.item == child.item
-        and last.history.span.has(ahead.first)
-      if not is_found {
-        history = crossings.history_at(known, child.item, ahead.first)
-          else panic("an item that has a path has a history")
-        found.push(Match { history, at: ahead.first })
-      }
-
-      edit latest = found[found.size - 1]
-      span = times_beneath(known, folders, child, ahead.first, latest.history.span.last)
-        else panic("it had the path at the start")
-      latest.at = last_arrival(known, child.item, span)
-      next = latest.history.span.last + 1
+    var start = 0
+    while next_time_with_path(known, folders, own, start) is some(time) {
+      history = crossings.history_at(known, own[0].item, time)
+        else panic("an item that has a path has a history")
+      found.push(Match { history, at: id_time(known, folders, own, history) })
+      start = history.span.last + 1
     }
   }
 
