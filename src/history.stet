@@ -7,7 +7,7 @@
 // `Crossings.follow` applies that rule for every command: through `at` for an id, `with_path` for a
 // path and `of_lives` for an account. The tests judge it by a plain version,
 // `drawn.history_slowly`.
-part crossings, matches
+part history/crossings, history/crossing_proofs, history/lives, history/matches, history/terms
 
 import ./items { Number, Span, Time }
 import ./journal { Entry }
@@ -96,17 +96,6 @@ pub fn History.fate(self, known: Timeline) -> Fate {
   if known.has_event(@span.last, :deleted, @item) { return :deleted }
 
   :lost(lead(known, @item, (known.gap_at(@span.last + 1)?.last else @span.last) + 1))
-}
-
-pub spec fn is_sure(known: Timeline, item: Number, time: Int) -> Bool {
-  known.stay_at(item, time) is some(stay) and not stay.is_guess
-}
-
-// The item's own name is marked from start to end.
-pub spec fn is_only_guess(known: Timeline, found: History) -> Bool {
-  every time in found.span.first..=found.span.last {
-    known.is_in_gap(time) or not is_sure(known, found.item, time)
-  }
 }
 
 // The first time in the history when the item's own place isn't a guess.
