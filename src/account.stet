@@ -193,7 +193,7 @@ spec fn overlap(one: Span, other: Span) -> Bool {
 
 // The row is for one item, at a time when it was beneath the folder.
 spec fn is_due(known: Timeline, folder: History, since: Time, row: Row) -> Bool {
-  history.is_whole(known, row.followed)
+  history.is_full_history(known, row.followed)
     and row.followed.span.has(row.at)
     and since <= row.at
     and contents.is_watched(known, folder.span, row.at)

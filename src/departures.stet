@@ -164,7 +164,7 @@ fn last_times(known: Timeline, folder: History, histories: [History]) -> Map<His
 // that's only a guess is left out, though what it held may be in.
 pub fn last_beneath(known: Timeline, folder: History) -> Map<History, Time> {
   claim every each, at in result {
-    history.is_whole(known, each)
+    history.is_full_history(known, each)
       and not history.is_only_guess(known, each)
       and each.span.has(at)
       and is_watched(known, folder.span, at)
@@ -200,7 +200,9 @@ pub fn last_beneath(known: Timeline, folder: History) -> Map<History, Time> {
 fn last_beneath_folder(known: Timeline, folder: History) -> Map<History, Time> {
   require folder.item != items.root
   claim every each, at in result {
-    history.is_cut(known, each) and each.span.has(at) and is_content(known, folder, each.item, at)
+    history.is_full_or_guessed(known, each)
+      and each.span.has(at)
+      and is_content(known, folder, each.item, at)
   }
 
   claim every item: Number {
@@ -234,7 +236,7 @@ fn last_beneath_folder(known: Timeline, folder: History) -> Map<History, Time> {
 // Everything is beneath the root, even if its trail is lost.
 fn last_beneath_root(known: Timeline, during: Span) -> Map<History, Time> {
   claim every each, at in result {
-    history.is_cut(known, each) and each.span.has(at) and is_watched(known, during, at)
+    history.is_full_or_guessed(known, each) and each.span.has(at) and is_watched(known, during, at)
   }
 
   claim every item: Number {

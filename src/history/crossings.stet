@@ -133,7 +133,9 @@ fn Crossings.follow(edit self, known: Timeline, piece: History, time: Time) -> H
   proved require @are_sound(known), is_piece(known, piece)
   proved require piece.span.has(time), not known.is_in_gap(time)
   claim @are_sound(known)
-  claim is_whole(known, result) and is_cut_from(known, result, piece) and result.span.has(time)
+  claim is_full_history(known, result)
+    and is_part_between_gaps(known, result, piece)
+    and result.span.has(time)
 
   proof timeline.gaps_are_apart(known)
   item = piece.item
@@ -182,13 +184,13 @@ fn Crossings.history_at(edit self, known: Timeline, item: Number, time: Time) ->
   claim @are_sound(known)
   claim (result is none) == (known.is_in_gap(time) or known.stay_at(item, time) is none)
   claim if result is some(found) {
-    found.item == item and found.span.has(time) and is_whole(known, found)
+    found.item == item and found.span.has(time) and is_full_history(known, found)
   }
 
   claim if known.gaps.is_empty() { result?.span == known.life_span(item, time) }
 
   if known.gap_at(time) is not none { return none }
-  @follow(known, try uncut(known, item, (try known.stay_at(item, time)).life), time)
+  @follow(known, try life_as_piece(known, item, (try known.stay_at(item, time)).life), time)
 }
 
 // ## What the claims mean

@@ -1,15 +1,15 @@
-// Splits whole lives into their histories, for an account.
+// Splits lives into their histories, for an account.
 part of history
 
-// One life as a history, before any gap has cut it in two.
-fn uncut(known: Timeline, item: Number, life: Time) -> History? {
-  claim if result is some(whole) {
-    whole.item == item and is_of_life(known, whole, life) and is_piece(known, whole)
+// All of one life, before it's split at any gap.
+fn life_as_piece(known: Timeline, item: Number, life: Time) -> History? {
+  claim if result is some(piece) {
+    piece.item == item and is_of_life(known, piece, life) and is_piece(known, piece)
   }
 
   claim every at: Int {
     if known.stay_at(item, at)?.life == life and not known.is_in_gap(at) {
-      result is some(whole) and whole.span.has(at)
+      result is some(piece) and piece.span.has(at)
     }
   }
 
@@ -19,7 +19,7 @@ fn uncut(known: Timeline, item: Number, life: Time) -> History? {
   History { item, span }
 }
 
-fn all_uncut(known: Timeline, lives: Set<LifeKey>) -> List<History> {
+fn lives_as_pieces(known: Timeline, lives: Set<LifeKey>) -> List<History> {
   claim are_distinct(result) and covers(result, known, lives)
   claim every each in result { is_piece(known, each) }
 
@@ -43,26 +43,28 @@ fn all_uncut(known: Timeline, lives: Set<LifeKey>) -> List<History> {
     }
 
     proof timeline.stays_are_sorted(known, item)
-    if uncut(known, item, life) is some(whole) { histories.push(whole) }
+    if life_as_piece(known, item, life) is some(piece) { histories.push(piece) }
   }
 
   histories
 }
 
 // Cuts out each history that's more than a guess. What's left between them stays in one piece.
-fn Crossings.cut(edit self, known: Timeline, life: History) -> List<History> {
+fn Crossings.split(edit self, known: Timeline, life: History) -> List<History> {
   proved require @are_sound(known), is_piece(known, life)
   claim @are_sound(known)
   claim are_distinct(result) and has_times(result, known, [life])
-  claim every each in result { is_within(each, life) and is_cut(known, each) }
+  claim every each in result { is_part_of(each, life) and is_full_or_guessed(known, each) }
 
   item = life.item
   var pieces = List<History>(), rest = life
   while rest.first_certain(known) is some(time) {
-    invariant @are_sound(known) and is_piece(known, rest) and is_within(rest, life)
+    invariant @are_sound(known) and is_piece(known, rest) and is_part_of(rest, life)
     invariant are_distinct(pieces)
     invariant every each in pieces {
-      is_within(each, life) and is_cut(known, each) and each.span.last < rest.span.first
+      is_part_of(each, life)
+        and is_full_or_guessed(known, each)
+        and each.span.last < rest.span.first
     }
 
     invariant every at in life.span.first..rest.span.first {
@@ -72,7 +74,7 @@ fn Crossings.cut(edit self, known: Timeline, life: History) -> List<History> {
     found = @follow(known, rest, time)
     if known.trimmed(rest.span.first, found.span.first - 1) is some(span) {
       proof remains_are_pieces(known, rest, found, History { item, span })
-      proof pieces_are_cut(known, History { item, span })
+      proof guessed_pieces_hold_only_guesses(known, History { item, span })
       pieces.push(History { item, span })
     }
 
@@ -82,7 +84,7 @@ fn Crossings.cut(edit self, known: Timeline, life: History) -> List<History> {
     rest.span = span
   }
 
-  proof pieces_are_cut(known, rest)
+  proof guessed_pieces_hold_only_guesses(known, rest)
   pieces.push(rest)
   pieces
 }
@@ -91,17 +93,17 @@ fn Crossings.cut(edit self, known: Timeline, life: History) -> List<History> {
 // joined where they're next to each other, since there may be one for every gap.
 pub fn of_lives(known: Timeline, lives: Set<LifeKey>) -> List<History> {
   claim are_distinct(result) and covers(result, known, lives)
-  claim every each in result { is_cut(known, each) }
+  claim every each in result { is_full_or_guessed(known, each) }
 
   var histories = List<History>(), crossings = Crossings {}
-  uncut_lives = all_uncut(known, lives)
-  for index, life in uncut_lives {
-    invariant has_times(histories, known, uncut_lives[..index])
+  pieces = lives_as_pieces(known, lives)
+  for index, life in pieces {
+    invariant has_times(histories, known, pieces[..index])
     invariant every each in histories {
-      is_cut(known, each) and any done in 0..index { is_within(each, uncut_lives[done]) }
+      is_full_or_guessed(known, each) and any done in 0..index { is_part_of(each, pieces[done]) }
     }
 
-    histories += crossings.cut(known, life)
+    histories += crossings.split(known, life)
   }
 
   histories
@@ -148,7 +150,7 @@ spec fn is_trimmed(known: Timeline, span: Span, first: Int, last: Int) -> Bool {
 
 // What's left before or after one piece of another is a piece too.
 proof fn remains_are_pieces(known: Timeline, outer: History, inner: History, left: History) {
-  require is_piece(known, outer), is_piece(known, inner), is_cut_from(known, inner, outer)
+  require is_piece(known, outer), is_piece(known, inner), is_part_between_gaps(known, inner, outer)
   require left.item == outer.item
   require is_trimmed(known, left.span, outer.span.first, inner.span.first - 1)
     or is_trimmed(known, left.span, inner.span.last + 1, outer.span.last)
@@ -156,7 +158,7 @@ proof fn remains_are_pieces(known: Timeline, outer: History, inner: History, lef
 }
 
 // No trail leaves a piece, so if the piece is only a guess then so is each trail in it.
-proof fn pieces_are_cut(known: Timeline, piece: History) {
+proof fn guessed_pieces_hold_only_guesses(known: Timeline, piece: History) {
   require is_piece(known, piece), is_only_guess(known, piece)
-  claim is_cut(known, piece)
+  claim is_full_or_guessed(known, piece)
 }

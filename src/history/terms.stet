@@ -3,6 +3,7 @@ part of history
 
 // ## Where a history may begin and end
 
+// On both sides of the gap, the item has one life and one place, and is held by this parent.
 spec fn is_steady(known: Timeline, item: Number, parent: Number, gap: Span) -> Bool {
   known.holder(item, gap.first - 1) == parent
     and known.holder(item, gap.last + 1) == parent
@@ -22,6 +23,7 @@ spec fn is_rooted_at(known: Timeline, item: Number, gap: Span, depth: Int) -> Bo
 // Unlike an Int, this has no limit in a claim.
 spec data Depth { levels: Int }
 
+// Nothing on the item's path changes across the gap, so its history goes on.
 spec fn is_rooted(known: Timeline, item: Number, gap: Span) -> Bool {
   any depth: Depth { is_rooted_at(known, item, gap, depth.levels) }
 }
@@ -46,8 +48,8 @@ spec fn is_break(known: Timeline, item: Number, at: Int) -> Bool {
   }
 }
 
-// Only a gap cuts a life short.
-spec fn is_uncut_at(known: Timeline, found: History, beyond: Int) -> Bool {
+// The time `beyond` is in a gap, or else outside the life that the history is in.
+spec fn is_gap_or_other_life(known: Timeline, found: History, beyond: Int) -> Bool {
   known.is_in_gap(beyond) or every at in found.span.first..=found.span.last {
     if known.stay_at(found.item, at) is some(stay) {
       known.stay_at(found.item, beyond)?.life != stay.life
@@ -55,32 +57,33 @@ spec fn is_uncut_at(known: Timeline, found: History, beyond: Int) -> Bool {
   }
 }
 
-// A part of one life that has been cut only where it had to be.
+// One or more histories of a life, in a row. Each end is the life's own, or at a gap that it can't
+// cross.
 spec fn is_piece(known: Timeline, found: History) -> Bool {
   History { item, span } = found
   known.is_in_one_life(item, span)
     and not known.is_in_gap(span.first)
     and not known.is_in_gap(span.last)
-    and is_uncut_at(known, found, span.first - 1)
-    and is_uncut_at(known, found, span.last + 1)
+    and is_gap_or_other_life(known, found, span.first - 1)
+    and is_gap_or_other_life(known, found, span.last + 1)
     and is_break(known, item, span.first)
     and is_break(known, item, span.last + 1)
 }
 
 // It's one item, and all of that item's life as far as a gap that it can't cross.
-pub spec fn is_whole(known: Timeline, found: History) -> Bool {
+pub spec fn is_full_history(known: Timeline, found: History) -> Bool {
   is_one_item(known, found) and is_piece(known, found)
 }
 
-spec fn is_within(inner: History, outer: History) -> Bool {
+spec fn is_part_of(inner: History, outer: History) -> Bool {
   inner.item == outer.item
     and outer.span.first <= inner.span.first
     and inner.span.last <= outer.span.last
 }
 
 // Each end of `inner` is one of `outer`'s, or is at a gap.
-spec fn is_cut_from(known: Timeline, inner: History, outer: History) -> Bool {
-  is_within(inner, outer)
+spec fn is_part_between_gaps(known: Timeline, inner: History, outer: History) -> Bool {
+  is_part_of(inner, outer)
     and (inner.span.first == outer.span.first or known.is_in_gap(inner.span.first - 1))
     and (inner.span.last == outer.span.last or known.is_in_gap(inner.span.last + 1))
 }
@@ -105,14 +108,14 @@ pub spec fn is_ever_sure(known: Timeline, item: Number, at: Int) -> Bool {
   }
 }
 
-// It's a whole history, or else nothing in it is ever more than a guess.
-pub spec fn is_cut(known: Timeline, found: History) -> Bool {
+// It's a full history, or else every trail in it is only a guess.
+pub spec fn is_full_or_guessed(known: Timeline, found: History) -> Bool {
   if is_only_guess(known, found) {
     every at in found.span.first..=found.span.last {
       known.is_in_gap(at) or not is_ever_sure(known, found.item, at)
     }
   } else {
-    is_whole(known, found)
+    is_full_history(known, found)
   }
 }
 
