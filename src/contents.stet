@@ -64,7 +64,7 @@ fn Flags.raise(edit self, known: Timeline, start: Number, at: Time) {
   }
 
   var item = start
-  while known.held_stay(item, at) is some(stay) {
+  while known.stay_at(item, at) is some(stay) and known.may_climb(item, stay, at) {
     invariant every other: Number {
       if other != item
           and (other == start
@@ -127,7 +127,9 @@ fn Flags.collect(edit self, known: Timeline, folder: Number, at: Time) -> List<L
       }
 
       // One that has left since it was flagged has been flagged again, wherever it went.
-      if known.held_stay(child, at) is some(stay) and stay.place.parent == parent {
+      if known.stay_at(child, at) is some(stay)
+          and stay.place.parent == parent
+          and known.may_climb(child, stay, at) {
         proof children_are_beneath(known, folder, child, stay, at, reached.size)
         reached.push((child, stay.life))
         pending.push(child)
@@ -202,7 +204,7 @@ pub spec fn is_watched(known: Timeline, during: Span, at: Int) -> Bool {
 
 // The item is in this stay, and a route may climb from it.
 spec fn is_held(known: Timeline, item: Number, stay: Stay, at: Int) -> Bool {
-  known.stay_at(item, at) == stay and known.held_span(item, stay) is some(held) and held.has(at)
+  known.stay_at(item, at) == stay and known.may_climb(item, stay, at)
 }
 
 spec fn has_arrival(

@@ -70,7 +70,10 @@ pub fn Timeline.stay_at(self, item: Number, at: Int) -> read Stay? {
   }
 
   proof stays_are_sorted(self, item)
-  stays = try @stays.get(item)
+  stay_in(try @stays.get(item), at)
+}
+
+fn stay_in(stays: [Stay], at: Int) -> read Stay? {
   stay = try stays.get(stays.partition_point(each => each.span.last < at))
   if stay.span.has(at) { stay } else { none }
 }
@@ -136,7 +139,13 @@ pub fn Timeline.life_stays(self, item: Number, life: Time) -> [Stay] {
   claim are_sorted(result)
 
   proof stays_are_sorted(self, item)
-  stays = @stays.get(item) else return []
+  stays_of_life(@stays.get(item) else return [], life)
+}
+
+fn stays_of_life(stays: [Stay], life: Time) -> [Stay] {
+  // Most numbers have only one life, and a route asks this for each of its guesses.
+  if stays.first()?.life == life and stays.last()?.life == life { return stays }
+
   first = stays.partition_point(stay => stay.life < life)
   stays[first..stays.partition_point(stay => stay.life <= life)]
 }
@@ -185,7 +194,9 @@ pub fn Timeline.life_span(self, item: Number, at: Int) -> Span? {
   claim (result is none) == (@stay_at(item, at) is none)
   claim if result is some(span) { span.has(at) and @is_in_one_life(item, span) }
 
-  stays = @life_stays(item, (try @stay_at(item, at)).life)
+  proof stays_are_sorted(self, item)
+  track = try @stays.get(item)
+  stays = stays_of_life(track, (try stay_in(track, at)).life)
   Span { first: stays[0].span.first, last: stays[stays.size - 1].span.last }
 }
 
@@ -232,46 +243,44 @@ pub data Route { parts: List<Part>, top: Number }
 
 pub fn Route.is_whole(self) -> Bool { @top == items.root }
 
-// A guess names its parent as of another time, and the number may have had another owner then. An
-// orphan's parent is gone, so whatever has its number now is another folder.
-fn Timeline.is_parent(self, folder: Stay, child: Part, at: Int) -> Bool {
-  stay = child.stay
-
-  // Nearly every journal has no orphans, and hashing the key for each part would slow it down.
-  if not @orphaned.is_empty()
-      and @orphaned.get((child.item, stay.span.first)) is some(since)
-      and since <= at {
-    return false
-  }
-
-  not stay.is_guess or @stay_at(stay.place.parent, stay.seen_at)?.life == folder.life
-}
-
-// The same rule for a whole stay: when a route may climb from it to its parent's number.
+// When a route may climb from this stay to its parent's number. This is the only code that decides
+// that, and its claims judge it by `stay_above`.
 pub fn Timeline.held_span(self, item: Number, stay: Stay) -> Span? {
   claim if result is some(held) { stay.span.has(held.first) and stay.span.has(held.last) }
+  claim if stay.place.parent == items.root { result == stay.span }
   claim every at: Int {
     if stay.span.has(at) and @stay_above(item, stay, at) is not none {
       result is some(held) and held.has(at)
     }
   }
 
+  claim every at: Int {
+    if result is some(held) and held.has(at) and stay.place.parent != items.root {
+      @stay_above(item, stay, at) == @stay_at(stay.place.parent, at)
+    }
+  }
+
+  proof stays_are_sorted(self, stay.place.parent)
+
+  // The root holds whatever names it, though it has no stay of its own.
+  if stay.place.parent == items.root { return stay.span }
+
+  // A guess names its parent as of another time, and the number may have had another owner since.
   limit = if stay.is_guess { try @life_span(stay.place.parent, stay.seen_at) } else { stay.span }
   first = max(stay.span.first, limit.first)
   var last: Int = min(stay.span.last, limit.last)
-  if @orphaned.get((item, stay.span.first)) is some(since) { last = min(last, since - 1) }
+
+  // An orphan's parent is gone, so whatever has its number now is another folder. Nearly every
+  // journal has no orphans, and hashing the key for each part of a route would slow it down.
+  if not @orphaned.is_empty() and @orphaned.get((item, stay.span.first)) is some(since) {
+    last = min(last, since - 1)
+  }
+
   if first <= last { Span { first, last } } else { none }
 }
 
-// The same, but the root holds whatever names it, though it has no stay of its own.
-pub fn Timeline.span_in_parent(self, item: Number, stay: Stay) -> Span? {
-  if stay.place.parent == items.root { stay.span } else { @held_span(item, stay) }
-}
-
-// The item's stay at this time, if a route may climb from it.
-pub fn Timeline.held_stay(self, item: Number, at: Int) -> read Stay? {
-  stay = try @stay_at(item, at)
-  if (try @held_span(item, stay)).has(at) { stay } else { none }
+pub fn Timeline.may_climb(self, item: Number, stay: Stay, at: Int) -> Bool {
+  @held_span(item, stay) is some(held) and held.has(at)
 }
 
 // Each part is the parent of the one before, and is named as it was at that very time.
@@ -329,11 +338,9 @@ pub fn Timeline.route(self, item: Number, at: Int) -> Route {
   claim @is_linked(at, result.parts)
   claim @must_end(at, result.parts, result.top)
 
-  var parts = List<Part>(), top = item, is_doubtful = false
-
-  // Guesses from different times can put a folder inside itself.
-  var visited = Set<Number>()
-  while top != items.root and not visited.has(top) {
+  var parts = List<Part>(), top = item, is_doubtful = false, visited = Set<Number>()
+  parts.reserve(32)  // Room for most paths, since growing the list would slow every route.
+  while top != items.root {
     invariant is_doubtful == parts.any(part => part.stay.is_guess)
     invariant @climbs(item, at, parts, top)
     invariant @is_linked(at, parts)
@@ -341,13 +348,14 @@ pub fn Timeline.route(self, item: Number, at: Int) -> Route {
       visited.has(number) == parts.any(part => part.item == number)
     }
 
+    // Guesses from different times can put a folder inside itself.
+    if not visited.add(top) { break }
     stay = @stay_at(top, at) else break
-    if parts.last() is some(child) and not @is_parent(stay, child, at) { break }
+    if parts.last() is some(child) and not @may_climb(child.item, child.stay, at) { break }
 
     // If a folder may have been elsewhere, then all that's above it is in doubt too.
     is_doubtful = is_doubtful or stay.is_guess
     parts.push(Part { item: top, stay, is_doubtful })
-    visited.add(top)
     top = stay.place.parent
   }
 
@@ -449,8 +457,7 @@ pub proof fn routes_agree(
 // The item's parent, if a route may climb to it.
 pub spec fn Timeline.holder(self, item: Number, at: Int) -> Number? {
   stay = try @stay_at(item, at)
-  is_held = @held_span(item, stay) is some(held) and held.has(at)
-  if is_held or stay.place.parent == items.root { stay.place.parent } else { none }
+  if @may_climb(item, stay, at) { stay.place.parent } else { none }
 }
 
 // The root is just this many levels above the item.

@@ -28,7 +28,7 @@ fn step_up(known: Timeline, item: Number, index: Size) -> Step? {
   if before.life != after.life or before.place != after.place { return none }
 
   parent = before.place.parent
-  held = try known.span_in_parent(item, before)
+  held = try known.held_span(item, before)
   if not held.has(gap.first - 1) { return none }
   if held.has(gap.last + 1) {
     first = known.gaps.partition_point(each => each.first <= held.first)
@@ -36,7 +36,7 @@ fn step_up(known: Timeline, item: Number, index: Size) -> Step? {
     return Step { item, parent, run: Run { first, last } }
   }
 
-  if not (try known.span_in_parent(item, after)).has(gap.last + 1) { return none }
+  if not (try known.held_span(item, after)).has(gap.last + 1) { return none }
   Step { item, parent, run: Run { first: index, last: index } }
 }
 

@@ -22,7 +22,7 @@ fn candidates(known: Timeline, names: [Str]) -> Map<Text, List<Candidate>> {
   for item, stays in known.stays {
     for stay in stays {
       edit named = by_name.get(stay.place.name) else continue
-      held = known.span_in_parent(item, stay) else continue
+      held = known.held_span(item, stay) else continue
       span = known.trimmed(held.first, held.last) else continue
       named.push(Candidate { item, parent: stay.place.parent, span })
     }
