@@ -2,11 +2,13 @@
 //
 // The excerpt keeps whole lives and never rewrites one, so each item that it knows has the same
 // paths, doubts and fate as in the timeline that it came from.
+part excerpt/same_paths
+
 import ./contents
 import ./history { History }
-import ./items { Number, Time }
+import ./items { Number, Span, Time }
 import ./rewind { Stay }
-import ./timeline { Event, LifeKey, StayKey, Timeline, is_one_move }
+import ./timeline { Event, LifeKey, Route, StayKey, Timeline, is_one_move }
 
 fn passes_through(known: Timeline, item: Number, at: Time, folder: Number) -> Bool {
   folder == items.root or known.route(item, at).parts.any(part => part.item == folder)
@@ -98,12 +100,47 @@ fn lives_seen(known: Timeline, folder: History, events: [Event]) -> List<LifeKey
   contents.with_all_beneath(known, folder, lives).keys()
 }
 
+spec fn may_hold(folder: Stay, child: Stay) -> Bool {
+  if child.is_guess { return folder.span.has(child.seen_at) }
+  folder.span.first <= child.span.last and child.span.first <= folder.span.last
+}
+
+// The lives of the parent's number to keep with this stay: any that a route may climb to, and any
+// that it's refused, as an orphan's is.
+fn parent_lives(known: Timeline, child: Stay) -> List<Time> {
+  claim if known.stays.get(child.place.parent) is some(track) {
+    every folder in track {
+      if may_hold(folder, child) { result.has(folder.life) }
+    }
+  }
+
+  proof timeline.stays_are_sorted(known, child.place.parent)
+  span = if child.is_guess {
+    Span { first: child.seen_at, last: child.seen_at }
+  } else {
+    child.span
+  }
+
+  stays = known.stays.get(child.place.parent) else return []
+  var lives = List<Time>(), index = stays.partition_point(each => each.span.last < span.first)
+  while stays.get(index) is some(stay) and stay.span.first <= span.last {
+    invariant every done in 0..index {
+      stays[done].span.last < span.first or lives.has(stays[done].life)
+    }
+
+    lives.push(stay.life)
+    index = stays.partition_point(each => each.life <= stay.life)
+  }
+
+  lives
+}
+
 // Each folder that may hold this stay is kept, or is waiting to be.
 spec fn has_holders(known: Timeline, stay: Stay, kept: Set<LifeKey>, pending: [LifeKey]) -> Bool {
   parent = stay.place.parent
   track = known.stays.get(parent) else return true
   every folder in track {
-    if timeline.may_hold(folder, stay) {
+    if may_hold(folder, stay) {
       kept.has((parent, folder.life)) or pending.has((parent, folder.life))
     }
   }
@@ -129,7 +166,7 @@ fn holders_of(known: Timeline, item: Number, life: Time) -> List<LifeKey> {
   for index, stay in stays {
     invariant every done in stays[..index] { has_holders(known, done, Set(), holders) }
 
-    holders += known.parent_lives(stay).map(each => (stay.place.parent, each))
+    holders += parent_lives(known, stay).map(each => (stay.place.parent, each))
   }
 
   holders
@@ -206,7 +243,7 @@ fn kept_orphans(known: Timeline, kept: Set<LifeKey>) -> Map<StayKey, Time> {
 pub fn of_folder(known: Timeline, folder: History) -> Timeline {
   claim has_events(result.events, known, folder) and result.gaps == known.gaps
   claim result.flaws == known.flaws and result.start == known.start and result.folder == folder
-  claim timeline.agrees(result, known)
+  claim agrees(result, known)
   claim every event in result.events {
     result.stay_at(event.item, event.at) == known.stay_at(event.item, event.at)
   }
@@ -245,57 +282,4 @@ fn unlisted_ends(known: Timeline, small: Timeline) -> Set<Event> {
       and small.stay_at(event.item, event.at) is not none
       and not small.has_event(event.at, event.action, event.item)
   }))
-}
-
-// ## An excerpt has the same paths
-
-proof fn closed_excerpts_agree(small: Timeline, known: Timeline, kept: Set<LifeKey>) {
-  require is_closed(known, kept, []),
-    has_stays(small.stays, known, kept),
-    has_orphans(small.orphaned, known, kept)
-  claim timeline.agrees(small, known)
-  claim every item: Number {
-    every at: Int {
-      if is_kept(kept, known, item, at) { small.stay_at(item, at) == known.stay_at(item, at) }
-    }
-  }
-
-  prove every item: Number {
-    every at: Int {
-      small.stay_at(item, at)
-        == if is_kept(kept, known, item, at) { known.stay_at(item, at) } else { none }
-    }
-  }
-}
-
-// Rule 5 of NOTES.md. It covers each of the excerpt's events, and every path that `find` prints.
-pub proof fn paths_are_kept(known: Timeline, folder: History, item: Number, at: Time) {
-  claim if of_folder(known, folder) returns small {
-    if small.stay_at(item, at) is not none { small.route(item, at) == known.route(item, at) }
-  }
-
-  if of_folder(known, folder) returns small and small.stay_at(item, at) is not none {
-    timeline.routes_agree(small, known, item, at, small.route(item, at), known.route(item, at))
-  }
-}
-
-// Rule 8 of NOTES.md. Whatever has the folder above it, with marks or without, has the same route.
-pub proof fn contents_are_kept(
-  known: Timeline,
-  folder: History,
-  item: Number,
-  at: Time,
-  depth: Size,
-) {
-  require folder.span.has(at), not known.gaps.any(gap => gap.has(at)), depth > 0
-  claim if of_folder(known, folder) returns small {
-    if known.route(item, at).parts.get(depth)?.item == folder.item
-        or (folder.item == items.root and known.stay_at(item, at) is not none) {
-      small.route(item, at) == known.route(item, at)
-    }
-  }
-
-  route = known.route(item, at)
-  if depth < route.parts.size { contents.routes_are_held(known, item, at, route, 0, depth) }
-  paths_are_kept(known, folder, item, at)
 }

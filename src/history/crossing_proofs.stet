@@ -1,6 +1,66 @@
 // Proves that the runs of crossings.stet follow the rule at the top of history.stet.
 part of history
 
+// ## An item that's held all the way up has a whole route
+
+// The root is just this many levels above the item.
+spec fn has_depth(known: Timeline, item: Number, at: Int, depth: Int) -> Bool {
+  if item == items.root { return depth == 0 }
+  depth > 0 and holder(known, item, at) is some(parent) and has_depth(known, parent, at, depth - 1)
+}
+
+proof fn depths_are_unique(known: Timeline, item: Number, at: Int, one: Int, other: Int) {
+  require has_depth(known, item, at, one), has_depth(known, item, at, other)
+  claim one == other
+
+  if item != items.root and holder(known, item, at) is some(parent) {
+    depths_are_unique(known, parent, at, one - 1, other - 1)
+  }
+}
+
+proof fn parts_have_depths(
+  known: Timeline,
+  item: Number,
+  at: Int,
+  depth: Int,
+  route: Route,
+  index: Size,
+) {
+  require has_depth(known, item, at, depth),
+    known.is_route(item, at, route),
+    index < route.parts.size
+  claim has_depth(known, route.parts[index].item, at, depth - index)
+
+  if index > 0 { parts_have_depths(known, item, at, depth, route, index - 1) }
+}
+
+proof fn held_routes_are_whole(known: Timeline, item: Number, at: Int, depth: Int, route: Route) {
+  require has_depth(known, item, at, depth), known.is_route(item, at, route)
+  claim route.top == items.root and route.parts.size == depth
+
+  size = route.parts.size
+  if size > 0 { parts_have_depths(known, item, at, depth, route, size - 1) }
+  prove every index, part in route.parts { part.item != route.top } by {
+    parts_have_depths(known, item, at, depth, route, index)
+    if part.item == route.top {
+      depths_are_unique(known, route.top, at, depth - index, depth - size)
+    }
+  }
+
+  if size > 0 and route.top != items.root {
+    held_items_are_linked(known, route.parts[size - 1].item, route.top, at)
+  }
+}
+
+proof fn held_items_are_linked(known: Timeline, item: Number, parent: Number, at: Int) {
+  require holder(known, item, at) == parent,
+    parent != items.root,
+    known.stay_at(parent, at) is not none
+  claim known.stay_at(item, at) is some(stay) and known.stay_above(item, stay, at) is not none
+
+  timeline.stays_are_sorted(known, parent)
+}
+
 // ## A history only crosses a gap with the same full path
 
 proof fn depth_shows_rooted(known: Timeline, item: Number, gap: Span, depth: Depth) {
@@ -24,9 +84,9 @@ proof fn steady_children_are_rooted(known: Timeline, item: Number, parent: Numbe
 
 proof fn rooted_items_have_depths(known: Timeline, item: Number, gap: Span, depth: Int) {
   require is_rooted_at(known, item, gap, depth)
-  claim known.has_depth(item, gap.first - 1, depth) and known.has_depth(item, gap.last + 1, depth)
+  claim has_depth(known, item, gap.first - 1, depth) and has_depth(known, item, gap.last + 1, depth)
 
-  if item != items.root and known.holder(item, gap.first - 1) is some(parent) {
+  if item != items.root and holder(known, item, gap.first - 1) is some(parent) {
     rooted_items_have_depths(known, parent, gap, depth - 1)
   }
 }
@@ -64,8 +124,8 @@ proof fn rooted_routes_agree(
   claim is_same_path(before, after)
 
   rooted_items_have_depths(known, item, gap, depth)
-  timeline.held_routes_are_whole(known, item, gap.first - 1, depth, before)
-  timeline.held_routes_are_whole(known, item, gap.last + 1, depth, after)
+  held_routes_are_whole(known, item, gap.first - 1, depth, before)
+  held_routes_are_whole(known, item, gap.last + 1, depth, after)
   prove every index, part in before.parts {
     part.item == after.parts[index].item and part.stay.place == after.parts[index].stay.place
   } by {
@@ -134,7 +194,7 @@ proof fn rooted_climbs_go_on(
     prove every count, step in steps { step.item != top } by {
       steps_have_depths(known, item, top, steps, index, levels, count)
       if step.item == top {
-        timeline.depths_are_unique(known, top, gap.first - 1, levels - count, levels - steps.size)
+        depths_are_unique(known, top, gap.first - 1, levels - count, levels - steps.size)
       }
     }
   }

@@ -3,10 +3,16 @@ part of history
 
 // ## Where a history may begin and end
 
+// The item's parent, if a route may climb to it.
+spec fn holder(known: Timeline, item: Number, at: Int) -> Number? {
+  stay = try known.stay_at(item, at)
+  if known.may_climb(item, stay, at) { stay.place.parent } else { none }
+}
+
 // On both sides of the gap, the item has one life and one place, and is held by this parent.
 spec fn is_steady(known: Timeline, item: Number, parent: Number, gap: Span) -> Bool {
-  known.holder(item, gap.first - 1) == parent
-    and known.holder(item, gap.last + 1) == parent
+  holder(known, item, gap.first - 1) == parent
+    and holder(known, item, gap.last + 1) == parent
     and known.stay_at(item, gap.first - 1)?.place == known.stay_at(item, gap.last + 1)?.place
     and known.stay_at(item, gap.first - 1)?.life == known.stay_at(item, gap.last + 1)?.life
 }
@@ -15,7 +21,7 @@ spec fn is_steady(known: Timeline, item: Number, parent: Number, gap: Span) -> B
 spec fn is_rooted_at(known: Timeline, item: Number, gap: Span, depth: Int) -> Bool {
   if item == items.root { return depth == 0 }
   depth > 0
-    and known.holder(item, gap.first - 1) is some(parent)
+    and holder(known, item, gap.first - 1) is some(parent)
     and is_steady(known, item, parent, gap)
     and is_rooted_at(known, parent, gap, depth - 1)
 }
