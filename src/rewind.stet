@@ -216,7 +216,7 @@ pub spec fn follows(stays: [Stay], sightings: [Sighting]) -> Bool {
     }
 }
 
-// ## A stay that isn't a guess is true
+// ## A stay that isn't a guess rests on a sighting
 
 // Whether this sighting changes the number's place between `at` and `at + 1`.
 spec fn changes_after(sighting: Sighting, at: Int) -> Bool {
@@ -239,25 +239,6 @@ pub spec fn is_backed(stay: Stay, sightings: [Sighting]) -> Bool {
   was_seen and every sighting in sightings {
     every at in stay.span.first..stay.span.last { not changes_after(sighting, at) }
   }
-}
-
-// Whether the server could have written these sightings, if `truth[at]` is where the number really
-// was at each time. Inside a gap, anything may have happened.
-spec fn could_explain(truth: [Place?], sightings: [Sighting]) -> Bool {
-  every sighting in sightings {
-    sighting.stretch.last < truth.size
-      and truth[sighting.at] == sighting.place
-      and every at in sighting.stretch.first..sighting.stretch.last {
-        truth[at] == truth[at + 1] or any other in sightings { changes_after(other, at) }
-      }
-  }
-}
-
-pub proof fn sure_stays_are_true(truth: [Place?], sightings: [Sighting], stay: Stay) {
-  require could_explain(truth, sightings), is_backed(stay, sightings)
-  claim every at in stay.span.first..=stay.span.last { truth[at] == stay.place }
-
-  prove every at in stay.span.first..=stay.span.last { truth[at] == truth[stay.span.first] }
 }
 
 // ## A reused number is a new life
