@@ -22,7 +22,7 @@ pub data Account { rows: List<Row>, gaps_that_count: Size }
 
 // A gap that's over before the account or the folder begins can't have hidden anything in it.
 fn gaps_that_count(known: Timeline, folder: History, since: Time) -> [Span] {
-  claim timeline.are_apart(result)
+  claim timeline.are_ascending(result)
   claim every gap in result { known.gaps.has(gap) and counts(known, folder, since, gap) }
   claim every gap in known.gaps { result.has(gap) or not counts(known, folder, since, gap) }
 
@@ -33,7 +33,7 @@ fn gaps_that_count(known: Timeline, folder: History, since: Time) -> [Span] {
 }
 
 fn crosses_any(span: Span, gaps: [Span]) -> Bool {
-  proved require timeline.are_apart(gaps)
+  proved require timeline.are_ascending(gaps)
   claim result == gaps.any(gap => overlap(span, gap))
 
   gaps.get(gaps.partition_point(gap => gap.last < span.first)) is some(gap)
@@ -41,7 +41,7 @@ fn crosses_any(span: Span, gaps: [Span]) -> Bool {
 }
 
 fn row_of(known: Timeline, followed: History, at: Time, gaps: [Span]) -> Row {
-  proved require timeline.are_apart(gaps)
+  proved require timeline.are_ascending(gaps)
   claim result.followed == followed and result.at == at and has_right_outcome(known, result)
   claim result.crosses_gap == gaps.any(gap => overlap(followed.span, gap))
 
@@ -61,7 +61,7 @@ pub fn of_folder(known: Timeline, folder: History, since: Time) -> Account {
   claim every item: Number {
     every at: Int {
       if since <= at
-          and contents.is_content(known, folder, item, at)
+          and contents.belongs_in_account(known, folder, item, at)
           and history.is_ever_sure(known, item, at) {
         any row in result.rows {
           row.followed.item == item and row.followed.span.has(at) and at <= row.at
@@ -76,7 +76,7 @@ pub fn of_folder(known: Timeline, folder: History, since: Time) -> Account {
   // Nothing has two.
   claim every later in 0..result.rows.size {
     every earlier in 0..later {
-      history.are_apart(result.rows[earlier].followed, result.rows[later].followed)
+      history.are_disjoint(result.rows[earlier].followed, result.rows[later].followed)
     }
   }
 
@@ -97,7 +97,7 @@ pub fn of_folder(known: Timeline, folder: History, since: Time) -> Account {
         and row.outcome_at == known.snapshot_at
         and folder.item != items.root {
       (row.outcome == :inside)
-        == contents.is_content(known, folder, row.followed.item, known.snapshot_at)
+        == contents.belongs_in_account(known, folder, row.followed.item, known.snapshot_at)
     }
   }
 
@@ -175,7 +175,7 @@ pub proof fn whatever_was_seen_has_a_row(
   if timeline.build(entries, latest) returns (known, _) {
     prove history.is_sure(known, item, at) and not known.is_in_gap(at)
     prove history.is_ever_sure(known, item, at)
-    prove contents.is_content(known, history.of_root(known.snapshot_at), item, at)
+    prove contents.belongs_in_account(known, history.of_root(known.snapshot_at), item, at)
   }
 }
 
@@ -197,7 +197,8 @@ spec fn is_due(known: Timeline, folder: History, since: Time, row: Row) -> Bool 
     and row.followed.span.has(row.at)
     and since <= row.at
     and contents.is_watched(known, folder.span, row.at)
-    and (folder.item == items.root or contents.is_content(known, folder, row.followed.item, row.at))
+    and (folder.item == items.root
+      or contents.belongs_in_account(known, folder, row.followed.item, row.at))
 }
 
 spec fn has_right_outcome(known: Timeline, row: Row) -> Bool {

@@ -95,9 +95,12 @@ fn Flags.collect(edit self, known: Timeline, folder: Number, at: Time) -> List<L
 
   var reached = List<LifeKey>(), pending: List<Number> = [folder]
   while pending.pop() is some(parent) {
-    invariant every (item, _) in reached { is_within(known, folder, item, at, reached.size) }
+    invariant every (item, _) in reached {
+      is_beneath_in_levels(known, folder, item, at, reached.size)
+    }
+
     invariant every item in pending {
-      item == folder or is_within(known, folder, item, at, reached.size)
+      item == folder or is_beneath_in_levels(known, folder, item, at, reached.size)
     }
 
     invariant pending.has(folder) or not @are_in(folder)
@@ -111,10 +114,13 @@ fn Flags.collect(edit self, known: Timeline, folder: Number, at: Time) -> List<L
 
     children = @children.swap_remove(parent) else continue
     for index, child in children {
-      invariant parent == folder or is_within(known, folder, parent, at, reached.size)
-      invariant every (item, _) in reached { is_within(known, folder, item, at, reached.size) }
+      invariant parent == folder or is_beneath_in_levels(known, folder, parent, at, reached.size)
+      invariant every (item, _) in reached {
+        is_beneath_in_levels(known, folder, item, at, reached.size)
+      }
+
       invariant every item in pending {
-        item == folder or is_within(known, folder, item, at, reached.size)
+        item == folder or is_beneath_in_levels(known, folder, item, at, reached.size)
       }
 
       invariant pending.has(folder) or not @are_in(folder)
@@ -199,7 +205,7 @@ pub fn with_all_beneath(known: Timeline, folder: History, lives: [LifeKey]) -> S
 
 // The times that have paths to look at.
 pub spec fn is_watched(known: Timeline, during: Span, at: Int) -> Bool {
-  during.has(at) and not known.gaps.any(gap => gap.has(at))
+  during.has(at) and not known.is_in_gap(at)
 }
 
 // The item is in this stay, and a route may climb from it.
@@ -223,10 +229,7 @@ spec fn has_arrival(
   }
 }
 
-spec fn is_found(found: Set<LifeKey>, known: Timeline, item: Number, at: Int) -> Bool {
-  known.stay_at(item, at) is some(stay) and found.has((item, stay.life))
-}
-
+// As `is_in_lives`, for a list.
 spec fn is_among(lives: [LifeKey], known: Timeline, item: Number, at: Int) -> Bool {
   known.stay_at(item, at) is some(stay) and lives.has((item, stay.life))
 }
@@ -240,7 +243,8 @@ spec fn Flags.lead_to(self, known: Timeline, item: Number, at: Int) -> Bool {
 
 // The item is flagged, or else it's found and has no flags of its own.
 spec fn Search.tracks(self, known: Timeline, item: Number, at: Int) -> Bool {
-  @flags.lead_to(known, item, at) or (is_found(@found, known, item, at) and not @flags.are_in(item))
+  @flags.lead_to(known, item, at)
+    or (known.is_in_lives(@found, item, at) and not @flags.are_in(item))
 }
 
 // The folder is this many levels above the item, or fewer.
@@ -255,7 +259,21 @@ pub spec fn is_anywhere_beneath(known: Timeline, folder: Number, item: Number, a
   any depth: Int { is_beneath(known, folder, item, at, depth) }
 }
 
-spec fn is_within(known: Timeline, folder: Number, item: Number, at: Int, levels: Int) -> Bool {
+// The item was beneath the folder at this time, which is in the folder's history and not in a gap.
+// This goes by parents alone, so it's no use for the root, and a folder in a circle is beneath
+// itself.
+pub spec fn is_beneath_in_history(known: Timeline, folder: History, item: Number, at: Int) -> Bool {
+  is_watched(known, folder.span, at) and is_anywhere_beneath(known, folder.item, item, at)
+}
+
+// As `is_anywhere_beneath`, with a bound that a loop can keep.
+spec fn is_beneath_in_levels(
+  known: Timeline,
+  folder: Number,
+  item: Number,
+  at: Int,
+  levels: Int,
+) -> Bool {
   any depth in 0..=levels { is_beneath(known, folder, item, at, depth) }
 }
 
@@ -268,8 +286,9 @@ proof fn children_are_beneath(
   levels: Size,
 ) {
   require is_held(known, child, stay, at)
-  require stay.place.parent == folder or is_within(known, folder, stay.place.parent, at, levels)
-  claim is_within(known, folder, child, at, levels + 1)
+  require stay.place.parent == folder
+    or is_beneath_in_levels(known, folder, stay.place.parent, at, levels)
+  claim is_beneath_in_levels(known, folder, child, at, levels + 1)
 
   prove every depth in 0..=levels {
     if is_beneath(known, folder, stay.place.parent, at, depth) {
@@ -281,7 +300,7 @@ proof fn children_are_beneath(
 pub spec fn has_all_beneath(found: Set<LifeKey>, known: Timeline, folder: Number, at: Int) -> Bool {
   every item: Number {
     every depth: Int {
-      if is_beneath(known, folder, item, at, depth) { is_found(found, known, item, at) }
+      if is_beneath(known, folder, item, at, depth) { known.is_in_lives(found, item, at) }
     }
   }
 }
@@ -296,7 +315,7 @@ proof fn flags_lead_down(
 ) {
   require not search.flags.are_in(folder), every each: Number { search.tracks(known, each, at) }
   claim if is_beneath(known, folder, item, at, depth) {
-    is_found(search.found, known, item, at) and not search.flags.are_in(item)
+    known.is_in_lives(search.found, item, at) and not search.flags.are_in(item)
   }
 
   if depth > 0 and known.stay_at(item, at) is some(stay) {
@@ -336,7 +355,9 @@ proof fn nothing_is_missed(
   prove every item: Number { search.tracks(known, item, at) }
   prove every item: Number {
     every depth: Int {
-      if is_beneath(known, folder.item, item, at, depth) { is_found(search.found, known, item, at) }
+      if is_beneath(known, folder.item, item, at, depth) {
+        known.is_in_lives(search.found, item, at)
+      }
     }
   } by {
     flags_lead_down(search, known, folder.item, item, at, depth)

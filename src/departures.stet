@@ -111,8 +111,11 @@ fn BackwardSearch.collect(edit self, known: Timeline, folder: Number, at: Time) 
 // The last time at which each of these histories was beneath the folder, if it ever was. They have
 // to include all that were, since the search only goes down through them.
 fn last_times(known: Timeline, folder: History, histories: [History]) -> Map<History, Time> {
-  proved require history.are_distinct(histories), has_all_histories(histories, known, folder)
-  claim every each, at in result { histories.has(each) and was_there(known, folder, each, at) }
+  proved require history.are_all_disjoint(histories), has_all_histories(histories, known, folder)
+  claim every each, at in result {
+    histories.has(each) and is_owner_beneath(known, folder, each, at)
+  }
+
   claim every at: Int { has_all_at(result, known, folder, histories, at) }
 
   var search = BackwardSearch {}
@@ -123,7 +126,7 @@ fn last_times(known: Timeline, folder: History, histories: [History]) -> Map<His
     invariant not search.flags.are_in(folder.item) or departed.get(index)?.at == now
     invariant every item, owner in search.owners { owner.item == item and histories.has(owner) }
     invariant every each, at in search.found {
-      histories.has(each) and was_there(known, folder, each, at) and at >= now
+      histories.has(each) and is_owner_beneath(known, folder, each, at) and at >= now
     }
 
     invariant every done in departed[..index] {
@@ -168,12 +171,12 @@ pub fn last_beneath(known: Timeline, folder: History) -> Map<History, Time> {
       and not history.is_only_guess(known, each)
       and each.span.has(at)
       and is_watched(known, folder.span, at)
-      and (folder.item == items.root or is_content(known, folder, each.item, at))
+      and (folder.item == items.root or belongs_in_account(known, folder, each.item, at))
   }
 
   claim every item: Number {
     every at: Int {
-      if is_content(known, folder, item, at) and history.is_ever_sure(known, item, at) {
+      if belongs_in_account(known, folder, item, at) and history.is_ever_sure(known, item, at) {
         any each, last in result { each.item == item and each.span.has(at) and at <= last }
       }
     }
@@ -181,11 +184,11 @@ pub fn last_beneath(known: Timeline, folder: History) -> Map<History, Time> {
 
   claim every each, last in result {
     every at: Int {
-      if each.span.has(at) and is_content(known, folder, each.item, at) { at <= last }
+      if each.span.has(at) and belongs_in_account(known, folder, each.item, at) { at <= last }
     }
   }
 
-  claim are_distinct(result)
+  claim has_disjoint_keys(result)
 
   var found = if folder.item == items.root {
     last_beneath_root(known, folder.span)
@@ -202,25 +205,25 @@ fn last_beneath_folder(known: Timeline, folder: History) -> Map<History, Time> {
   claim every each, at in result {
     history.is_full_or_guessed(known, each)
       and each.span.has(at)
-      and is_content(known, folder, each.item, at)
+      and belongs_in_account(known, folder, each.item, at)
   }
 
   claim every item: Number {
     every at: Int {
-      if is_content(known, folder, item, at) {
+      if belongs_in_account(known, folder, item, at) {
         any each, last in result { each.item == item and each.span.has(at) and at <= last }
       }
     }
   }
 
-  claim are_distinct(result)
+  claim has_disjoint_keys(result)
 
   histories = history.of_lives(known, with_all_beneath(known, folder, []))
   var found = last_times(known, folder, histories)
-  prove are_distinct(found)
+  prove has_disjoint_keys(found)
   prove every item: Number {
     every at: Int {
-      if is_content(known, folder, item, at) {
+      if belongs_in_account(known, folder, item, at) {
         any each, last in found { each.item == item and each.span.has(at) and at <= last }
       }
     }
@@ -247,7 +250,7 @@ fn last_beneath_root(known: Timeline, during: Span) -> Map<History, Time> {
     }
   }
 
-  claim are_distinct(result)
+  claim has_disjoint_keys(result)
 
   histories = history.of_lives(known, Set.of(known.all_lives()))
   var found = Map<History, Time>()
@@ -273,26 +276,24 @@ fn last_beneath_root(known: Timeline, during: Span) -> Map<History, Time> {
 
 // ## Each is found at its last time
 
-// Whatever had this number was beneath the folder at this time, which is in the folder's span.
-pub spec fn is_content(known: Timeline, folder: History, item: Number, at: Int) -> Bool {
-  is_watched(known, folder.span, at)
-    and if folder.item == items.root {
-      known.stay_at(item, at) is not none
-    } else {
-      item != folder.item and is_anywhere_beneath(known, folder.item, item, at)
-    }
-}
-
-pub spec fn are_distinct(found: Map<History, Time>) -> Bool {
-  every one, _ in found {
-    every other, _ in found { one == other or history.are_apart(one, other) }
+// The root's account has whatever has a place, even if its trail is lost. No folder is in its own.
+pub spec fn belongs_in_account(known: Timeline, folder: History, item: Number, at: Int) -> Bool {
+  if folder.item == items.root {
+    is_watched(known, folder.span, at) and known.stay_at(item, at) is not none
+  } else {
+    item != folder.item and is_beneath_in_history(known, folder, item, at)
   }
 }
 
-spec fn was_there(known: Timeline, folder: History, each: History, at: Int) -> Bool {
-  is_watched(known, folder.span, at)
-    and each.span.has(at)
-    and is_anywhere_beneath(known, folder.item, each.item, at)
+pub spec fn has_disjoint_keys(found: Map<History, Time>) -> Bool {
+  every one, _ in found {
+    every other, _ in found { one == other or history.are_disjoint(one, other) }
+  }
+}
+
+// The number was beneath the folder at this time, when it was this history's.
+spec fn is_owner_beneath(known: Timeline, folder: History, owner: History, at: Int) -> Bool {
+  owner.span.has(at) and is_beneath_in_history(known, folder, owner.item, at)
 }
 
 spec fn is_timely(known: Timeline, during: Span, departure: Departure) -> Bool {
@@ -328,9 +329,7 @@ spec fn has_departures(
 spec fn has_all_histories(histories: [History], known: Timeline, folder: History) -> Bool {
   every item: Number {
     every at: Int {
-      if is_watched(known, folder.span, at) and is_anywhere_beneath(known, folder.item, item, at) {
-        history.has_time(histories, item, at)
-      }
+      if is_beneath_in_history(known, folder, item, at) { history.has_time(histories, item, at) }
     }
   }
 }
@@ -343,7 +342,7 @@ spec fn has_all_at(
   at: Int,
 ) -> Bool {
   every each in histories {
-    if was_there(known, folder, each, at) { found.get(each) is some(last) and at <= last }
+    if is_owner_beneath(known, folder, each, at) { found.get(each) is some(last) and at <= last }
   }
 }
 
@@ -390,7 +389,7 @@ proof fn flags_lead_to_each(
   require is_watched(known, folder.span, at), has_all_histories(histories, known, folder)
   require not search.flags.are_in(folder.item)
   require every each in histories {
-    if was_there(known, folder, each, at) { search.tracks(known, each, at) }
+    if is_owner_beneath(known, folder, each, at) { search.tracks(known, each, at) }
   }
 
   claim if is_beneath(known, folder.item, item, at, depth) {
@@ -436,7 +435,7 @@ proof fn none_is_missed(
 
   // That covers all that's beneath the folder.
   prove every each in histories {
-    if was_there(known, folder, each, at) { search.tracks(known, each, at) }
+    if is_owner_beneath(known, folder, each, at) { search.tracks(known, each, at) }
   }
 
   prove every item: Number {

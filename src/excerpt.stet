@@ -63,14 +63,9 @@ fn events_of(known: Timeline, folder: History) -> List<Event> {
   kept
 }
 
-spec fn is_kept(kept: Set<LifeKey>, known: Timeline, item: Number, at: Int) -> Bool {
-  known.stay_at(item, at) is some(stay) and kept.has((item, stay.life))
-}
-
-spec fn was_beneath(known: Timeline, folder: History, item: Number, at: Int) -> Bool {
-  folder.item == items.root
-    or (contents.is_watched(known, folder.span, at)
-      and any depth: Int { contents.is_beneath(known, folder.item, item, at, depth) })
+// The root's excerpt has every item at every time, even in a gap.
+spec fn belongs_in_excerpt(known: Timeline, folder: History, item: Number, at: Int) -> Bool {
+  folder.item == items.root or contents.is_beneath_in_history(known, folder, item, at)
 }
 
 // The folder, the items that have these events, and all others that were ever beneath the folder.
@@ -81,7 +76,7 @@ fn lives_seen(known: Timeline, folder: History, events: [Event]) -> List<LifeKey
 
   claim every item: Number {
     every at: Int {
-      if was_beneath(known, folder, item, at) and known.stay_at(item, at) is some(stay) {
+      if belongs_in_excerpt(known, folder, item, at) and known.stay_at(item, at) is some(stay) {
         result.has((item, stay.life))
       }
     }
@@ -226,7 +221,7 @@ fn kept_stays(known: Timeline, kept: Set<LifeKey>) -> Map<Number, List<Stay>> {
 
 spec fn has_orphans(orphaned: Map<StayKey, Time>, known: Timeline, kept: Set<LifeKey>) -> Bool {
   every key: StayKey {
-    if is_kept(kept, known, key.0, key.1) { orphaned.get(key) == known.orphaned.get(key) }
+    if known.is_in_lives(kept, key.0, key.1) { orphaned.get(key) == known.orphaned.get(key) }
   }
 }
 
@@ -250,7 +245,7 @@ pub fn of_folder(known: Timeline, folder: History) -> Timeline {
 
   claim every item: Number {
     every at: Int {
-      if was_beneath(known, folder, item, at) {
+      if belongs_in_excerpt(known, folder, item, at) {
         result.stay_at(item, at) == known.stay_at(item, at)
       }
     }

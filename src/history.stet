@@ -62,9 +62,7 @@ pub fn at(known: Timeline, item: Number, time: Int) -> History? {
   }
 
   // Whatever has a place outside the gaps has a history.
-  claim result is not none
-    or known.stay_at(item, time) is none
-    or known.gaps.any(gap => gap.has(time))
+  claim result is not none or known.stay_at(item, time) is none or known.is_in_gap(time)
 
   // Only a gap cuts a history short.
   claim if known.gaps.is_empty() and item != items.root {

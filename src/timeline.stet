@@ -71,14 +71,14 @@ pub proof fn stays_are_sorted(known: Timeline, item: Number) {
   claim if known.stays.get(item) is some(stays) { are_sorted(stays) }
 }
 
-pub spec fn are_apart(spans: [Span]) -> Bool {
+pub spec fn are_ascending(spans: [Span]) -> Bool {
   every later in 0..spans.size {
     every earlier in 0..later { spans[earlier].last < spans[later].first }
   }
 }
 
 pub proof fn gaps_are_apart(known: Timeline) {
-  claim are_apart(known.gaps)
+  claim are_ascending(known.gaps)
 
   // No two gaps touch.
   claim every later in 0..known.gaps.size {

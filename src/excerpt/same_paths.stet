@@ -64,14 +64,14 @@ proof fn closed_excerpts_agree(small: Timeline, known: Timeline, kept: Set<LifeK
   claim agrees(small, known)
   claim every item: Number {
     every at: Int {
-      if is_kept(kept, known, item, at) { small.stay_at(item, at) == known.stay_at(item, at) }
+      if known.is_in_lives(kept, item, at) { small.stay_at(item, at) == known.stay_at(item, at) }
     }
   }
 
   prove every item: Number {
     every at: Int {
       small.stay_at(item, at)
-        == if is_kept(kept, known, item, at) { known.stay_at(item, at) } else { none }
+        == if known.is_in_lives(kept, item, at) { known.stay_at(item, at) } else { none }
     }
   }
 }
@@ -95,7 +95,7 @@ pub proof fn contents_are_kept(
   at: Time,
   depth: Size,
 ) {
-  require folder.span.has(at), not known.gaps.any(gap => gap.has(at)), depth > 0
+  require folder.span.has(at), not known.is_in_gap(at), depth > 0
   claim if of_folder(known, folder) returns small {
     if known.route(item, at).parts.get(depth)?.item == folder.item
         or (folder.item == items.root and known.stay_at(item, at) is not none) {

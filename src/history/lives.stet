@@ -20,12 +20,12 @@ fn life_as_piece(known: Timeline, item: Number, life: Time) -> History? {
 }
 
 fn lives_as_pieces(known: Timeline, lives: Set<LifeKey>) -> List<History> {
-  claim are_distinct(result) and covers(result, known, lives)
+  claim are_all_disjoint(result) and covers(result, known, lives)
   claim every each in result { is_piece(known, each) }
 
   var histories = List<History>()
   for (item, life) in lives {
-    invariant are_distinct(histories)
+    invariant are_all_disjoint(histories)
     invariant every each in histories {
       is_piece(known, each) and any done: Time {
         not _rest.has((each.item, done)) and is_of_life(known, each, done)
@@ -53,14 +53,14 @@ fn lives_as_pieces(known: Timeline, lives: Set<LifeKey>) -> List<History> {
 fn Crossings.split(edit self, known: Timeline, life: History) -> List<History> {
   proved require @are_sound(known), is_piece(known, life)
   claim @are_sound(known)
-  claim are_distinct(result) and has_times(result, known, [life])
+  claim are_all_disjoint(result) and has_times(result, known, [life])
   claim every each in result { is_part_of(each, life) and is_full_or_guessed(known, each) }
 
   item = life.item
   var pieces = List<History>(), rest = life
   while rest.first_certain(known) is some(time) {
     invariant @are_sound(known) and is_piece(known, rest) and is_part_of(rest, life)
-    invariant are_distinct(pieces)
+    invariant are_all_disjoint(pieces)
     invariant every each in pieces {
       is_part_of(each, life)
         and is_full_or_guessed(known, each)
@@ -92,7 +92,7 @@ fn Crossings.split(edit self, known: Timeline, life: History) -> List<History> {
 // Every history in these lives, once each. But those that are only a guess are
 // joined where they're next to each other, since there may be one for every gap.
 pub fn of_lives(known: Timeline, lives: Set<LifeKey>) -> List<History> {
-  claim are_distinct(result) and covers(result, known, lives)
+  claim are_all_disjoint(result) and covers(result, known, lives)
   claim every each in result { is_full_or_guessed(known, each) }
 
   var histories = List<History>(), crossings = Crossings {}
@@ -120,7 +120,7 @@ spec fn has_times(histories: [History], known: Timeline, others: [History]) -> B
 }
 
 spec fn is_wanted(known: Timeline, lives: Set<LifeKey>, item: Number, at: Int) -> Bool {
-  not known.is_in_gap(at) and known.stay_at(item, at) is some(stay) and lives.has((item, stay.life))
+  not known.is_in_gap(at) and known.is_in_lives(lives, item, at)
 }
 
 pub spec fn covers(histories: [History], known: Timeline, lives: Set<LifeKey>) -> Bool {

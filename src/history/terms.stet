@@ -127,14 +127,14 @@ pub spec fn is_full_or_guessed(known: Timeline, found: History) -> Bool {
 
 // ## Several histories
 
-pub spec fn are_apart(one: History, other: History) -> Bool {
+pub spec fn are_disjoint(one: History, other: History) -> Bool {
   one.item != other.item or one.span.last < other.span.first or other.span.last < one.span.first
 }
 
 // No two have the same number at the same time.
-pub spec fn are_distinct(histories: [History]) -> Bool {
+pub spec fn are_all_disjoint(histories: [History]) -> Bool {
   every later in 0..histories.size {
-    every earlier in 0..later { are_apart(histories[earlier], histories[later]) }
+    every earlier in 0..later { are_disjoint(histories[earlier], histories[later]) }
   }
 }
 

@@ -16,7 +16,7 @@ fn stretches_of(entries: [Entry], snapshot_at: Time) -> List<Span> {
 
   claim result.size > 0 and result[result.size - 1].last == snapshot_at
   claim result[0].first == (entries.first()?.at else snapshot_at)
-  claim are_apart(result)
+  claim are_ascending(result)
   claim every stretch in result { is_complete(stretch, entries, snapshot_at) }
   claim every entry in entries {
     any stretch in result { stretch.has(entry.at) }
@@ -46,7 +46,7 @@ fn stretches_of(entries: [Entry], snapshot_at: Time) -> List<Span> {
 
 fn gaps_between(stretches: [Span]) -> List<Span> {
   require stretches.size > 0
-  proved require are_apart(stretches)
+  proved require are_ascending(stretches)
 
   claim every at: Int {
     result.any(gap => gap.has(at))
@@ -166,7 +166,7 @@ pub fn build(take entries: List<Entry>, take latest: Snapshot) -> (Timeline, Lis
   // The gaps are just the missing entries.
   claim if succeeds {
     every at: Int {
-      result.0.gaps.any(gap => gap.has(at)) == is_missing(entries, latest.last_entry + 1, at)
+      result.0.is_in_gap(at) == is_missing(entries, latest.last_entry + 1, at)
     }
   }
 

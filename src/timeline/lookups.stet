@@ -6,11 +6,7 @@ part of timeline
 pub spec fn Timeline.is_in_gap(self, at: Int) -> Bool { @gaps.any(gap => gap.has(at)) }
 
 pub fn Timeline.gap_at(self, at: Int) -> Span? {
-  claim if result is some(found) {
-    found.has(at) and @gaps.has(found)
-  } else {
-    not @gaps.any(each => each.has(at))
-  }
+  claim if result is some(found) { found.has(at) and @gaps.has(found) } else { not @is_in_gap(at) }
 
   proof gaps_are_apart(self)
   gap = try @gaps.get(@gaps.partition_point(each => each.last < at))
@@ -126,6 +122,11 @@ pub fn Timeline.all_lives(self) -> List<LifeKey> {
   }
 
   lives
+}
+
+// The item that had this number at this time is one of these.
+pub spec fn Timeline.is_in_lives(self, lives: Set<LifeKey>, item: Number, at: Int) -> Bool {
+  @stay_at(item, at) is some(stay) and lives.has((item, stay.life))
 }
 
 pub spec fn Timeline.is_in_one_life(self, item: Number, span: Span) -> Bool {
