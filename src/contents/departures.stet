@@ -1,4 +1,4 @@
-// Finds when each item was last beneath a folder, by following the flags backward through time.
+// The pass backward through time, which finds when each history was last beneath a folder.
 part of contents
 
 // An item is about to leave a folder, or its history is about to end.
@@ -55,13 +55,14 @@ fn departures(known: Timeline, histories: [History], during: Span) -> List<Depar
   found
 }
 
-data BackwardSearch {
+// The histories that have been found so far, each with its last time beneath the folder.
+data LastTimeSearch {
   found: Map<History, Time> = Map(),
   owners: Map<Number, History> = Map(),  // The history that the search last came to.
   flags: Flags = Flags {},
 }
 
-fn BackwardSearch.come_to(edit self, known: Timeline, departure: Departure) {
+fn LastTimeSearch.come_to(edit self, known: Timeline, departure: Departure) {
   claim @found == old @found
   claim every item, owner in @owners {
     (old @owners).get(item) == owner or (owner == departure.leaving and owner.item == item)
@@ -80,7 +81,7 @@ fn BackwardSearch.come_to(edit self, known: Timeline, departure: Departure) {
   if may_lead_to_more { @flags.raise(known, leaving.item, at) }
 }
 
-fn BackwardSearch.collect(edit self, known: Timeline, folder: Number, at: Time) {
+fn LastTimeSearch.collect(edit self, known: Timeline, folder: Number, at: Time) {
   claim @owners == old @owners and not @flags.are_in(folder)
   claim every each, time in old @found { @found.get(each) == time }
   claim every each, time in @found {
@@ -118,7 +119,7 @@ fn last_times(known: Timeline, folder: History, histories: [History]) -> Map<His
 
   claim every at: Int { has_all_at(result, known, folder, histories, at) }
 
-  var search = BackwardSearch {}
+  var search = LastTimeSearch {}
   departed = departures(known, histories, folder.span)
   spec var now = items.sequence_limit
   for index, departure in departed {
@@ -140,7 +141,7 @@ fn last_times(known: Timeline, folder: History, histories: [History]) -> Map<His
     prove every time in departure.at + 1..=now {
       has_all_at(search.found, known, folder, histories, time)
     } by {
-      none_is_missed(search, known, folder, histories, departed, index, now, time)
+      every_last_time_is_found(search, known, folder, histories, departed, index, now, time)
     }
 
     prove every done in departed[..index] {
@@ -157,139 +158,13 @@ fn last_times(known: Timeline, folder: History, histories: [History]) -> Map<His
   }
 
   prove every time in 0..=now { has_all_at(search.found, known, folder, histories, time) } by {
-    none_is_missed(search, known, folder, histories, departed, departed.size, now, time)
+    every_last_time_is_found(search, known, folder, histories, departed, departed.size, now, time)
   }
 
   search.found
 }
 
-// Each item that was beneath the folder in `folder.span`, and the last time that it was. A trail
-// that's only a guess is left out, though what it held may be in.
-pub fn last_beneath(known: Timeline, folder: History) -> Map<History, Time> {
-  claim every each, at in result {
-    history.is_full_history(known, each)
-      and not history.is_only_guess(known, each)
-      and each.span.has(at)
-      and is_watched(known, folder.span, at)
-      and (folder.item == items.root or belongs_in_account(known, folder, each.item, at))
-  }
-
-  claim every item: Number {
-    every at: Int {
-      if belongs_in_account(known, folder, item, at) and history.is_ever_sure(known, item, at) {
-        any each, last in result { each.item == item and each.span.has(at) and at <= last }
-      }
-    }
-  }
-
-  claim every each, last in result {
-    every at: Int {
-      if each.span.has(at) and belongs_in_account(known, folder, each.item, at) { at <= last }
-    }
-  }
-
-  claim has_disjoint_keys(result)
-
-  var found = if folder.item == items.root {
-    last_beneath_root(known, folder.span)
-  } else {
-    last_beneath_folder(known, folder)
-  }
-
-  found.retain((each, _) => each.first_certain(known) is not none)
-  found
-}
-
-fn last_beneath_folder(known: Timeline, folder: History) -> Map<History, Time> {
-  require folder.item != items.root
-  claim every each, at in result {
-    history.is_full_or_guessed(known, each)
-      and each.span.has(at)
-      and belongs_in_account(known, folder, each.item, at)
-  }
-
-  claim every item: Number {
-    every at: Int {
-      if belongs_in_account(known, folder, item, at) {
-        any each, last in result { each.item == item and each.span.has(at) and at <= last }
-      }
-    }
-  }
-
-  claim has_disjoint_keys(result)
-
-  histories = history.of_lives(known, with_all_beneath(known, folder, []))
-  var found = last_times(known, folder, histories)
-  prove has_disjoint_keys(found)
-  prove every item: Number {
-    every at: Int {
-      if belongs_in_account(known, folder, item, at) {
-        any each, last in found { each.item == item and each.span.has(at) and at <= last }
-      }
-    }
-  } by {
-    prove history.has_time(histories, item, at)
-  }
-
-  // Guesses from different times can put a folder inside itself.
-  found.retain((each, _) => each.item != folder.item)
-  found
-}
-
-// Everything is beneath the root, even if its trail is lost.
-fn last_beneath_root(known: Timeline, during: Span) -> Map<History, Time> {
-  claim every each, at in result {
-    history.is_full_or_guessed(known, each) and each.span.has(at) and is_watched(known, during, at)
-  }
-
-  claim every item: Number {
-    every at: Int {
-      if is_watched(known, during, at) and known.stay_at(item, at) is not none {
-        any each, last in result { each.item == item and each.span.has(at) and at <= last }
-      }
-    }
-  }
-
-  claim has_disjoint_keys(result)
-
-  histories = history.of_lives(known, Set.of(known.all_lives()))
-  var found = Map<History, Time>()
-  for index, each in histories {
-    invariant every done, at in found {
-      histories.has(done) and done.span.has(at) and is_watched(known, during, at)
-    }
-
-    invariant every done in histories[..index] {
-      every at: Int {
-        if is_watched(known, during, at) and done.span.has(at) {
-          found.get(done) is some(last) and at <= last
-        }
-      }
-    }
-
-    watched = known.trimmed(max(each.span.first, during.first), min(each.span.last, during.last))
-    if watched is some(span) { found[each] = span.last }
-  }
-
-  found
-}
-
 // ## Each is found at its last time
-
-// The root's account has whatever has a place, even if its trail is lost. No folder is in its own.
-pub spec fn belongs_in_account(known: Timeline, folder: History, item: Number, at: Int) -> Bool {
-  if folder.item == items.root {
-    is_watched(known, folder.span, at) and known.stay_at(item, at) is not none
-  } else {
-    item != folder.item and is_beneath_in_history(known, folder, item, at)
-  }
-}
-
-pub spec fn has_disjoint_keys(found: Map<History, Time>) -> Bool {
-  every one, _ in found {
-    every other, _ in found { one == other or history.are_disjoint(one, other) }
-  }
-}
 
 // The number was beneath the folder at this time, when it was this history's.
 spec fn is_owner_beneath(known: Timeline, folder: History, owner: History, at: Int) -> Bool {
@@ -347,13 +222,13 @@ spec fn has_all_at(
 }
 
 // The history is flagged, or else it's found and has no flags of its own.
-spec fn BackwardSearch.tracks(self, known: Timeline, each: History, at: Int) -> Bool {
+spec fn LastTimeSearch.tracks(self, known: Timeline, each: History, at: Int) -> Bool {
   @owners.get(each.item) == each
     and (@flags.lead_to(known, each.item, at)
       or (@found.has(each) and not @flags.are_in(each.item)))
 }
 
-spec fn BackwardSearch.is_reached(
+spec fn LastTimeSearch.is_reached(
   self,
   known: Timeline,
   folder: Number,
@@ -366,7 +241,7 @@ spec fn BackwardSearch.is_reached(
 }
 
 proof fn tracking_goes_back(
-  search: BackwardSearch,
+  search: LastTimeSearch,
   known: Timeline,
   done: Departure,
   now: Int,
@@ -377,8 +252,8 @@ proof fn tracking_goes_back(
   claim if precedes(known, done, at) { search.tracks(known, done.leaving, at) }
 }
 
-proof fn flags_lead_to_each(
-  search: BackwardSearch,
+proof fn flags_lead_to_histories(
+  search: LastTimeSearch,
   known: Timeline,
   folder: History,
   histories: [History],
@@ -397,13 +272,13 @@ proof fn flags_lead_to_each(
   }
 
   if depth > 0 and known.stay_at(item, at) is some(stay) {
-    flags_lead_to_each(search, known, folder, histories, stay.place.parent, at, depth - 1)
+    flags_lead_to_histories(search, known, folder, histories, stay.place.parent, at, depth - 1)
   }
 }
 
 // The first `count` departures have been dealt with by `now`, and no other comes as late as `at`.
-proof fn none_is_missed(
-  search: BackwardSearch,
+proof fn every_last_time_is_found(
+  search: LastTimeSearch,
   known: Timeline,
   folder: History,
   histories: [History],
@@ -445,6 +320,6 @@ proof fn none_is_missed(
       }
     }
   } by {
-    flags_lead_to_each(search, known, folder, histories, item, at, depth)
+    flags_lead_to_histories(search, known, folder, histories, item, at, depth)
   }
 }
