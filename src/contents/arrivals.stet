@@ -29,9 +29,8 @@ fn arrivals(known: Timeline, during: Span) -> List<Arrival> {
       invariant every done in stays[..index] { has_arrival(found, known, during, item, done) }
 
       held = known.held_span(item, stay) else continue
-      first = max(held.first, during.first)
-      at = if known.gap_at(first) is some(gap) { gap.last + 1 } else { first }
-      if held.has(at) and during.has(at) { found.push(Arrival { at, item, stay }) }
+      watched = known.trimmed(max(held.first, during.first), min(held.last, during.last))
+      if watched is some(span) { found.push(Arrival { at: span.first, item, stay }) }
     }
   }
 
