@@ -4,9 +4,8 @@ import ./drawn
 import ./items { Number }
 import ./model { Item, Server, Trial }
 
-fn owner(server: Server, number: Number, at: Int) -> Int {
-  server.tree_at(at).first_where(item => item.number == number)?.identity
-    else panic("nothing had that number")
+fn identity_of(server: Server, row: Row) -> Int {
+  server.owner(row.followed.item, row.at)?.identity else panic("nothing had that number")
 }
 
 // The folder is given by its identity, or is none for the root.
@@ -40,9 +39,9 @@ fn drawn_cases(seed: u64) -> List<Case> {
   for Trial { server, lost } in model.trials(seed) {
     skipped = rng.below(server.kept(lost).size / 2 + 1)
     (known, _) = timeline.build(server.journal(lost)[skipped..], server.snapshot())
-    for chosen in drawn.histories(known).keys() + [history.of_root(known.snapshot_at)] {
+    for chosen in drawn.choices(known) {
       // A history that's a guess may be of nothing, and one that crosses a gap may be of two items.
-      folder = server.tree_at(chosen.span.last).first_where(item => item.number == chosen.item)
+      folder = server.owner(chosen.item, chosen.span.last)
       if folder is none and chosen.item != items.root { continue }
 
       for since in [0, rng.between(0, known.snapshot_at)] {
@@ -75,7 +74,7 @@ test "if no gap counts, each item that was beneath the folder has one row, and n
       }
     }
 
-    listed = account.rows.map(row => (owner(server, row.followed.item, row.at), Int(row.at)))
+    listed = account.rows.map(row => (identity_of(server, row), Int(row.at)))
     expect listed.sorted() == last_times.map((identity, at) => (identity, at)).sorted()
     expect account.rows.all(row => not row.crosses_gap and row.outcome != :lost)
   }
@@ -85,7 +84,7 @@ test "whatever is lost, an unmarked outcome is what really became of the item" (
   set_time_limit(120s)
   for Case { server, folder, account, .. } in drawn_cases(seed) {
     for row in account.rows.filter(each => not each.crosses_gap and each.outcome != :lost) {
-      identity = owner(server, row.followed.item, row.at)
+      identity = identity_of(server, row)
       expect (row.outcome, Int(row.outcome_at)) == true_outcome(server, identity, folder)
     }
   }

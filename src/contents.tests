@@ -25,7 +25,7 @@ test "each item that was beneath a folder is found, at the last time that it was
   set_time_limit(120s)
   var rng = random.new(seed)
   for known in drawn.with_ragged(seed) {
-    for whole in drawn.histories(known).keys() + [history.of_root(known.snapshot_at)] {
+    for whole in drawn.choices(known) {
       var later = whole
       later.span.first = rng.between(whole.span.first, whole.span.last)
       for folder in [whole, later] {

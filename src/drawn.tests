@@ -6,20 +6,20 @@ import ./model { Trial }
 import ./timeline { Timeline }
 
 // The journal may begin late, so that many items have no entry, and may contradict itself.
-fn timeline_of(trial: Trial, edit rng: random.Rng) -> Timeline {
+fn draw_timeline(trial: Trial, edit rng: random.Rng) -> Timeline {
   entries = trial.true_or_falsified_journal(edit rng)
   timeline.build(entries[rng.below(entries.size / 2 + 1)..], trial.server.snapshot()).0
 }
 
 pub fn timelines(seed: u64) -> List<Timeline> {
   var rng = random.new(seed)
-  model.trials(seed).map(trial => timeline_of(trial, edit rng))
+  model.trials(seed).map(trial => draw_timeline(trial, edit rng))
 }
 
 // The same, and some longer ones with many gaps.
 pub fn with_ragged(seed: u64) -> List<Timeline> {
   var rng = random.new(seed)
-  timelines(seed) + List.filled_by(3, _ => timeline_of(model.ragged_trial(edit rng), edit rng))
+  timelines(seed) + List.filled_by(3, _ => draw_timeline(model.ragged_trial(edit rng), edit rng))
 }
 
 pub fn times(known: Timeline) -> List<Time> {
@@ -66,6 +66,11 @@ pub fn histories(known: Timeline) -> Set<History> {
   }
 
   found
+}
+
+// Whatever a user could choose as a folder.
+pub fn choices(known: Timeline) -> List<History> {
+  histories(known).keys() + [history.of_root(known.snapshot_at)]
 }
 
 pub fn is_only_guess(known: Timeline, found: History) -> Bool {

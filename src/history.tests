@@ -1,14 +1,9 @@
 import random
 import ./drawn
 import ./journal { Entry }
-import ./model { Change, Item, Name, Trial }
+import ./model { Change, Name, Trial }
 import ./report
 import ./samples { entry }
-import ./snapshot { Listed, Snapshot }
-
-fn owner(server: model.Server, number: Number, time: Int) -> Item? {
-  server.tree_at(time).first_where(item => item.number == number)
-}
 
 test "with no gap, a path finds each item that had it, with all its life and no more" (
   changes: List<Change>,
@@ -29,11 +24,11 @@ test "with no gap, a path finds each item that had it, with all its life and no 
   (known, _) = timeline.build(server.journal([]), server.snapshot())
   var identities = List<Int>()
   for found in with_path(known, names) {
-    item = owner(server, found.history.item, found.at) else panic("there was no such item")
+    item = server.owner(found.history.item, found.at) else panic("there was no such item")
     identities.push(item.identity)
     for time in 1..=known.snapshot_at {
       expect found.history.span.has(time)
-        == (owner(server, item.number, time)?.identity == item.identity)
+        == (server.owner(item.number, time)?.identity == item.identity)
     }
 
     is_present = server.tree.any(each => each.identity == item.identity)
@@ -55,8 +50,8 @@ test "whatever is lost, two items share a history only if a gap hides all that d
       entries.first_where(each => each.item == earlier.item and each.at > earlier.at) else continue
     found = at(known, earlier.item, earlier.at) else panic("an entry's item has no history")
     is_linked = found.span.has(later.at)
-    is_same = owner(server, earlier.item, earlier.at)?.identity
-      == owner(server, later.item, later.at)?.identity
+    is_same = server.owner(earlier.item, earlier.at)?.identity
+      == server.owner(later.item, later.at)?.identity
     if known.gaps.any(gap => earlier.at < gap.first < later.at) {
       if is_linked {
         expect earlier.place == later.place
@@ -114,7 +109,7 @@ test "whatever is lost, a history has two items only with a warning" (seed: u64)
       found = at(known, item, asked) else panic("an entry's item has no history")
       for time in times.filter(each => found.span.has(each)) {
         expect at(known, item, time) == found
-        if owner(server, item, time)?.identity != owner(server, item, asked)?.identity {
+        if server.owner(item, time)?.identity != server.owner(item, asked)?.identity {
           expect report.crossing_warning(known, found) is not none
         }
       }
@@ -134,13 +129,12 @@ test "whatever is lost, each unmarked path finds the item that had it" (seed: u6
   }
 }
 
-fn timeline_of(entries: [Entry], rows: [(Number, Number, Str)]) -> Timeline {
-  listing = rows.map(((number, parent, name)) => Listed { number, parent, name })
-  timeline.build(entries, Snapshot { last_entry: 9, items: listing }).0
+fn timeline_by_hand(entries: [Entry], rows: [samples.Row]) -> Timeline {
+  timeline.build(entries, samples.snapshot_of(9, rows)).0
 }
 
 test "a history stops at a gap in which a whole tree's numbers may have been reused" {
-  known = timeline_of(
+  known = timeline_by_hand(
     [entry(1, :created, 1, 0, "old"), entry(2, :created, 2, 1, "src")],
     [(1, 0, "new"), (2, 1, "src")],
   )
@@ -152,7 +146,7 @@ test "a history stops at a gap in which a whole tree's numbers may have been reu
 }
 
 test "a folder with no entry of its own is found by a path that its parent's move ended" {
-  known = timeline_of(
+  known = timeline_by_hand(
     [entry(8, :moved_from, 1, 0, "old"), entry(9, :moved_to, 1, 0, "new")],
     [(1, 0, "new"), (2, 1, "src")],
   )
@@ -161,7 +155,7 @@ test "a folder with no entry of its own is found by a path that its parent's mov
 }
 
 test "a history stops at a gap if a folder above is known to be new, though its path is the same" {
-  known = timeline_of(
+  known = timeline_by_hand(
     [
       entry(1, :created, 1, 0, "a"),
       entry(2, :created, 2, 1, "file"),
@@ -182,7 +176,7 @@ test "whatever is lost, a lost trail leads to the item's next sighting" (seed: u
 
       next = entries.first_where(each => each.item == item and each.at > found.span.last)
       seen_at = next?.at else known.snapshot_at
-      if owner(server, item, seen_at) is none or next?.action == :created {
+      if server.owner(item, seen_at) is none or next?.action == :created {
         // Whatever has the number then is known to be another item.
         if lead is some(time) {
           expect time < seen_at and known.route(item, time).parts[0].is_doubtful
@@ -250,7 +244,7 @@ test "however many gaps there are, a life has few more histories than certain st
 }
 
 test "histories that are found together stop at a gap if their folders run in a circle" {
-  known = timeline_of(
+  known = timeline_by_hand(
     [1, 5].flat_map(first => [
       entry(first, :changed, 1, 2, "a"),
       entry(first + 1, :changed, 2, 1, "b"),

@@ -108,6 +108,11 @@ pub fn Server.tree_at(self, time: Int) -> [Item] {
   if @records.get(time - 1) is some(record) { record.tree } else { @tree }
 }
 
+// The item that had this number then.
+pub fn Server.owner(self, number: Number, time: Int) -> Item? {
+  @tree_at(time).first_where(item => item.number == number)
+}
+
 pub data Trial { server: Server, lost: List<u8> }
 
 fn draw_change(edit rng: random.Rng) -> Change {

@@ -141,15 +141,11 @@ fn account_slowly(known: Timeline, folder: History, since: Int) -> Text {
     + if gaps.is_empty() { "" } else { "{gaps.size.with_noun("gap")} may hide other items" }
 }
 
-fn choices(known: Timeline) -> List<History> {
-  drawn.histories(known).keys() + [history.of_root(known.snapshot_at)]
-}
-
 test "an account says of each item what find does" (seed: u64) {
   set_time_limit(120s)
   var rng = random.new(seed)
   for known in drawn.timelines(seed) {
-    for folder in choices(known) {
+    for folder in drawn.choices(known) {
       since = if rng.below(2) == 0 { 0 } else { rng.between(0, known.snapshot_at) }
       expect account_text(known, folder, since) == account_slowly(known, folder, since)
     }
@@ -162,10 +158,10 @@ test "an excerpt has the same account of its folder, and of whatever was always 
   set_time_limit(120s)
   var rng = random.new(seed)
   for known in drawn.timelines(seed) {
-    for folder in choices(known) {
+    for folder in drawn.choices(known) {
       small = excerpt.of_folder(known, folder)
       expect excerpt.has_all_events(small, folder)
-      for chosen in choices(known).filter(each => excerpt.has_all_events(small, each)) {
+      for chosen in drawn.choices(known).filter(each => excerpt.has_all_events(small, each)) {
         since = if rng.below(2) == 0 { 0 } else { rng.between(0, known.snapshot_at) }
         expect account_text(small, chosen, since) == account_text(known, chosen, since)
         expect account_text(small, chosen, since, base: chosen)
@@ -203,7 +199,7 @@ test "--relative changes nothing in an account but the folder's own path" (seed:
   set_time_limit(120s)
   var rng = random.new(seed)
   for known in drawn.timelines(seed) {
-    for folder in choices(known) {
+    for folder in drawn.choices(known) {
       since = if rng.below(2) == 0 { 0 } else { rng.between(0, known.snapshot_at) }
       held = account.of_folder(known, folder, since)
       var expected = account_fields(known, held, none)
@@ -226,7 +222,7 @@ test "whatever is lost, an unmarked relative path leads from the folder to the i
   set_time_limit(120s)
   for Trial { server, lost } in model.trials(seed) {
     (known, _) = timeline.build(server.journal(lost), server.snapshot())
-    for folder in choices(known) {
+    for folder in drawn.choices(known) {
       for row in account.of_folder(known, folder, 0).rows {
         for at in [row.at, row.outcome_at] {
           path = path_from(known, folder, row.followed.item, at)

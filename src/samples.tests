@@ -2,9 +2,20 @@
 import crc
 import ./items { Number, Place, Time }
 import ./journal { Action, Entry }
+import ./snapshot { Listed, Snapshot }
 
 pub fn entry(at: Time, action: Action, item: Number, parent: Number, name: Str) -> Entry {
   Entry { at, action, item, place: Place { parent, name } }
+}
+
+// An item's number, its parent's and its name.
+pub type Row = (Number, Number, Str)
+
+pub fn snapshot_of(last_entry: Time, rows: [Row]) -> Snapshot {
+  Snapshot {
+    last_entry,
+    items: rows.map(((number, parent, name)) => Listed { number, parent, name }),
+  }
 }
 
 pub fn journal_file(entries: [Entry]) -> List<u8> {

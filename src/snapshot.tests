@@ -1,7 +1,6 @@
-fn file_of(rows: [(Number, Number, Str)]) -> Text {
-  listing = rows.map(((number, parent, name)) => Listed { number, parent, name })
-  json.encode(Snapshot { last_entry: 9, items: listing })
-}
+import ./samples
+
+fn file_of(rows: [samples.Row]) -> Text { json.encode(samples.snapshot_of(9, rows)) }
 
 test "a child may be listed before its parent" {
   found = decode(

@@ -1,16 +1,16 @@
 import ./model { Change }
 
-fn timeline_of(changes: [Change], lost: [u8]) -> Timeline {
+fn timeline_after(changes: [Change], lost: [u8]) -> Timeline {
   server = model.run(changes)
   timeline.build(server.journal(lost), server.snapshot()).0
 }
 
 fn sample_file() -> List<u8> {
-  encode(timeline_of([:create_deep(:a), :create_deep(:b), :change(0), :move(1, 0, :c)], [2]))
+  encode(timeline_after([:create_deep(:a), :create_deep(:b), :change(0), :move(1, 0, :c)], [2]))
 }
 
 test "a standalone journal reads back" (changes: List<Change>, lost: List<u8>) {
-  known = timeline_of(changes, lost)
+  known = timeline_after(changes, lost)
   expect decode(encode(known)) == known
 }
 

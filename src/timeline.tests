@@ -89,7 +89,7 @@ test "whatever is lost, a number isn't guessed at in a stretch that has an entry
         })
 
         if not is_settled { continue }
-        truth = server.tree_at(at).first_where(each => each.number == item)
+        truth = server.owner(item, at)
         stay = timeline.stay_at(item, at)
         expect stay?.place == truth.map(each => Place { parent: each.parent, name: each.name })
         expect stay?.is_guess != true
