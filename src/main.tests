@@ -1,28 +1,61 @@
-// These tests run the real main on a simulated machine, which starts with README.md's example.
+// These tests run the real main on a simulated machine. The journal is the file j, and the snapshot
+// is s.
 import server/scenarios {
   CommandResult, check_all_or_nothing, check_concurrent, read_file_bytes, run_command, write_file,
 }
 import json
 import random
 import ./items { Number, Time }
+import ./journal { Entry }
 import ./model { Trial }
-import ./samples { entry, journal_file }
+import ./samples { Row, entry, journal_file, snapshot_of }
+import ./snapshot { Snapshot }
 
 const example_journal: [u8] = embed "../examples/server.journal"
 const example_snapshot: [u8] = embed "../examples/snapshot.json"
 
-fn with_example(scene: fn()) {
-  scenarios.run(main, autostart: false, () => {
-    write_file("j", example_journal)
+fn with_no_files(scene: fn()) { scenarios.run(main, autostart: false, () => scene()) }
+
+// For a test that writes a journal of its own, which ends by entry 12.
+fn with_example_snapshot(scene: fn()) {
+  with_no_files(() => {
     write_file("s", example_snapshot)
     scene()
   })
+}
+
+// README.md's example.
+fn with_example(scene: fn()) {
+  with_example_snapshot(() => {
+    write_file("j", example_journal)
+    scene()
+  })
+}
+
+fn write_journal(entries: [Entry]) { write_file("j", journal_file(entries)) }
+
+fn write_snapshot(latest: Snapshot) { write_file("s", json.encode(latest)) }
+
+fn write_server(entries: [Entry], last_entry: Time, rows: [Row]) {
+  write_journal(entries)
+  write_snapshot(snapshot_of(last_entry, rows))
 }
 
 fn prints(lines: Str) -> CommandResult { CommandResult { stdout: "{lines}\n" } }
 
 fn refuses(exit_code: u8, message: Str) -> CommandResult {
   CommandResult { exit_code, stderr: "pathfinder: {message}\n" }
+}
+
+fn crossing_warning(item: Number) -> Text {
+  "pathfinder: #{item} is followed across a gap, in which it may have been replaced\n"
+}
+
+// The account of these numbers and paths, if nothing has happened and the snapshot counts as
+// entry 6.
+fn all_inside(rows: [(Number, Text)]) -> Text {
+  rows.map(((number, path)) => "inside\t{number}@6\t{path}\tnow\t{path}\n").join("")
+    + "{rows.size.with_noun("item")}: {rows.size} inside, 0 moved, 0 deleted, 0 lost; 0 doubtful\n"
 }
 
 test "events prints each path as it was at the time" with scenarios {
@@ -42,7 +75,7 @@ test "events prints each path as it was at the time" with scenarios {
 }
 
 test "damage is reported, and leaves a gap" with scenarios {
-  with_example(() => {
+  with_example_snapshot(() => {
     file = journal_file([entry(11, :changed, 8, 9, "a"), entry(12, :deleted, 8, 9, "a")])
     write_file("j", file[..file.size - 1])
     expect run_command("events j -s s") == CommandResult {
@@ -54,11 +87,8 @@ test "damage is reported, and leaves a gap" with scenarios {
 }
 
 test "a snapshot that contradicts the journal is reported, and marked" with scenarios {
-  with_example(() => {
-    write_file("j", journal_file([
-      entry(11, :changed, 2, 0, "Attic"),
-      entry(12, :deleted, 8, 2, "a"),
-    ]))
+  with_example_snapshot(() => {
+    write_journal([entry(11, :changed, 2, 0, "Attic"), entry(12, :deleted, 8, 2, "a")])
     expect run_command("events j -s s") == CommandResult {
       exit_code: 1,
       stdout: "11      changed     #2       /Attic\n12      deleted     #8       #2?/a\n",
@@ -71,10 +101,10 @@ test "input that can't be used is refused" with scenarios {
   with_example(() => {
     expect run_command("events x -s s") == refuses(2, "x: no such file or folder")
     expect run_command("events s -s s") == refuses(2, "s: this isn't a change journal")
-    write_file("s", `{"last_entry":11,"items":[]}`)
+    write_snapshot(snapshot_of(11, []))
     expect run_command("events j -s s")
       == refuses(2, "s: the snapshot was taken at entry 11, but the journal goes on to 12")
-    write_file("s", `{"last_entry":12,"items":[{"number":1,"parent":0,"name":""}]}`)
+    write_snapshot(snapshot_of(12, [(1, 0, "")]))
     expect run_command("events j -s s") == refuses(2, "s: item 1 has an invalid name")
   })
 }
@@ -83,7 +113,7 @@ test "find says where an item went" with scenarios {
   with_example(() => {
     expect run_command("find j /Projects/Apollo -s s") == CommandResult {
       stdout: "3@6 /Projects/Apollo\n  now at /Archive/Apollo 2026\n",
-      stderr: apollo_warning,
+      stderr: crossing_warning(3),
     }
 
     expect run_command("find j /Projects/Apollo/budget.xls -s s") == prints(
@@ -104,8 +134,8 @@ test "find gives a lead when a gap hides what happened" with scenarios {
       trail lost after entry 1 at /Payroll
       same number, but perhaps another item: 2@13 /Archive
     """
-  with_example(() => {
-    write_file("j", journal_file([entry(1, :created, 2, 0, "Payroll")]))
+  with_example_snapshot(() => {
+    write_journal([entry(1, :created, 2, 0, "Payroll")])
     expect run_command("find j /Payroll -s s") == prints(expected)
   })
 }
@@ -121,14 +151,11 @@ const apollo_events = """
   10      deleted     #5       /Archive/Apollo 2026/budget.xls
   """
 
-const apollo_warning =
-  "pathfinder: #3 is followed across a gap, in which it may have been replaced\n"
-
 test "a folder's events follow it through a move, by either path or its id" with scenarios {
   folder = each("/Projects/Apollo", "'/Archive/Apollo 2026'", "3@1")
   with_example(() => {
     expect run_command("events j -s s --folder {folder}")
-      == CommandResult { stdout: "{apollo_events}\n", stderr: apollo_warning }
+      == CommandResult { stdout: "{apollo_events}\n", stderr: crossing_warning(3) }
   })
 }
 
@@ -151,12 +178,9 @@ test "a path that two items had has to be narrowed to one" with scenarios {
     2@12 /Archive
       now at /Archive
     """
-  with_example(() => {
-    write_file("j", journal_file([
-      entry(11, :deleted, 2, 0, "Archive"),
-      entry(12, :created, 2, 0, "Archive"),
-    ]))
-    write_file("s", `{"last_entry":12,"items":[{"number":2,"parent":0,"name":"Archive"}]}`)
+  with_no_files(() => {
+    entries = [entry(11, :deleted, 2, 0, "Archive"), entry(12, :created, 2, 0, "Archive")]
+    write_server(entries, 12, [(2, 0, "Archive")])
     expect run_command("events j -s s -f /Archive") == refuses(3, expected)
     expect run_command("events j -s s -f 2@11") == prints("11      deleted     #2       /Archive")
   })
@@ -165,9 +189,9 @@ test "a path that two items had has to be narrowed to one" with scenarios {
 test "a standalone journal works with every command, and needs no snapshot" with scenarios {
   with_example(() => {
     expect run_command("extract j /Projects/Apollo -s s -o apollo")
-      == CommandResult { stdout: "wrote 7 events to apollo\n", stderr: apollo_warning }
+      == CommandResult { stdout: "wrote 7 events to apollo\n", stderr: crossing_warning(3) }
     expect run_command("events apollo")
-      == CommandResult { stdout: "{apollo_events}\n", stderr: apollo_warning }
+      == CommandResult { stdout: "{apollo_events}\n", stderr: crossing_warning(3) }
     expect read_file_bytes("apollo") is some(saved) and not saved.contains("Gemini")
 
     plan = "/Projects/Apollo/plan.txt"
@@ -206,11 +230,8 @@ test "two commands at once act as if one ran after the other" with scenarios {
 
 test "a history that a gap cuts short says so, and has nothing from the other side" with scenarios {
   gap = "gap     entries 2 to 11 are missing\n"
-  with_example(() => {
-    write_file("j", journal_file([
-      entry(1, :created, 2, 0, "Payroll"),
-      entry(12, :changed, 2, 0, "Archive"),
-    ]))
+  with_example_snapshot(() => {
+    write_journal([entry(1, :created, 2, 0, "Payroll"), entry(12, :changed, 2, 0, "Archive")])
     expect run_command("events j -s s -f /Payroll") == CommandResult {
       stdout: "1       created     #2       /Payroll\n{gap}",
       stderr: "pathfinder: #2 can't be followed past entry 1\n",
@@ -226,10 +247,9 @@ test "a history that a gap cuts short says so, and has nothing from the other si
 test "every command says when it takes a history across a gap" with scenarios {
   wanted = each("4@1", "4@9", "/r")
   command = each("find j {wanted}", "events j -f {wanted}", "extract j {wanted} -o out")
-  warning = "pathfinder: #4 is followed across a gap, in which it may have been replaced\n"
-  with_example(() => {
-    write_file("j", journal_file([entry(1, :created, 4, 0, "r"), entry(9, :changed, 4, 0, "r")]))
-    write_file("s", `{"last_entry":9,"items":[{"number":4,"parent":0,"name":"r"}]}`)
+  warning = crossing_warning(4)
+  with_no_files(() => {
+    write_server([entry(1, :created, 4, 0, "r"), entry(9, :changed, 4, 0, "r")], 9, [(4, 0, "r")])
     done = run_command("{command} -s s")
     expect done.exit_code == 0 and done.stderr == warning
 
@@ -240,35 +260,33 @@ test "every command says when it takes a history across a gap" with scenarios {
 
 test "a list of items to choose from says which were followed across a gap" with scenarios {
   expected = """
-    #4 is followed across a gap, in which it may have been replaced
-    pathfinder: 2 items have had that path, so choose one by its id:
+    2 items have had that path, so choose one by its id:
     3@1 /r
       deleted at entry 1 from /r
     4@10 /r
       now at /r
     """
-  with_example(() => {
-    write_file("j", journal_file([entry(1, :deleted, 3, 0, "r"), entry(2, :created, 4, 0, "r")]))
-    write_file("s", `{"last_entry":9,"items":[{"number":4,"parent":0,"name":"r"}]}`)
-    expect run_command("events j -s s -f /r") == refuses(3, expected)
+  with_no_files(() => {
+    write_server([entry(1, :deleted, 3, 0, "r"), entry(2, :created, 4, 0, "r")], 9, [(4, 0, "r")])
+    expect run_command("events j -s s -f /r")
+      == CommandResult { exit_code: 3, stderr: "{crossing_warning(4)}pathfinder: {expected}\n" }
   })
 }
 
 test "a standalone journal follows an item that has left the folder" with scenarios {
-  (action, plan_row, fate) = each(
-    (journal.Action.changed, `,{"number":3,"parent":2,"name":"plan"}`, "now at"),
-    (journal.Action.deleted, "", "deleted at entry 5 from"),
-  )
-  folders = `{"number":1,"parent":0,"name":"Apollo"},{"number":2,"parent":0,"name":"Users"}`
-  with_example(() => {
-    write_file("j", journal_file([
+  (action, fate) =
+    each((journal.Action.changed, "now at"), (journal.Action.deleted, "deleted at entry 5 from"))
+  var rows: List<Row> = [(1, 0, "Apollo"), (2, 0, "Users")]
+  if action == :changed { rows.push((3, 2, "plan")) }
+  with_no_files(() => {
+    entries = [
       entry(1, :moved_from, 3, 1, "plan"),
       entry(2, :moved_to, 3, 2, "plan"),
       entry(3, :moved_from, 2, 0, "Home"),
       entry(4, :moved_to, 2, 0, "Users"),
       entry(5, action, 3, 2, "plan"),
-    ]))
-    write_file("s", "\{\"last_entry\":5,\"items\":[{folders}{plan_row}]}")
+    ]
+    write_server(entries, 5, rows)
     expect run_command("extract j /Apollo -s s -o apollo") == prints("wrote 2 events to apollo")
     expect run_command("find apollo /Apollo/plan")
       == prints("3@1 /Apollo/plan\n  {fate} /Users/plan")
@@ -280,14 +298,14 @@ test "a standalone journal follows an item that has left the folder" with scenar
 const first_version: [u8] = embed "../examples/first-version.journal"
 
 test "a standalone journal from the first version can still be read" with scenarios {
-  with_example(() => {
+  with_no_files(() => {
     write_file("old", first_version)
     expect run_command("events old") == prints(apollo_events)
 
     lack = "pathfinder: this standalone journal may lack events of #3, "
       + "since it's too old to say which folder it's for"
     expect run_command("events old -f /Projects/Apollo")
-      == CommandResult { stdout: "{apollo_events}\n", stderr: "{apollo_warning}{lack}\n" }
+      == CommandResult { stdout: "{apollo_events}\n", stderr: "{crossing_warning(3)}{lack}\n" }
     expect run_command("extract old /Projects/Apollo -o out").exit_code == 2
   })
 }
@@ -297,30 +315,30 @@ const uncounted: [u8] = embed "../examples/uncounted.journal"
 
 test "a standalone journal that names its folder but counts no flaws can still be read"
     with scenarios {
-  with_example(() => {
+  with_no_files(() => {
     write_file("old", uncounted)
     expect run_command("extract old /Projects/Apollo -o new").exit_code == 0
     expect run_command("events {each("old", "new")}")
-      == CommandResult { stdout: "{apollo_events}\n", stderr: apollo_warning }
+      == CommandResult { stdout: "{apollo_events}\n", stderr: crossing_warning(3) }
   })
 }
 
 test "a standalone journal whose folder is forged to outlast the snapshot doesn't crash events"
     with scenarios {
   folder = History { item: 3, span: items.Span { first: 0, last: items.sequence_limit } }
-  with_example(() => {
+  with_no_files(() => {
     write_file("forged", standalone.encode(Timeline { ..standalone.decode(uncounted), folder }))
     expect run_command("events forged")
-      == CommandResult { stdout: "{apollo_events}\n", stderr: apollo_warning }
+      == CommandResult { stdout: "{apollo_events}\n", stderr: crossing_warning(3) }
   })
 }
 
 test "a folder that's moved from inside its own child is reported, and marked" with scenarios {
-  with_example(() => {
-    write_file("j", journal_file([
+  with_example_snapshot(() => {
+    write_journal([
       entry(11, :moved_from, 1, 5, "Projects"),
       entry(12, :moved_to, 1, 0, "Projects"),
-    ]))
+    ])
     expect run_command("events j -s s") == CommandResult {
       exit_code: 1,
       stdout: "11      moved-from  #1       #1?/Gemini/Projects\n12      moved-to    #1       /Projects\n",
@@ -330,22 +348,22 @@ test "a folder that's moved from inside its own child is reported, and marked" w
 }
 
 test "half of a move is reported, unless a gap may hide the rest" with scenarios {
-  with_example(() => {
+  with_example_snapshot(() => {
     other = entry(12, :changed, 2, 0, "Archive")
-    write_file("j", journal_file([entry(11, :moved_from, 1, 0, "Projects"), other]))
+    write_journal([entry(11, :moved_from, 1, 0, "Projects"), other])
     done = run_command("events j -s s")
     expect done.exit_code == 1
     expect done.stderr
       == "pathfinder: entry 11 is only half of a move of #1, and no gap explains that\n"
 
-    write_file("j", journal_file([entry(10, :moved_from, 1, 0, "Projects"), other]))
+    write_journal([entry(10, :moved_from, 1, 0, "Projects"), other])
     expect run_command("events j -s s").exit_code == 0
   })
 }
 
 test "an entry whose parent never existed is reported, and marked" with scenarios {
-  with_example(() => {
-    write_file("j", journal_file([entry(12, :deleted, 8, 9, "a")]))
+  with_example_snapshot(() => {
+    write_journal([entry(12, :deleted, 8, 9, "a")])
     expect run_command("events j -s s") == CommandResult {
       exit_code: 1,
       stdout: "12      deleted     #8       #9?/a\n",
@@ -364,18 +382,15 @@ test "a file whose folder was deleted isn't put in the next owner of that number
     """
   stderr =
     "pathfinder: #2 would have been inside #1 at entry 3, when that was empty or didn't exist\n"
-  with_example(() => {
-    write_file("j", journal_file([
+  with_no_files(() => {
+    entries = [
       entry(1, :created, 1, 0, "old"),
       entry(2, :created, 2, 1, "file"),
       entry(3, :deleted, 1, 0, "old"),
       entry(4, :created, 1, 0, "new"),
       entry(5, :changed, 2, 1, "file"),
-    ]))
-    write_file(
-      "s",
-      `{"last_entry":5,"items":[{"number":1,"parent":0,"name":"new"},{"number":2,"parent":1,"name":"file"}]}`,
-    )
+    ]
+    write_server(entries, 5, [(1, 0, "new"), (2, 1, "file")])
     expect run_command("events j -s s")
       == CommandResult { exit_code: 1, stdout: "{lines}\n", stderr }
     expect run_command("events j -s s -f /new").stdout == "4       created     #1       /new\n"
@@ -392,8 +407,8 @@ test "a file whose folder was deleted isn't put in the next owner of that number
 }
 
 test "a standalone journal names what only the snapshot has in the folder" with scenarios {
-  with_example(() => {
-    write_file("j", journal_file([]))
+  with_example_snapshot(() => {
+    write_journal([])
     expect run_command("extract j /Archive -s s -o out") == prints("wrote 0 events to out")
     expect run_command("find out 4@13")
       == prints("4@13 /Archive/Apollo 2026/plan.txt\n  now at /Archive/Apollo 2026/plan.txt")
@@ -403,12 +418,9 @@ test "a standalone journal names what only the snapshot has in the folder" with 
 
 test "an item that's created just after a gap has no tie to its number's last owner"
     with scenarios {
-  with_example(() => {
-    write_file("j", journal_file([
-      entry(1, :created, 2, 0, "Archive"),
-      entry(12, :created, 2, 0, "Archive"),
-    ]))
-    write_file("s", `{"last_entry":12,"items":[{"number":2,"parent":0,"name":"Archive"}]}`)
+  with_no_files(() => {
+    entries = [entry(1, :created, 2, 0, "Archive"), entry(12, :created, 2, 0, "Archive")]
+    write_server(entries, 12, [(2, 0, "Archive")])
     expect run_command("find j 2@1 -s s")
       == prints("2@1 /Archive\n  trail lost after entry 1 at /Archive")
     expect run_command("events j -s s -f 2@12")
@@ -420,7 +432,7 @@ test "a standalone journal doesn't pass off part of a folder's events as all" wi
   lack = "this standalone journal may lack events of #1, which wasn't always inside its folder"
   with_example(() => {
     expect run_command("extract j /Projects/Gemini -s s -o gemini").exit_code == 0
-    crossing = "pathfinder: #1 is followed across a gap, in which it may have been replaced\n"
+    crossing = crossing_warning(1)
     expect run_command("events gemini -f /Projects") == CommandResult {
       stdout: run_command("events gemini").stdout,
       stderr: "{crossing}pathfinder: {lack}\n",
@@ -450,9 +462,9 @@ test "whatever is chosen in a standalone journal, it gives all of its events or 
   Trial { server, lost } = model.trials(seed)[0]
   records = server.kept(lost)
   folder = records.get(Int(seed % 8)) else return
-  with_example(() => {
-    write_file("j", journal_file(server.journal(lost)))
-    write_file("s", json.encode(server.snapshot()))
+  with_no_files(() => {
+    write_journal(server.journal(lost))
+    write_snapshot(server.snapshot())
     expect run_command("extract j {folder.id()} -s s -o small").exit_code == 0
     for index, record in records {
       ours = run_command("events small -f {record.id()}")
@@ -474,16 +486,13 @@ test "whatever is chosen in a standalone journal, it gives all of its events or 
 }
 
 test "an item isn't guessed to have existed while its number was unused" with scenarios {
-  with_example(() => {
-    write_file("j", journal_file([
+  with_no_files(() => {
+    entries = [
       entry(1, :deleted, 3, 0, "old"),
       entry(2, :moved_from, 1, 0, "A"),
       entry(3, :moved_to, 1, 0, "B"),
-    ]))
-    write_file(
-      "s",
-      `{"last_entry":9,"items":[{"number":1,"parent":0,"name":"B"},{"number":3,"parent":1,"name":"new"}]}`,
-    )
+    ]
+    write_server(entries, 9, [(1, 0, "B"), (3, 1, "new")])
     wanted = each("/A/new", "3@2")
     expect run_command("find j {wanted} -s s") == refuses(3, "nothing is known as {wanted}")
     expect run_command("events j -s s -f /B/new") == CommandResult {
@@ -494,12 +503,12 @@ test "an item isn't guessed to have existed while its number was unused" with sc
 }
 
 test "find gives its lead even if other gaps come before the number is seen again" with scenarios {
-  with_example(() => {
-    write_file("j", journal_file([
+  with_example_snapshot(() => {
+    write_journal([
       entry(1, :created, 2, 0, "Payroll"),
       entry(2, :created, 3, 2, "Apollo 2026"),
       entry(7, :changed, 1, 0, "Projects"),
-    ]))
+    ])
     lead = "  same number, but perhaps another item:"
     expect run_command("find j /Payroll -s s")
       == prints("2@1 /Payroll\n  trail lost after entry 2 at /Payroll\n{lead} 2@13 /Archive")
@@ -508,12 +517,12 @@ test "find gives its lead even if other gaps come before the number is seen agai
 }
 
 test "a standalone journal gives no lead past an owner that it leaves out" with scenarios {
-  with_example(() => {
-    write_file("j", journal_file([
+  with_example_snapshot(() => {
+    write_journal([
       entry(1, :created, 4, 2, "old"),
       entry(5, :deleted, 4, 1, "elsewhere"),
       entry(12, :changed, 4, 3, "plan.txt"),
-    ]))
+    ])
     lost = "4@1 /Archive?/old\n  trail lost after entry 1 at /Archive?/old"
     expect run_command("find j 4@1 -s s")
       == prints("{lost}\n  same number, but perhaps another item: 4@5 /Projects?/elsewhere")
@@ -522,15 +531,8 @@ test "a standalone journal gives no lead past an owner that it leaves out" with 
   })
 }
 
-// Each of the snapshot's rows is a number, its parent and its name.
-fn write_server(entries: [journal.Entry], last_entry: Time, rows: [(Number, Number, Str)]) {
-  listing = rows.map(((number, parent, name)) => snapshot.Listed { number, parent, name })
-  write_file("j", journal_file(entries))
-  write_file("s", json.encode(snapshot.Snapshot { last_entry, items: listing }))
-}
-
 test "a standalone journal says that the server's had contradictions" with scenarios {
-  with_example(() => {
+  with_no_files(() => {
     entries = [entry(1, :changed, 2, 1, "f"), entry(2, :created, 4, 1, "g")]
     write_server(entries, 2, [(1, 0, "Other"), (2, 1, "zzz")])
     expect run_command("extract j /Other -s s -o x").exit_code == 1
@@ -547,7 +549,7 @@ test "a standalone journal says that the server's was damaged, and so does one t
   stderr = "pathfinder: the server's journal had 7 damaged bytes\n"
   flawed = CommandResult { exit_code: 1, stderr }
   plan = "3@6 /Apollo/Sub/plan\n  now at /Apollo/Sub/plan\n"
-  with_example(() => {
+  with_no_files(() => {
     write_server([], 5, [(1, 0, "Apollo"), (2, 1, "Sub"), (3, 2, "plan")])
     expect run_command("extract j /Apollo -s s -o sound") == prints("wrote 0 events to sound")
     expect run_command("find sound /Apollo/Sub/plan") == CommandResult { stdout: plan }
@@ -586,12 +588,12 @@ test "whatever was wrong with the server's journal, each command on a standalone
   chosen = rng.choice(entries) else return
   folder = "{chosen.item}@{chosen.at}"
   (leading, trailing) = (rng.below(2), rng.below(3))
-  with_example(() => {
+  with_no_files(() => {
     var file = journal_file(entries)
     for _ in 0..leading { file.insert("CHGJRNL1".size, 0) }
     file.grow_by(trailing, 0)
     write_file("j", file)
-    write_file("s", json.encode(trial.server.snapshot()))
+    write_snapshot(trial.server.snapshot())
     source = run_command("events j -s s")
     contradictions = source.stderr.lines().count(line => not line.contains("skipped"))
     flaws =
@@ -619,13 +621,13 @@ test "whatever was wrong with the server's journal, each command on a standalone
 }
 
 test "a standalone journal's events come with the warnings about its folder" with scenarios {
-  warning = "pathfinder: #1 is followed across a gap, in which it may have been replaced\n"
+  warning = crossing_warning(1)
   lines = """
     1       changed     #2       /Public?/salaries
     gap     entries 2 to 8 are missing
     9       created     #3       /Public/menu
     """
-  with_example(() => {
+  with_no_files(() => {
     entries = [entry(1, :changed, 2, 1, "salaries"), entry(9, :created, 3, 1, "menu")]
     write_server(entries, 9, [(1, 0, "Public"), (3, 1, "menu")])
     expect run_command("extract j /Public -s s -o x").stderr == warning
@@ -643,9 +645,9 @@ test "whatever is lost, a standalone journal's events come with each warning tha
   var rng = random.new(seed)
   trial = model.trials(seed).first_where(each => not each.lost.is_empty()) else return
   entries = trial.true_or_falsified_journal(edit rng)
-  with_example(() => {
-    write_file("j", journal_file(entries))
-    write_file("s", json.encode(trial.server.snapshot()))
+  with_no_files(() => {
+    write_journal(entries)
+    write_snapshot(trial.server.snapshot())
     for chosen in entries {
       id = "{chosen.item}@{chosen.at}"
       extracted = run_command("extract j {id} -s s -o out{chosen.at}")
@@ -659,14 +661,9 @@ test "whatever is lost, a standalone journal's events come with each warning tha
 
 test "a standalone journal knows a file that left with its subfolder, but not one made since"
     with scenarios {
-  with_example(() => {
+  with_no_files(() => {
     moves = [entry(1, :moved_from, 2, 1, "Sub"), entry(2, :moved_to, 2, 4, "Sub")]
-    rows: List<(Number, Number, Str)> = [
-      (1, 0, "Apollo"),
-      (4, 0, "Archive"),
-      (2, 4, "Sub"),
-      (3, 2, "plan"),
-    ]
+    rows: List<Row> = [(1, 0, "Apollo"), (4, 0, "Archive"), (2, 4, "Sub"), (3, 2, "plan")]
     if each(false, true) {
       write_server(moves + [entry(3, :created, 5, 2, "secret")], 3, rows + [(5, 2, "secret")])
     } else {
@@ -684,13 +681,13 @@ test "a standalone journal knows a file that left with its subfolder, but not on
 }
 
 test "a lost trail that ends in a guess says when the item was last certain" with scenarios {
-  crossing = "pathfinder: #2 is followed across a gap, in which it may have been replaced\n"
+  crossing = crossing_warning(2)
   lines = """
     2@5 /A?/f?
       trail lost after entry 10 at /A?/f?
       last certain at entry 1 as /A?/f
     """
-  with_example(() => {
+  with_no_files(() => {
     others = [5, 10, 15].map(at => entry(at, :changed, 3, 0, "g"))
     write_server([entry(1, :changed, 2, 1, "f")] + others, 15, [(1, 0, "A"), (3, 0, "g")])
     expected = CommandResult { stdout: "{lines}\n", stderr: crossing }
@@ -708,7 +705,7 @@ test "the last certain entry comes before a lead, and in a list of items to choo
       last certain at entry 1 as /f
       same number, but perhaps another item: 2@9 /h
     """
-  with_example(() => {
+  with_no_files(() => {
     entries = [
       entry(1, :changed, 2, 0, "f"),
       entry(5, :changed, 3, 0, "g"),
@@ -728,7 +725,7 @@ test "an account has what left with a subfolder, and not the next owner of a num
     + "moved\t6@1\t/Apollo/Specs/api\tnow\t/Archive/Specs/api\n"
     + "deleted\t7@1\t/Apollo/Specs/old\t5\t/Archive/Specs/old\n"
   plan = "deleted\t5@3\t/Apollo/plan\t3\t/Apollo/plan\n"
-  with_example(() => {
+  with_no_files(() => {
     entries = [
       entry(1, :moved_from, 4, 2, "Specs"),
       entry(2, :moved_to, 4, 9, "Specs"),
@@ -749,9 +746,9 @@ test "an account has what left with a subfolder, and not the next owner of a num
 const no_items = "0 items: 0 inside, 0 moved, 0 deleted, 0 lost; 0 doubtful"
 
 test "an account marks what crosses a gap, unless that ends before --since" with scenarios {
-  crossing = "pathfinder: #1 is followed across a gap, in which it may have been replaced\n"
+  crossing = crossing_warning(1)
   g = "\t3@11\t/A/g\tnow\t/A/g\n"
-  with_example(() => {
+  with_no_files(() => {
     others = [5, 10].map(at => entry(at, :changed, 3, 1, "g"))
     write_server([entry(1, :changed, 2, 1, "f")] + others, 10, [(1, 0, "A"), (3, 1, "g")])
     expect run_command("account j /A -s s") == CommandResult {
@@ -775,7 +772,7 @@ test "an account marks what crosses a gap, unless that ends before --since" with
 test "a gap before the folder was created doesn't count, though one after it was deleted does"
     with scenarios {
   rows = "moved\t2@7\t/New/f\tnow\t/f\n1 item: 0 inside, 1 moved, 0 deleted, 0 lost; 0 doubtful"
-  with_example(() => {
+  with_no_files(() => {
     entries = [
       entry(1, :changed, 2, 0, "f"),
       entry(4, :created, 1, 0, "New"),
@@ -810,10 +807,6 @@ fn write_projects() {
   ])
 }
 
-fn still_inside(number: Number, name: Str) -> Text {
-  "inside\t{number}@6\t/Projects/Apollo/{name}\tnow\t/Projects/Apollo/{name}\n"
-}
-
 fn apollo_account() -> Text {
   rows: List<(Number, Str)> = [
     (3, "Sub"),
@@ -823,13 +816,12 @@ fn apollo_account() -> Text {
     (10, "Z"),
     (6, `a\u{9}b\u{3f}`),
   ]
-  rows.map(((number, name)) => still_inside(number, name)).join("")
-    + "6 items: 6 inside, 0 moved, 0 deleted, 0 lost; 0 doubtful\n"
+  all_inside(rows.map(((number, name)) => (number, "/Projects/Apollo/{name}")))
 }
 
 test "an account's rows are escaped, and in order of their bytes and then their numbers"
     with scenarios {
-  with_example(() => {
+  with_no_files(() => {
     write_projects()
     expect run_command("account j /Projects/Apollo -s s")
       == CommandResult { stdout: apollo_account() }
@@ -844,11 +836,10 @@ test "an account's rows are escaped, and in order of their bytes and then their 
 }
 
 test "--since is a whole number from 0 up to the snapshot" with scenarios {
-  with_example(() => {
+  with_no_files(() => {
     write_projects()
-    expect run_command("account j 3@6 -s s --since 6") == prints(
-      "{still_inside(4, "Sub/plan")}1 item: 1 inside, 0 moved, 0 deleted, 0 lost; 0 doubtful"
-    )
+    expect run_command("account j 3@6 -s s --since 6")
+      == CommandResult { stdout: all_inside([(4, "/Projects/Apollo/Sub/plan")]) }
     expect run_command("account j {each("/Projects/Apollo", "/Apollo")} -s s --since 7")
       == refuses(2, "--since can't be past the snapshot, which counts as entry 6")
 
@@ -863,7 +854,7 @@ test "a standalone journal gives its folder's account, and refuses one that it m
     with scenarios {
   damage = "pathfinder: the server's journal had 7 damaged bytes\n"
   lack = "pathfinder: this standalone journal may lack events of"
-  with_example(() => {
+  with_no_files(() => {
     write_projects()
     write_file("j", "CHGJRNL1garbage")
     expect run_command("account j /Projects/Apollo -s s") == CommandResult {
@@ -904,7 +895,7 @@ test "--relative shortens the folder's path wherever it was, but no place outsid
     "deleted\t5@1\t./plan\t1\t./plan\n{left}inside\t7@7\t./notes\tnow\t./notes\n"
       + "5 items: 1 inside, 2 moved, 2 deleted, 0 lost; 0 doubtful"
   )
-  with_example(() => {
+  with_no_files(() => {
     entries = [
       entry(1, :deleted, 5, 2, "plan"),
       entry(2, :moved_from, 2, 0, "Apollo"),
@@ -913,7 +904,7 @@ test "--relative shortens the folder's path wherever it was, but no place outsid
       entry(5, :moved_to, 4, 0, "Specs"),
       entry(6, :deleted, 8, 4, "draft"),
     ]
-    rows: List<(Number, Number, Str)> = [
+    rows: List<Row> = [
       (9, 0, "Archive"),
       (2, 9, "Old"),
       (4, 0, "Specs"),
@@ -941,11 +932,6 @@ fn write_nested_apollo() {
   ])
 }
 
-fn all_inside(rows: [(Number, Str)]) -> Text {
-  rows.map(((number, path)) => "inside\t{number}@6\t{path}\tnow\t{path}\n").join("")
-    + "{rows.size.with_noun("item")}: {rows.size} inside, 0 moved, 0 deleted, 0 lost; 0 doubtful\n"
-}
-
 fn nested_apollo_account() -> Text {
   all_inside([
     (8, "./.git"),
@@ -967,7 +953,7 @@ test "--relative works for any folder, with an id and with --since" with scenari
     (3, "./Projects/Apollo/Specs"),
     (4, "./Projects/Apollo/Specs/api"),
   ])
-  with_example(() => {
+  with_no_files(() => {
     write_nested_apollo()
     expect run_command("account j /Projects/Apollo -s s --relative")
       == CommandResult { stdout: nested_apollo_account() }
@@ -980,7 +966,7 @@ test "--relative works for any folder, with an id and with --since" with scenari
 
 test "--relative works on a standalone journal, with its warning and exit code" with scenarios {
   stderr = "pathfinder: the server's journal had 7 damaged bytes\n"
-  with_example(() => {
+  with_no_files(() => {
     write_nested_apollo()
     write_file("j", "CHGJRNL1garbage")
     expect run_command("extract j /Projects/Apollo -s s -o x") == CommandResult {
@@ -1011,7 +997,7 @@ test "--relative takes no value, and only account takes it" with scenarios {
 }
 
 test "--relative doesn't pass off a guess at the folder as certain" with scenarios {
-  with_example(() => {
+  with_no_files(() => {
     // In the gap, #1 may have gone from /Payroll to /Public.
     write_server([entry(1, :deleted, 2, 1, "salaries")], 5, [(1, 0, "Public")])
     totals = "1 item: 0 inside, 0 moved, 1 deleted, 0 lost; 1 doubtful\n"
@@ -1024,7 +1010,7 @@ test "--relative doesn't pass off a guess at the folder as certain" with scenari
 
 test "--relative marks a doubt above the folder, and leaves a lost trail in / alone"
     with scenarios {
-  with_example(() => {
+  with_no_files(() => {
     entries = [entry(1, :deleted, 3, 2, "f"), entry(2, :deleted, 2, 1, "B")]
     row = "deleted\t3@1\t.?/f\t1\t.?/f\n1 item: 0 inside, 0 moved, 1 deleted, 0 lost; 1 doubtful\n"
     write_server(entries, 5, [(1, 0, "A")])
@@ -1040,7 +1026,7 @@ test "--relative marks a doubt above the folder, and leaves a lost trail in / al
 
 test "--relative keeps the full path in another folder that has the same number and name"
     with scenarios {
-  with_example(() => {
+  with_no_files(() => {
     entries = [
       entry(1, :moved_from, 2, 1, "f"),
       entry(2, :moved_to, 2, 0, "f"),
@@ -1057,7 +1043,7 @@ test "--relative keeps the full path in another folder that has the same number 
 }
 
 test "--relative shortens a last certain path from before --since" with scenarios {
-  with_example(() => {
+  with_no_files(() => {
     others = [5, 10].map(at => entry(at, :changed, 1, 0, "A"))
     write_server([entry(1, :changed, 2, 1, "f")] + others, 10, [(1, 0, "A")])
     expect run_command("account j /A -s s --since 5 --relative").stdout
@@ -1074,7 +1060,7 @@ test "a file that's safe in the snapshot isn't also lost, once for each earlier 
     stderr: "pathfinder: 3 gaps may hide other items\n",
   }
 
-  with_example(() => {
+  with_no_files(() => {
     entries = [1, 3, 5].map(at => entry(at, :changed, 1, 0, "log"))
     write_server(entries + [entry(6, :created, 2, 0, "New")], 7, [
       (1, 0, "log"),
@@ -1089,7 +1075,7 @@ test "a file that's safe in the snapshot isn't also lost, once for each earlier 
 }
 
 test "a folder that's renamed in a gap loses only what was seen in it before" with scenarios {
-  with_example(() => {
+  with_no_files(() => {
     entries = [
       entry(1, :changed, 1, 0, "Old"),
       entry(2, :changed, 2, 1, "Sub"),
@@ -1107,7 +1093,7 @@ fn nothing_before(entry: Int) -> Text {
 }
 
 test "--since says that the journal starts later, as the last warning" with scenarios {
-  with_example(() => {
+  with_no_files(() => {
     write_server([entry(500, :deleted, 2, 1, "f")], 500, [(1, 0, "A")])
     whole = prints(
       "deleted\t2@500\t/A/f\t500\t/A/f\n1 item: 0 inside, 0 moved, 1 deleted, 0 lost; 0 doubtful"
@@ -1133,7 +1119,7 @@ test "with no entry, the journal starts at the snapshot, and so do those that ar
   rest = "0 moved, 0 deleted, 0 lost; 0 doubtful"
   stderr = nothing_before(501)
   late = CommandResult { stdout: "{sub}{f}2 items: 2 inside, {rest}\n", stderr }
-  with_example(() => {
+  with_no_files(() => {
     write_server([], 500, [(1, 0, "A"), (2, 1, "Sub"), (3, 2, "f"), (4, 0, "log")])
     expect run_command("account j /A -s s --since 100") == late
     expect run_command("account j /A -s s --since 500 --relative")
@@ -1167,9 +1153,9 @@ test "whatever is lost, an account warns if any entry since --since is missing" 
   end = server.snapshot().time()
   start = entries.first()?.at else end
   folder = rng.choice(entries).map(chosen => "{chosen.item}@{chosen.at}") else "/"
-  with_example(() => {
-    write_file("j", journal_file(entries))
-    write_file("s", json.encode(server.snapshot()))
+  with_no_files(() => {
+    write_journal(entries)
+    write_snapshot(server.snapshot())
     expect run_command("extract j {folder} -s s -o first").exit_code == 0
     expect run_command("extract first {folder} -o second").exit_code == 0
     for since in [0, start - 1, start, rng.between(1, end)] {
@@ -1205,7 +1191,7 @@ test "a standalone journal that doesn't say where the server's starts can still 
 test "a path is given without escapes, and has to match exactly" with scenarios {
   why = `/Projects/why\u{3f}`
   resume = `/Projects/a\u{5c}b/Résumé`
-  with_example(() => {
+  with_no_files(() => {
     write_server([], 5, [
       (1, 0, "Projects"),
       (2, 1, `a\b`),
@@ -1225,7 +1211,7 @@ test "a path is given without escapes, and has to match exactly" with scenarios 
 }
 
 test "extract doesn't replace the snapshot" with scenarios {
-  with_example(() => {
+  with_no_files(() => {
     write_server([], 5, [(1, 0, "Projects")])
     before = read_file_bytes("s")
     expect run_command("extract j /Projects -s s -o s") == refuses(2, "s: it already exists")
@@ -1234,7 +1220,7 @@ test "extract doesn't replace the snapshot" with scenarios {
 }
 
 test "a snapshot whose folders run in a circle is refused" with scenarios {
-  with_example(() => {
+  with_no_files(() => {
     write_server([], 5, [(1, 2, "a"), (2, 1, "b")])
     expect run_command("events j -s s") == refuses(
       2,
@@ -1244,7 +1230,7 @@ test "a snapshot whose folders run in a circle is refused" with scenarios {
 }
 
 test "a server's journal is refused if its first 8 bytes are damaged" with scenarios {
-  with_example(() => {
+  with_no_files(() => {
     write_server([], 5, [(1, 0, "Projects")])
     write_file("j", "XHGJRNL1")
     expect run_command("events j -s s") == refuses(2, "j: this isn't a change journal")
@@ -1252,7 +1238,7 @@ test "a server's journal is refused if its first 8 bytes are damaged" with scena
 }
 
 test "a damaged standalone journal is refused" with scenarios {
-  with_example(() => {
+  with_no_files(() => {
     write_file("x", "FOLDJRN1garbage")
     expect run_command("account x /Projects")
       == refuses(2, "x: this standalone journal is damaged, so extract it again")
