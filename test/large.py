@@ -3,22 +3,17 @@
 
 An argument sets the number of entries.
 """
-import json
-import os
 import random
-import struct
-import subprocess
 import sys
-import time
-import zlib
+
+from harness import CHANGED, CREATED, DELETED, MOVED_FROM, MOVED_TO, run, save_journal, save_snapshot
 
 ENTRY_COUNT = int(sys.argv[1]) if len(sys.argv) > 1 else 200_000
-CREATED, CHANGED, MOVED_FROM, MOVED_TO, DELETED = range(1, 6)
 
 rng = random.Random(1)
 places = {}  # Each item's parent and name.
 folders, files, free_numbers = [0], [], []
-entries = []  # Each entry's bytes, and its item's true path.
+entries = []  # Each entry, and its item's true path.
 
 
 def numbers_up_from(item):
@@ -32,9 +27,7 @@ def path_of(item):
 
 
 def write(action, item):
-    parent, name = places[item]
-    body = struct.pack("<BQQQBH", 0xFE, len(entries), item, parent, action, len(name)) + name.encode()
-    entries.append((body + struct.pack("<I", zlib.crc32(body)), path_of(item)))
+    entries.append(((len(entries), action, item, *places[item]), path_of(item)))
 
 
 def create(kind, parent, name):
@@ -60,18 +53,6 @@ def delete_file():
     free_numbers.append(item)
 
 
-def run(*arguments):
-    start = time.time()
-    done = subprocess.run([os.environ["PROGRAM"], *arguments], stdout=subprocess.PIPE, check=True)
-    print(f"{time.time() - start:.2f} s:", *arguments)
-    return done.stdout.decode().splitlines()
-
-
-def save_journal(name, kept):
-    with open(name, "wb") as file:
-        file.write(b"CHGJRNL1" + b"".join(data for data, _ in kept))
-
-
 def paths_in(lines):
     return [line.split(maxsplit=3)[3] for line in lines if not line.startswith("gap")]
 
@@ -90,31 +71,28 @@ while len(entries) < ENTRY_COUNT:
     else:
         write(CHANGED, rng.choice(files))
 
-with open("snapshot", "w") as file:
-    items = [{"number": item, "parent": parent, "name": name} for item, (parent, name) in places.items()]
-    json.dump({"last_entry": len(entries) - 1, "items": items}, file)
-
-save_journal("whole", entries)
-assert paths_in(run("events", "whole", "-s", "snapshot")) == [path for _, path in entries]
-assert run("find", "whole", "/Projects", "-s", "snapshot")[1] == f"  now at {path_of(1)}"
+save_snapshot("snapshot", len(entries) - 1, [(item, *place) for item, place in places.items()])
+save_journal("whole", [entry for entry, _ in entries])
+assert paths_in(run("events", "whole", "-s", "snapshot").lines()) == [path for _, path in entries]
+assert run("find", "whole", "/Projects", "-s", "snapshot").lines()[1] == f"  now at {path_of(1)}"
 
 kept = entries[:1] + [entry for entry in entries[1:] if rng.random() > 0.0001]
-save_journal("gaps", kept)
-lines = run("events", "gaps", "-s", "snapshot")
+save_journal("gaps", [entry for entry, _ in kept])
+lines = run("events", "gaps", "-s", "snapshot").lines()
 for shown, (_, truth) in zip(paths_in(lines), kept, strict=True):
     _, mark, unmarked = shown.rpartition("?")
     assert (unmarked and truth.endswith(unmarked)) if mark else shown == truth, (shown, truth)
 
 run("extract", "gaps", "1@0", "-s", "snapshot", "-o", "folder")
-standalone = run("events", "folder")
-assert standalone == run("events", "gaps", "-s", "snapshot", "-f", "1@0")
+standalone = run("events", "folder").lines()
+assert standalone == run("events", "gaps", "-s", "snapshot", "-f", "1@0").lines()
 assert paths_in(standalone) and set(standalone) <= set(lines)
 
 run("extract", "gaps", "/", "-s", "snapshot", "-o", "everything")
-assert run("events", "everything") == lines
+assert run("events", "everything").lines() == lines
 
-*rows, _ = run("account", "whole", "/", "-s", "snapshot")
+*rows, _ = run("account", "whole", "/", "-s", "snapshot").lines()
 present = [row.split("\t")[4] for row in rows if row.startswith("inside\t")]
 assert present == sorted(path_of(item) for item in places)
-assert len(rows) == sum(data[25] == CREATED for data, _ in entries)
-assert run("account", "folder", "1@0") == run("account", "gaps", "1@0", "-s", "snapshot")
+assert len(rows) == sum(action == CREATED for (_, action, *_), _ in entries)
+assert run("account", "folder", "1@0").lines() == run("account", "gaps", "1@0", "-s", "snapshot").lines()

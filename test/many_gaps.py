@@ -1,45 +1,19 @@
 #!/usr/bin/env python3
 """Checks that a large answer takes about as long with thousands of gaps as with ten."""
-import json
-import os
-import struct
-import subprocess
-import zlib
-
-CREATED, CHANGED, MOVED_FROM, MOVED_TO, DELETED = range(1, 6)
-
-
-def encode(sequence, action, item, parent, name):
-    body = struct.pack("<BQQQBH", 0xFE, sequence, item, parent, action, len(name)) + name.encode()
-    return body + struct.pack("<I", zlib.crc32(body))
+from harness import CHANGED, CREATED, DELETED, MOVED_FROM, MOVED_TO, run, save_journal, save_snapshot
 
 
 def save(name, entries, last_entry, rows):
-    with open(f"{name}.journal", "wb") as file:
-        file.write(b"CHGJRNL1" + b"".join(encode(*entry) for entry in entries))
-
-    items = [{"number": number, "parent": parent, "name": name} for number, parent, name in rows]
-    with open(f"{name}.json", "w") as file:
-        file.write(json.dumps({"last_entry": last_entry, "items": items}))
+    save_journal(f"{name}.journal", entries)
+    save_snapshot(f"{name}.json", last_entry, rows)
 
 
-def run(name, command, *arguments):
-    """Returns the lines of the output, and the processor time that it took."""
-    line = [os.environ["PROGRAM"], command, f"{name}.journal", *arguments, "-s", f"{name}.json"]
-    before = os.times()
-    done = subprocess.run(line, capture_output=True, text=True, check=True, timeout=60)
-    after = os.times()
-    seconds = after.children_user + after.children_system - before.children_user - before.children_system
-    print(f"{seconds:.2f} s:", *line[1:])
-    return done.stdout.splitlines(), seconds
-
-
-def run_both(*arguments):
+def run_both(command, *arguments):
     """Returns the output with many gaps, once it's known to have come about as fast as with few."""
-    _, few_seconds = run("few", *arguments)
-    lines, seconds = run("many", *arguments)
-    assert seconds < 4 * few_seconds + 1, "gaps shouldn't multiply the time"
-    return lines
+    few = run(command, "few.journal", *arguments, "-s", "few.json", timeout=60)
+    many = run(command, "many.journal", *arguments, "-s", "many.json", timeout=60)
+    assert many.seconds < 4 * few.seconds + 1, "gaps shouldn't multiply the time"
+    return many.lines()
 
 
 def files_in(folder, file_count, subfolder_count):
