@@ -5,7 +5,8 @@ another item once it's deleted. Number 0 is the root folder, which never changes
 isn't empty, `.` or `..`, and has no `/` or NUL.
 
 ## The server's journal
-The file begins with the 8 bytes `CHGJRNL1`, and entries follow. Numbers are little-endian.
+The file begins with the 8 bytes `CHGJRNL1`, and entries follow. If those 8 bytes are damaged, the whole
+file is refused, though damage anywhere else is skipped. Numbers are little-endian.
 
 | Bytes | Field |
 |-|-|
@@ -27,7 +28,8 @@ A journal may start at any sequence number. Numbers that are skipped after that 
 ## The snapshot
 A JSON file that lists every item but the root, in any order. `last_entry` is the sequence number of
 the last entry that the server wrote before the snapshot. If the journal stops short of that, the
-rest is a gap.
+rest is a gap. A snapshot that's taken between the halves of a move must have the item in its old
+place. With the new one, it counts as contradicting the journal.
 
     {"last_entry": 20, "items": [
       {"number": 1, "parent": 0, "name": "Projects"},

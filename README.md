@@ -114,6 +114,17 @@ has the file can read:
   often moved, that can be thousands.
 - Where the server's journal starts, all its gaps, and its counts of damaged bytes and contradictions.
 
+## Limits
+- A name with a character from U+10FE80 to U+10FEFF, which are for private use, can't be given in a path.
+  Give that item, or anything beneath it, by its id, which `account` prints.
+- A snapshot that's taken between the two halves of a move must have the item in its old place. With the
+  new one, the program reports a contradiction.
+- If a subfolder is renamed in a gap, the program may be unable to say where it was for a while. Entries
+  that survive from that time are then left out of its parent's standalone journal and account, and the
+  only warnings are about gaps. `events` on the server's journal still prints them, with paths like `#2?/f`.
+- A server's journal is refused if its first 8 bytes are damaged. Damage anywhere else is skipped.
+
+## Exit codes
 | Exit code | Meaning |
 |-|-|
 | 0 | Done, with or without gaps |
@@ -123,6 +134,7 @@ has the file can read:
 
 If `extract` can't print its last line, the file that it wrote stays.
 
+## Time and memory
 Everything is held in memory. Two million entries, with paths some 55 folders deep, take about
 600 to 800 MB and 2 seconds to load, 20 seconds to print and 10 to 30 to extract from. Extracting
 the root takes 1 GB. With 10,000 gaps, `find` takes under a second for a path that 100,000 files had.

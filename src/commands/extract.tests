@@ -105,3 +105,19 @@ test "a standalone journal gives no lead past an owner that it leaves out" with 
     expect run_command("find out 4@1") == prints(lost)
   })
 }
+
+test "entries in a subfolder that's renamed in a gap may be in no folder but the root"
+    with scenarios {
+  with_no_files(() => {
+    entries = [
+      entry(1, :changed, 2, 1, "Old"),
+      entry(3, :created, 3, 2, "f"),
+      entry(4, :deleted, 3, 2, "f"),
+    ]
+    write_server(entries, 5, [(1, 0, "A"), (2, 1, "New")])
+    expect run_command("extract j /A -s s -o x").stdout == "wrote 1 event to x\n"
+    expect not run_command("account j /A -s s").stdout.contains("/f")
+    expect run_command("account j / -s s").stdout.contains("deleted\t3@4\t#2?/f\t4\t#2?/f\n")
+    expect run_command("events j -s s").stdout.contains("3       created     #3       #2?/f\n")
+  })
+}

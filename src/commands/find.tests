@@ -47,6 +47,14 @@ test "a path is given without escapes, and has to match exactly" with scenarios 
   })
 }
 
+test "a name that can't be given in a path is found by its id" with scenarios {
+  (name, shown) = each(("\u{10fe80}", `\u{10fe80}`), ("\u{10feff}", `\u{10feff}`))
+  with_no_files(() => {
+    write_server([], 0, [(1, 0, name)])
+    expect run_command("find j 1@1 -s s") == prints("1@1 /{shown}\n  now at /{shown}")
+  })
+}
+
 test "find gives a lead when a gap hides what happened" with scenarios {
   expected = """
     2@1 /Payroll

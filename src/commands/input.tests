@@ -1,7 +1,7 @@
 // What every command does with a server's files that are flawed or can't be used.
 import server/scenarios { CommandResult, run_command, write_file }
 import ../main {
-  refuses, with_example, with_example_snapshot, with_no_files, write_journal, write_server,
+  prints, refuses, with_example, with_example_snapshot, with_no_files, write_journal, write_server,
   write_snapshot,
 }
 import ../samples { entry, journal_file, snapshot_of }
@@ -84,6 +84,21 @@ test "half of a move is reported, unless a gap may hide the rest" with scenarios
 
     write_journal([entry(10, :moved_from, 1, 0, "Projects"), other])
     expect run_command("events j -s s").exit_code == 0
+  })
+}
+
+test "a snapshot between the halves of a move has to have the old place" with scenarios {
+  with_no_files(() => {
+    half = [entry(1, :moved_from, 1, 0, "A")]
+    write_server(half, 1, [(1, 0, "A")])
+    expect run_command("events j -s s") == prints("1       moved-from  #1       /A")
+
+    write_server(half, 1, [(1, 0, "B")])
+    expect run_command("events j -s s") == CommandResult {
+      exit_code: 1,
+      stdout: "1       moved-from  #1       /A\n",
+      stderr: "pathfinder: no entry or gap explains what became of #1 after entry 1\n",
+    }
   })
 }
 
