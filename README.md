@@ -1,12 +1,56 @@
 # pathfinder
 
-Recovers the full path that each file had at every entry of a server's change journal, by working
-backward from a later directory snapshot. [FORMATS.md](FORMATS.md) describes both files.
+Pathfinder is a command for the administrator of a file server, who has to find out where a vanished
+folder and its files went: what to move back, and what to restore from a backup.
+
+The server writes a change journal, but that has no paths. It gives only a file's number, its parent's
+number, its name and what happened, and numbers get reused. Pathfinder starts from a later snapshot of
+the server's folders and works backward, to recover the full path that each file had at each moment.
+[FORMATS.md](FORMATS.md) describes both files.
+
+## Finding a vanished folder
+Build the program, and run these examples from the top of this project. In the example's journal,
+/Projects/Apollo has vanished.
 
     stet build -o tmp/pathfinder
 
-## Using it
-**`events`** prints each entry's number, what happened, the item's number and its path at the time.
+First ask `find` where the folder went. You can give it any path that the folder ever had.
+
+    $ tmp/pathfinder find examples/server.journal /Projects/Apollo -s examples/snapshot.json
+    pathfinder: #3 is followed across a gap, in which it may have been replaced
+    3@6 /Projects/Apollo
+      now at /Archive/Apollo 2026
+
+So it was moved and renamed. The first line is a warning that some of the journal is missing, so the
+program can't be sure that it's the same folder throughout. Then ask `account` what became of its files.
+
+    $ tmp/pathfinder account examples/server.journal /Projects/Apollo -s examples/snapshot.json
+    pathfinder: #3 is followed across a gap, in which it may have been replaced
+    pathfinder: 1 gap may hide other items
+    deleted	5@10	/Archive/Apollo 2026/budget.xls	10	/Archive/Apollo 2026/budget.xls
+    inside?	4@13	/Archive/Apollo 2026/plan.txt	now	/Archive/Apollo 2026/plan.txt
+    2 items: 1 inside, 0 moved, 1 deleted, 0 lost; 1 doubtful
+
+The file budget.xls was deleted at the journal's entry 10, so it has to be restored. The file plan.txt is
+still inside the folder, and its `?` is the same warning.
+
+## Terms
+- An *item* is a file or a folder. `#3` is an item's number, which may go to another once it's deleted.
+- An *entry* is one record in the journal. Entries are numbered in order and have no clock time, so
+  "when" is always an entry's number. The snapshot counts as the entry after the server's last.
+- An *id* names one item, and can stand in for a path: `3@6` is whatever had number 3 at entry 6.
+- A *gap* is a run of entries that are missing from the journal. Anything may have happened in one.
+- Where a gap leaves an item's place unknown, the program guesses it. That part of the path is then
+  *doubtful*, and is *marked* with a `?` at its end.
+- An item's *trail*, or *history*, is the run of entries through which the program follows it as one
+  item. It goes across a gap only if the item has the same full path on both sides. A trail is *lost*
+  if it ends before the snapshot, and no entry deletes the item.
+
+## The commands
+Each prints its warnings to standard error, and they begin with `pathfinder:`.
+
+### events
+`events` prints each entry's number, what happened, the item's number and its path at the time.
 
     $ tmp/pathfinder events examples/server.journal -s examples/snapshot.json
     1       created     #3       /Projects?/Apollo
@@ -20,26 +64,26 @@ backward from a later directory snapshot. [FORMATS.md](FORMATS.md) describes bot
     11      created     #5       /Projects/Gemini
     12      created     #6       /Projects/Gemini/notes.txt
 
-A part that ends in `?` is doubtful: here, the missing entries may have renamed Projects. A path that
-begins `#7?/` is in folder number 7, whose place can't even be guessed.
+Here Projects is doubtful at first, since the missing entries may have renamed it. A path that begins
+`#7?/` is in folder number 7, whose place can't even be guessed.
 
-**`find`** says where something went, given any path that it ever had. It lists each item that had
-that path, with an id: `3@6` is whatever had number 3 at entry 6. An id can stand in for a path.
-
-    $ tmp/pathfinder find examples/server.journal /Projects/Apollo -s examples/snapshot.json
-    pathfinder: #3 is followed across a gap, in which it may have been replaced
-    3@6 /Projects/Apollo
-      now at /Archive/Apollo 2026
+### find
+`find` lists each item that ever had a path, with its id, and says where it is now, when it was deleted
+or where its trail is lost.
 
 If a trail is lost at a guess, the item may have gone in an earlier gap. So if its own name is marked
-there, and was unmarked earlier in that history, the next line gives the last entry at which it was.
+there, and was unmarked earlier on that trail, the next line gives the last entry at which it was.
+This journal has a file that's seen at entry 1, and is gone after two gaps.
 
-    2@5 /A?/f?
-      trail lost after entry 10 at /A?/f?
-      last certain at entry 1 as /A?/f
+    $ tmp/pathfinder find examples/lost.journal /Projects/memo.txt -s examples/snapshot.json
+    pathfinder: #7 is followed across a gap, in which it may have been replaced
+    7@5 /Projects?/memo.txt?
+      trail lost after entry 5 at /Projects?/memo.txt?
+      last certain at entry 1 as /Projects?/memo.txt
 
-**`account`** says what became of everything that was ever beneath a folder, so that you know what to
-move back and what to restore. `--since ENTRY` leaves out the entries before that one.
+### account
+`account` says what became of everything that was ever beneath a folder. `--since ENTRY` leaves out the
+entries before that one.
 
     $ tmp/pathfinder account examples/server.journal /Projects -s examples/snapshot.json
     pathfinder: #1 is followed across a gap, in which it may have been replaced
@@ -66,8 +110,8 @@ A trail on which the item's own name is marked from start to end is only a guess
 `find` still follows it.
 
 If `--since` is above 0 and below the first entry that can be read, the last warning is, for example,
-`the journal has nothing before entry 500`. With no entry at all, it names the one that the snapshot
-counts as.
+`the journal has nothing before entry 1500`, even for a folder that was created later. With no entry at
+all, it names the one that the snapshot counts as.
 
 To restore a folder into a new place, add `--relative`. It shortens the folder's own path to `.`,
 wherever the folder was at the time. A place outside the folder keeps its full path. The other fields,
@@ -83,11 +127,13 @@ the order, the totals and the warnings stay the same.
     inside	6@13	./Gemini/notes.txt	now	./Gemini/notes.txt
     5 items: 2 inside, 2 moved, 1 deleted, 0 lost; 2 doubtful
 
-If anything in the folder's own path is doubtful, the `.` takes the mark: `/Public?/salaries` becomes
-`.?/salaries`, since that file may have been in another folder. In the account of `/`, a path that begins
+If anything in the folder's own path is doubtful, even a folder above it or a leading `#7?`, the `.`
+takes the mark: `/Public?/salaries` becomes `.?/salaries`, since that file may have been in another
+folder. So a script has to cut off `.?/` as well as `./`. In the account of `/`, a path that begins
 `#7?/` stays as it is.
 
-**`extract`** writes a folder's standalone journal, which all four commands read with no snapshot.
+### extract
+`extract` writes a folder's events to a *standalone journal*, which all four commands read with no snapshot.
 To just print those events, use `events --folder FOLDER`. From a standalone journal, you can only
 extract or account for its folder, or what was always inside that.
 
@@ -127,7 +173,7 @@ has the file can read:
 ## Exit codes
 | Exit code | Meaning |
 |-|-|
-| 0 | Done, with or without gaps |
+| 0 | Done, with or without gaps and warnings |
 | 1 | Done, but the server's journal has damaged bytes, or contradicts itself or the snapshot |
 | 2 | A wrong command line, a file that can't be used, or output that can't be written |
 | 3 | Nothing had that path, or several items did and one is needed |
@@ -145,10 +191,9 @@ the rows and their depth: the root of those two million entries has 640,000 rows
 takes 2.7 GB and 80 seconds.
 
 ## What's proved
-The proofs about paths and histories start from the entries and the snapshot once they've been read,
-and cover the calls that don't crash. src/truth.stet says what they assume of the server: it writes an
-entry for each change, and anything may have happened inside a gap. An item's *history* is the run of
-entries, and perhaps the snapshot, through which the program follows it as one item.
+These hold for every input. The proofs about paths and histories start from the entries and the snapshot
+once they've been read, and cover the calls that don't crash. They assume that the server writes an entry
+for each change, and that anything may have happened inside a gap, as src/truth.stet spells out.
 
 **Paths**
 - The gaps are just the entries that are missing between the first one and the snapshot.
@@ -156,21 +201,20 @@ entries, and perhaps the snapshot, through which the program follows it as one i
   whatever the gaps hid. Each entry is certain for its own item.
 - Each part of a path is the parent of the next, going by the places found for that same moment. A
   part counts as doubtful just if its own place, or one below it, is a guess.
-- A path's text has a `?` in just the doubtful parts, and at its start if the trail is lost, whatever
-  the names are. How the names are spelled, and the lines that the paths go in, are only tested.
+- A path's text has a `?` in just the doubtful parts, and at its start if it doesn't reach the root,
+  whatever the names are.
 
 **Histories**
 - No history that's looked up by a path or an id reaches across an entry that creates or deletes its
-  number. That a path finds every item that had it, and no other, is only tested.
+  number.
 - Apart from the root's, a history crosses a gap only if its full path is the same on both sides. It
-  has a warning just if it crosses one. Printing that is only tested.
-- Neither rule can see a number that was reused inside a gap, and a guessed path counts as the same.
-  So a history that has the warning may join two items.
-- That `find` doesn't stop a history too soon is only tested: that it goes on through moves and renames,
-  and across a gap if the path is the same.
+  has a warning just if it crosses one.
 - At a history's last certain entry, the number really had that name and parent. There's one just if
   the item's own place ends as a guess and wasn't always one, and no later entry of that history is
-  certain. Printing it for a lost trail is only tested.
+  certain.
+
+The first two can't see a number that was reused inside a gap, and a guessed path counts as the same.
+So a history that has the warning may join two items.
 
 **Accounts**
 
@@ -182,32 +226,24 @@ from another folder that had the same number. A warning may be the only sign of 
   snapshot.
 - No row is for a trail on which the item's own name is marked from start to end.
 - Without `--since`, the account of `/` has a row for every item that an entry is about or the snapshot lists.
-- No two rows have the same number at the same time. That an item gets just one row is only tested,
-  and a gap or a contradiction can give it more.
-- A row's item was beneath the folder at the time of its id, for certain or by a guess. That the
-  printed path shows this is only tested.
-- A row's history keeps the rules above. That it's just the history that `find` follows is only tested.
+- No two rows have the same number at the same time.
+- A row's item was beneath the folder at the time of its id, for certain or by a guess.
+- A row's history keeps the rules above.
 - An outcome is marked just if the item's history crosses a gap that counts.
 - From a row's id to an unmarked `inside`, `moved` or `deleted`, no entry is missing, and none gives the
   number to another item. For `deleted`, the entry in the row deletes it. The other two last until the
   snapshot, and for any folder but `/`, it's `inside` just if it's beneath the folder there.
-- A lost row's entry, the order of the rows, the totals and the number of gaps are only tested. So are
-  the warning that the journal starts after `--since`, and that a standalone journal gives the same account.
 - A path that `--relative` shortens has a `?` just if the full path has one. Below the folder, just the
-  doubtful parts are marked, and the `.` is marked just if anything that it stands for is. Which paths
-  are shortened, their names, and that the rest of the account stays the same are only tested.
+  doubtful parts are marked, and the `.` is marked just if anything that it stands for is.
 
 **Standalone journals**
-- One has every gap, and every event from the folder's history that has the folder in its path. That it
-  also has the moves of the folders above and both halves of a move, and no other event, is only tested.
-  So is telling whether a standalone journal has all the events of an item that's chosen from it.
+- A standalone journal has every gap, and every event from the folder's history that has the folder in
+  its path.
 - Its events, and every other place that it knows, have the same paths and marks as in the journal
-  that it came from. That `find` follows an item just as far there is only tested.
+  that it came from.
 - It knows every item that had the folder above it, for certain or by a guess, at any entry of the
-  folder's history or in the snapshot. That `find` gets to each by its path, and that nothing else is
-  named but those and the folders that held them, is only tested.
+  folder's history or in the snapshot.
 - It keeps its source's start and its counts of damage and contradictions, and says which folder it's for.
-  Counting them, printing them and repeating the warnings about gaps are only tested.
 - It reads back exactly as it was written.
 
 **Files**
@@ -215,12 +251,47 @@ from another folder that had the same number. A warning may be the only sign of 
 - The only file that's written is a new one.
 
 ## What's only tested
-Most of the rest is tested against a model server that knows the true paths, reuses numbers and loses
-entries. That includes that paths are whole and unmarked when there's no gap, that nothing is guessed
-where the entries settle it, how a history ends, and the lead that `find` gives for a lost trail.
-Accounts are tested against that server's true identities, and against one `find` for each item.
-Finding contradictions is tested against a plain replay, on falsified journals and on all journals of
-three entries with two numbers and one name. Parsing, skipping damage, printing and exit codes are
-tested too, and so is that thousands of gaps don't multiply the time of `find` or `account`.
+Everything else is only tested, mostly against a model server that knows the true paths, reuses numbers
+and loses entries.
+
+**Paths**
+- With no gap, paths are whole and unmarked, and nothing is guessed where the entries settle it.
+- Names are spelled correctly, and each path goes in the right line.
+
+**Histories**
+- A path finds every item that had it, and no other.
+- `find` doesn't stop a history too soon. It goes on through moves and renames, and across a gap if the
+  path is the same. Histories are compared with a plain version that looks at each gap in turn.
+- `find` says correctly how a history ends, and prints its warning, its last certain entry and the lead
+  that it gives for a lost trail.
+
+**Accounts,** against the model's true identities and against one `find` for each item
+- An item gets just one row, though a gap or a contradiction can give it more.
+- A row's history is just the one that `find` follows, and its printed path is beneath the folder.
+- A lost row's entry, the order of the rows, the totals, the number of gaps and the warning that the
+  journal starts after `--since` are right.
+- `--relative` shortens the right paths, keeps their names and changes nothing else.
+
+**Standalone journals**
+- A standalone journal also has the moves of the folders above and both halves of a move, and no other event.
+- It names nothing but what was in its folder, and the folders that held those items.
+- `find` gets to each of those items by its path and follows it just as far, and the account is the same.
+- The program can tell whether one has all the events of an item that's chosen from it.
+- Damage and contradictions are counted and printed, and the warnings about gaps are repeated.
+
+**Files and the command line**
+- Contradictions are found. That's tested against a plain replay, on falsified journals and on all
+  journals of three entries with two numbers and one name.
+- Files are parsed, damage is skipped, and the output and exit codes are as this page says.
+- Thousands of gaps don't multiply the time of `find` or `account`.
 
 That entries, gaps and places are in order of time is checked on every run.
+
+## Working on it
+src/main.stet is the command line. src/timeline.stet says where each item was at each time,
+src/history.stet follows one item, and src/contents.stet finds what a folder held, for src/account.stet
+and src/excerpt.stet. Each command's tests are in src/commands, and the scripts in test/ try the built
+program on large input. [NOTES.md](NOTES.md) has the rules that a change has to keep. To check one, run:
+
+    stet prove --thorough
+    stet test --thorough --scripts

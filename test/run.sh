@@ -20,7 +20,9 @@ expect_text() {
 
 examples=$(dirname "$0")/../examples
 cp "$examples/server.journal" "$examples/snapshot.json" .
-python3 "$examples/make_journal.py" | cmp - server.journal
+for name in server lost; do
+  python3 "$examples/make_journal.py" $name | cmp - "$examples/$name.journal"
+done
 
 expect_exit 0 "$PROGRAM" events server.journal -s snapshot.json
 expect_text out '/Projects?/Apollo/plan.txt'
