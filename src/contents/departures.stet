@@ -304,8 +304,6 @@ proof fn every_last_time_is_found(
   // Nothing has departed since `now`, so whatever is held at `at` is still tracked.
   prove every done in departed[..count] {
     if precedes(known, done, at) { search.tracks(known, done.leaving, at) }
-  } by {
-    tracking_goes_back(search, known, done, now, at)
   }
 
   // That covers all that's beneath the folder.

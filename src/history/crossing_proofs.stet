@@ -46,19 +46,6 @@ proof fn held_routes_are_whole(known: Timeline, item: Number, at: Int, depth: In
       depths_are_unique(known, route.top, at, depth - index, depth - size)
     }
   }
-
-  if size > 0 and route.top != items.root {
-    held_items_are_linked(known, route.parts[size - 1].item, route.top, at)
-  }
-}
-
-proof fn held_items_are_linked(known: Timeline, item: Number, parent: Number, at: Int) {
-  require holder(known, item, at) == parent,
-    parent != items.root,
-    known.stay_at(parent, at) is not none
-  claim known.stay_at(item, at) is some(stay) and known.stay_above(item, stay, at) is not none
-
-  timeline.stays_are_sorted(known, parent)
 }
 
 // ## A history only crosses a gap with the same full path

@@ -8,7 +8,6 @@ pub spec fn Timeline.is_in_gap(self, at: Int) -> Bool { @gaps.any(gap => gap.has
 pub fn Timeline.gap_at(self, at: Int) -> Span? {
   claim if result is some(found) { found.has(at) and @gaps.has(found) } else { not @is_in_gap(at) }
 
-  proof gaps_are_apart(self)
   gap = try @gaps.get(@gaps.partition_point(each => each.last < at))
   if gap.has(at) { gap } else { none }
 }
@@ -24,6 +23,7 @@ pub fn Timeline.trimmed(self, first: Int, last: Int) -> Span? {
 
   claim every at in first..=last { @is_in_gap(at) or (result is some(span) and span.has(at)) }
 
+  // No two gaps touch, so one step leaves them all.
   proof gaps_are_apart(self)
   from = if @gap_at(first) is some(gap) { gap.last + 1 } else { first }
   to = if @gap_at(last) is some(gap) { gap.first - 1 } else { last }
