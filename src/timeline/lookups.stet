@@ -145,7 +145,13 @@ pub fn Timeline.life_span(self, item: Number, at: Int) -> Span? {
   claim if result is some(span) { span.has(at) and @is_in_one_life(item, span) }
 
   proof stays_are_sorted(self, item)
-  track = try @stays.get(item)
+  life_span_in(try @stays.get(item), at)
+}
+
+fn life_span_in(track: [Stay], at: Int) -> Span? {
+  proved require are_sorted(track)
+  claim never panics
+
   stays = stays_of_life(track, (try stay_in(track, at)).life)
   Span { first: stays[0].span.first, last: stays[stays.size - 1].span.last }
 }

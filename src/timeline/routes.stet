@@ -29,12 +29,21 @@ pub fn Timeline.held_span(self, item: Number, stay: Stay) -> Span? {
   }
 
   proof stays_are_sorted(self, stay.place.parent)
+  folders: [Stay] = if stay.is_guess { @stays.get(stay.place.parent) else [] } else { [] }
+  @held_span_given(item, stay, folders)
+}
+
+// The body of `held_span`. For a guess, `folders` has to be the stays of its parent's number. A
+// route has those in hand, and to look them up again would slow it by some 5%.
+fn Timeline.held_span_given(self, item: Number, stay: Stay, folders: [Stay]) -> Span? {
+  proved require are_sorted(folders)
+  claim never panics
 
   // The root holds whatever names it, though it has no stay of its own.
   if stay.place.parent == items.root { return stay.span }
 
   // A guess names its parent as of another time, and the number may have had another owner since.
-  limit = if stay.is_guess { try @life_span(stay.place.parent, stay.seen_at) } else { stay.span }
+  limit = if stay.is_guess { try life_span_in(folders, stay.seen_at) } else { stay.span }
   first = max(stay.span.first, limit.first)
   var last: Int = min(stay.span.last, limit.last)
 
@@ -69,8 +78,15 @@ pub fn Timeline.route(self, item: Number, at: Int) -> Route {
 
     // Guesses from different times can put a folder inside itself.
     if not visited.add(top) { break }
-    stay = @stay_at(top, at) else break
-    if parts.last() is some(child) and not @may_climb(child.item, child.stay, at) { break }
+    proof stays_are_sorted(self, top)
+    track = @stays.get(top) else break
+    stay = stay_in(track, at) else break
+    prove @stay_at(top, at) == stay
+    if parts.last() is some(child) {
+      held = @held_span_given(child.item, child.stay, track)
+      prove held == @held_span(child.item, child.stay)
+      if not (held is some(span) and span.has(at)) { break }
+    }
 
     // If a folder may have been elsewhere, then all that's above it is in doubt too.
     is_doubtful = is_doubtful or stay.is_guess
