@@ -144,7 +144,6 @@ pub fn Timeline.life_span(self, item: Number, at: Int) -> Span? {
   claim (result is none) == (@stay_at(item, at) is none)
   claim if result is some(span) { span.has(at) and @is_in_one_life(item, span) }
 
-  proof stays_are_sorted(self, item)
   life_span_in(try @stays.get(item), at)
 }
 
